@@ -1,0 +1,84 @@
+// A court with the player's arrows and crosses on it.
+import ./court { Court }
+import ./grid { Direction }
+
+// What the player has noted about one courtier.
+pub data Mark { arrow: Direction? = none, crossed: List<Direction> = [] }
+
+pub type Change = back(Direction) | cross(Direction) | unmark(Direction) | clear
+
+pub type Position { pub readonly court: Court, pub readonly marks: List<Mark> }
+  claim @marks.size == @court.grid.size()
+  claim every cell, mark in @marks { is_allowed(@court, cell, mark) }
+
+// A rival backs nobody, and no arrow points through a wall or along a way that's crossed out.
+fn is_allowed(court: Court, cell: Int, mark: Mark) -> Bool {
+  direction = mark.arrow else return true
+  court.is_courtier(cell)
+    and court.grid.neighbor(cell, direction) is not none
+    and not mark.crossed.has(direction)
+}
+
+pub fn Position.new(take court: Court) -> Position {
+  marks = List.filled(court.grid.size(), Mark {})
+  Position { court, marks }
+}
+
+fn Mark.after(self, change: Change) -> Mark {
+  match change {
+    :back(way) => Mark { ..@without(way), arrow: way }
+    :cross(way) => Mark {
+      ..@without(way),
+      crossed: Direction.all.filter(it => it == way or @crossed.has(it)),
+    }
+    :unmark(way) => @without(way)
+    :clear => Mark {}
+  }
+}
+
+fn Mark.without(self, way: Direction) -> Mark {
+  Mark {
+    arrow: if @arrow == way { none } else { @arrow },
+    crossed: @crossed.filter(it => it != way),
+  }
+}
+
+// Does nothing to a rival, or toward a wall.
+pub fn Position.apply(edit self, cell: Int, change: Change) {
+  claim @court == old @court
+  claim every other, mark in old @marks { other == cell or @marks[other] == mark }
+
+  if not @court.is_courtier(cell) { return }
+  if change is :back(way) | :cross(way) and @court.grid.neighbor(cell, way) is none { return }
+  @marks[cell] = @marks[cell].after(change)
+}
+
+// Whom this cell's arrow points at.
+pub fn Position.backed_by(self, cell: Int) -> Int? {
+  require @court.grid.has(cell)
+
+  @court.grid.neighbor(cell, try @marks[cell].arrow)
+}
+
+pub fn Position.backs(self) -> List<Int?> {
+  claim result.size == @marks.size
+  claim every cell, backed in result { backed == @backed_by(cell) }
+
+  List.filled_by(@marks.size, cell => @backed_by(cell))
+}
+
+pub fn Position.is_undecided(self, cell: Int) -> Bool {
+  @court.is_courtier(cell) and @marks[cell].arrow is none
+}
+
+// The neighbor in that direction, if this courtier is undecided and hasn't crossed them out.
+pub fn Position.choice(self, cell: Int, way: Direction) -> Int? {
+  if not @is_undecided(cell) or @marks[cell].crossed.has(way) { return none }
+  @court.grid.neighbor(cell, way)
+}
+
+pub fn Position.choices(self, cell: Int) -> List<Int> {
+  Direction.all.filter_map(way => @choice(cell, way))
+}
+
+pub fn Position.is_blank(self) -> Bool { @marks.all(mark => mark == Mark {}) }

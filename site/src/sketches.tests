@@ -1,0 +1,22 @@
+// Lets a test draw a position in text.
+import ./court { Court }
+import ./grid { Direction, Grid }
+import ./position { Position }
+
+// Each cell is a word, in which Q, D or B is a rival's throne, digits are a number, and one of
+// ^ > v < is an arrow. A cell with none of those is a dot.
+pub fn sketch(rows: [Str]) -> Position {
+  words = rows.flat_map(row => row.words().list().map(word => Text(word)))
+  thrones = "QDB".bytes.filter_map(letter => words.find_where(word => word.has(letter)))
+  numbers = words.map(word => word.bytes.filter(byte => byte.is_digit()).utf8_lossy().to_int())
+  court = Court.checked(Grid { side: rows.size }, thrones, numbers) else panic("a bad sketch")
+
+  var position = Position(court)
+  for cell, word in words {
+    for way in Direction.all {
+      if word.has("^>v<"[Int(way)]) { position.apply(cell, :back(way)) }
+    }
+  }
+
+  position
+}
