@@ -4,6 +4,9 @@ pub fn backed_by(backs: [Int?], cell: Int) -> Int? {
   if 0 <= cell < backs.size { backs[cell] } else { none }
 }
 
+// A number of arrows, which has no upper limit.
+pub spec data Steps { count: Int }
+
 // Whom you get to by following that many arrows, or none if they run out first.
 pub spec fn ahead(backs: [Int?], from: Int, steps: Int) -> Int? {
   decreases steps
@@ -15,32 +18,51 @@ pub spec fn ahead(backs: [Int?], from: Int, steps: Int) -> Int? {
 
 // What it means for someone's support to "eventually reach" a leader. Every claim rests on this.
 pub spec fn supports(backs: [Int?], from: Int, leader: Int) -> Bool {
-  any steps: Int { steps > 0 and ahead(backs, from, steps) == some(leader) }
+  any steps: Steps {
+    steps.count > 0 and ahead(backs, from, steps.count) == some(leader)
+  }
 }
 
 // Everyone whom this person's support reaches, nearest first. A circle is listed once.
 pub fn chain(backs: [Int?], from: Int) -> List<Int> {
   claim every leader: Int { result.has(leader) == supports(backs, from, leader) }
+  claim terminates
 
   var reached = List<Int>(), at = from
   while backed_by(backs, at) is some(next) and not reached.has(next) {
+    decreases range_list(0, backs.size).count(cell => not reached.has(cell))
+      + Int(0 <= at < backs.size)
     invariant ahead(backs, from, reached.size) == some(at)
     invariant every cell in reached { supports(backs, from, cell) }
     invariant from == at or leads_into(backs, from, reached)
     invariant every cell in reached { cell == at or leads_into(backs, cell, reached) }
 
+    spec before = reached
     reached.push(next)
     at = next
-    prove ahead(backs, from, reached.size) == some(next)
+    proof arrives(backs, from, next, Steps { count: reached.size })
+    proof if 0 <= next < backs.size {
+      count_differs_at(
+        range_list(0, backs.size),
+        next,
+        cell => not before.has(cell),
+        cell => not reached.has(cell),
+      )
+    }
   }
 
-  prove every steps: Int {
-    if steps > 0 and ahead(backs, from, steps) is some(cell) { reached.has(cell) }
+  prove every steps: Steps {
+    if steps.count > 0 and ahead(backs, from, steps.count) is some(cell) { reached.has(cell) }
   } by {
-    never_leaves(backs, from, reached, steps)
+    never_leaves(backs, from, reached, steps.count)
   }
 
   reached
+}
+
+pub proof fn arrives(backs: [Int?], from: Int, leader: Int, steps: Steps) {
+  require steps.count > 0, ahead(backs, from, steps.count) == some(leader)
+  claim supports(backs, from, leader)
 }
 
 spec fn leads_into(backs: [Int?], cell: Int, group: [Int]) -> Bool {

@@ -7,12 +7,43 @@ import ./position { Position }
 pub type Standing = unfinished | met | too_large | too_small
 
 // Whether someone undecided is still free to back this leader, or one of their followers.
-pub fn can_grow(position: Position, leader: Int) -> Bool {
+pub spec fn has_way_in(position: Position, leader: Int) -> Bool {
+  any cell in 0..position.marks.size { is_way_in(position, cell, leader) }
+}
+
+spec fn is_way_in(position: Position, cell: Int, leader: Int) -> Bool {
+  cell != leader and any way: Direction {
+    position.choice(cell, way) is some(target)
+      and (target == leader or supports(position.backs(), target, leader))
+  }
+}
+
+pub spec fn holds_up(position: Position, cell: Int, rival: Rival) -> Bool {
+  throne = position.court.throne(rival)
+  cell != throne and supports(position.backs(), cell, throne)
+}
+
+pub spec fn reaches_no_throne(position: Position, cell: Int) -> Bool {
+  position.court.is_courtier(cell) and not any rival: Rival { holds_up(position, cell, rival) }
+}
+
+fn can_grow(position: Position, leader: Int) -> Bool {
+  claim result == has_way_in(position, leader)
+
   backs = position.backs()
   for cell in 0..backs.size {
-    for way in Direction.all {
+    invariant every earlier in 0..cell { not is_way_in(position, earlier, leader) }
+
+    if cell == leader { continue }
+    for index, way in Direction.all {
+      invariant every earlier: Direction {
+        if Int(earlier) < index and position.choice(cell, earlier) is some(it) {
+          it != leader and not supports(backs, it, leader)
+        }
+      }
+
       target = position.choice(cell, way) else continue
-      if cell != leader and (target == leader or follows(backs, target, leader)) { return true }
+      if target == leader or follows(backs, target, leader) { return true }
     }
   }
 
@@ -25,6 +56,12 @@ pub fn standing(position: Position, leader: Int) -> Standing? {
   spec size = following(position.backs(), leader)
   claim if position.court.numbers[leader] is some(worn) {
     (result == :met) == (size == worn) and (result == :too_large) == (size > worn)
+  } else {
+    result is none
+  }
+
+  claim if position.court.numbers[leader] is some(worn) {
+    (result == :too_small) == (size < worn and not has_way_in(position, leader))
   }
 
   number = try position.court.numbers[leader]
@@ -42,16 +79,21 @@ pub fn allegiance(position: Position, cell: Int) -> Rival? {
 
 // The settled support that holds up a rival's throne.
 pub fn support(position: Position, rival: Rival) -> Int {
+  claim result == range_list(0, position.marks.size).count(cell => holds_up(position, cell, rival))
+
   following(position.backs(), position.court.throne(rival))
 }
 
-pub fn is_unsettled(position: Position, cell: Int) -> Bool {
+fn is_unsettled(position: Position, cell: Int) -> Bool {
+  claim result == reaches_no_throne(position, cell)
+
   position.court.is_courtier(cell) and allegiance(position, cell) is none
 }
 
 // How many courtiers' support doesn't reach a throne.
 pub fn unsettled(position: Position) -> Int {
-  claim result == range_list(0, position.marks.size).count(cell => is_unsettled(position, cell))
+  claim result
+    == range_list(0, position.marks.size).count(cell => reaches_no_throne(position, cell))
 
   var count = 0
   for cell in 0..position.marks.size {
