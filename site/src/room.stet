@@ -1,0 +1,54 @@
+// How far a numbered person's following could still spread.
+import ./survey { Survey }
+
+// There are two ways to put a ceiling on a following, and either may give the lower one.
+// `heads` counts everyone who could get in. `promises` stops at each numbered courtier, and counts
+// their number in place of the people behind them.
+pub type Measure = heads | promises
+
+pub data Room {
+  leader: Int,
+  measure: Measure,
+  // Everyone who is or could be in the following.
+  members: List<Int> = [],
+  // The largest party that could join by backing each cell.
+  space: List<Int>,
+  // The following can't end up larger than this.
+  most: Int = 0,
+}
+
+// The room that a leader would have if the courtier `absent` didn't join.
+pub fn Room.new(survey: Survey, leader: Int, measure: Measure, absent: Int? = none) -> Room {
+  var room = Room { leader, measure, space: List.filled(survey.numbers.size, 0) }
+  room.space[leader] = survey.space(leader) else panic("only a number has room")
+
+  var waiting: List<Int> = [leader]
+  while waiting.pop() is some(cell) {
+    for backer in survey.backers[cell] {
+      if backer != leader and room.admit(survey, backer, room.space[cell]) { waiting.push(backer) }
+    }
+
+    for suitor in survey.suitors[cell] {
+      if suitor == absent or suitor == leader or survey.closes_circle(suitor, leader) { continue }
+      left = room.space[cell] - survey.party(suitor)
+      if left >= 0 and room.admit(survey, suitor, left) { waiting.push(suitor) }
+    }
+  }
+
+  room
+}
+
+// Returns true if those who could back this cell have to be looked at, or looked at again.
+fn Room.admit(edit self, survey: Survey, cell: Int, space_left: Int) -> Bool {
+  is_new = not @members.has(cell)
+  promise = if @measure == :promises { survey.numbers[cell] } else { none }
+  if is_new {
+    @members.push(cell)
+    @most += 1 + (promise else 0)
+  }
+
+  space = survey.space(cell) else space_left
+  if promise is not none or not (is_new or space > @space[cell]) { return false }
+  @space[cell] = space
+  true
+}
