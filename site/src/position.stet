@@ -81,4 +81,8 @@ pub fn Position.choices(self, cell: Int) -> List<Int> {
   Direction.all.filter_map(way => @choice(cell, way))
 }
 
+pub fn Position.open_ways(self, cell: Int) -> List<Direction> {
+  Direction.all.filter(way => @choice(cell, way) is not none)
+}
+
 pub fn Position.is_blank(self) -> Bool { @marks.all(mark => mark == Mark {}) }
