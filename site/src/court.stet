@@ -38,3 +38,9 @@ pub fn Court.is_courtier(self, cell: Int) -> Bool { @grid.has(cell) and not @thr
 pub fn Court.courtiers(self) -> List<Int> { @grid.cells().filter(cell => @is_courtier(cell)) }
 
 pub fn Court.courtier_count(self) -> Int { @grid.size() - 3 }
+
+pub fn Court.without_number(self, cell: Int) -> Court {
+  var court = copy self
+  court.numbers[cell] = none
+  court
+}

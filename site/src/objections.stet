@@ -24,7 +24,8 @@ pub fn Inquiry.new(position: Position) -> Inquiry {
   survey = Survey(position)
   var rooms = List<Room>()
   for leader, number in survey.numbers {
-    if number is none or number == 0 { continue }
+    is_unfinished = number is some(it) and it > survey.chains.count(chain => chain.has(leader))
+    if not is_unfinished { continue }
     for measure in Measure.all { rooms.push(Room(survey, leader, measure)) }
   }
 
@@ -90,6 +91,8 @@ fn Inquiry.passage(self, cell: Int, target: Int) -> List<Int> {
 // stuck.
 pub fn deduce(edit position: Position) {
   loop {
+    while draw_plain_arrows(edit position) {}
+
     inquiry = Inquiry(position)
     for cell in position.court.courtiers() {
       for objection in inquiry.objections(cell) { position.apply(cell, :cross(objection.way)) }
@@ -98,4 +101,21 @@ pub fn deduce(edit position: Position) {
 
     if position.marks == inquiry.position.marks { return }
   }
+}
+
+// Circles and full numbers settle most arrows, and are far quicker to find than rooms.
+fn draw_plain_arrows(edit position: Position) -> Bool {
+  survey = Survey(position)
+  var has_drawn = false
+  for cell in 0..position.marks.size {
+    if not position.is_undecided(cell) { continue }
+    ways = Direction.all.filter(
+      way => position.choice(cell, way) is some(target) and survey.suitors[target].has(cell)
+    )
+    [way] = ways else continue
+    position.apply(cell, :back(way))
+    has_drawn = true
+  }
+
+  has_drawn
 }
