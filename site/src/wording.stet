@@ -1,0 +1,50 @@
+// Puts hints into words.
+import ./court { Court }
+import ./hints { Hint }
+import ./names { capitalized, name }
+import ./objections { Objection }
+import ./room { Room }
+
+pub fn headline(court: Court, hint: Hint) -> Text {
+  who = name(court, hint.cell)
+  whom = name(court, court.grid.neighbor(hint.cell, hint.way) else panic("a hint faces a wall"))
+  match hint.advice {
+    :wrong_arrow => "{who} doesn't back {whom}. That arrow is a mistake."
+    :wrong_cross => "Don't rule out {who} backing {whom}. That cross is a mistake."
+    :must_back if hint.objections.is_empty() =>
+      "{who} must back {whom}. Every other way is crossed out."
+    :must_back => "{who} must back {whom}."
+    :cannot_back => "{who} can't back {whom}."
+  }
+}
+
+pub fn explanation(court: Court, cell: Int, objection: Objection) -> Text {
+  who = name(court, cell)
+  whom = name(court, objection.target)
+  capitalized(match objection.reason {
+    :circle(_) => "{whom} already follows {who}, so it would close a circle."
+    :too_many(leader, _) if worn(court, leader) == 0 => "nobody backs someone who wears a 0."
+    :too_many(leader, total) => "{name(court, leader)} wears {worn(court, leader)}, but would end up with at least {total} followers."
+    :dead_end(1, _) => "no number beyond {whom} has space left for {who}."
+    :dead_end(party, _) =>
+      "{who} brings a party of {party}, and no number beyond {whom} has space for so many."
+    :no_room(room) => shortage(court, room)
+  })
+}
+
+fn shortage(court: Court, room: Room) -> Text {
+  needed = worn(court, room.leader).with_noun("follower", "followers")
+  ceiling = if room.most == 0 {
+    "nobody else can get in"
+  } else if room.most == room.members.size {
+    "only the {room.most.with_noun("lit courtier", "lit courtiers")} could be in that following"
+  } else {
+    "those who are lit, with the followers their numbers promise, come to only {room.most}"
+  }
+
+  "{name(court, room.leader)} needs {needed} and has no room to grow elsewhere: {ceiling}."
+}
+
+fn worn(court: Court, leader: Int) -> Int {
+  court.numbers[leader] else panic("a leader wears a number")
+}

@@ -1,0 +1,28 @@
+import ./grid { Direction }
+import ./objections { Inquiry }
+import ./sketches { sketch }
+
+fn why_not(rows: [Str], cell: Int, way: Direction) -> Text? {
+  position = sketch(rows)
+  objections = Inquiry(position).objections(cell)
+  explanation(position.court, cell, try objections.first_where(it => it.way == way))
+}
+
+test "plain reasons name the people and the numbers" {
+  expect why_not(["Q4 . <", ". > ^", "D1 . B1"], 1, :down)
+    == "Cecily already follows Giles, so it would close a circle."
+  expect why_not(["Q3 < 2", ". . .", "D0 . B3"], 2, :left)
+    == "The Queen wears 3, but would end up with at least 4 followers."
+  expect why_not(["Q3 < 2", ". . .", "D0 . B3"], 7, :left) == "Nobody backs someone who wears a 0."
+  expect why_not([". 3 . Q6", "1 . . .", ". . . .", "D4 . . B3"], 1, :left)
+    == "Winifred brings a party of 4, and no number beyond Jasper has space for so many."
+}
+
+test "a lack of room says how large the following could get" {
+  expect why_not(["Q2 . . .", "v . . .", ". . . .", "D5 . . B6"], 1, :right)
+    == "The Queen needs 2 followers and has no room to grow elsewhere: nobody else can get in."
+  expect why_not(["Q2 . . .", "0 . . .", ". . . .", "D5 . . B6"], 1, :right)
+    == "The Queen needs 2 followers and has no room to grow elsewhere: only the 1 lit courtier could be in that following."
+  expect why_not(["Q4 . . .", "2 . . .", ". . . .", "D4 . . B5"], 1, :right)
+    == "The Queen needs 4 followers and has no room to grow elsewhere: those who are lit, with the followers their numbers promise, come to only 3."
+}
