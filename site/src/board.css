@@ -1,0 +1,16 @@
+.frame {
+  padding: 7px;
+  border-radius: 14px;
+  background: linear-gradient(145deg, #f7dc8a, var(--old-gold) 45%, #e6b94d 70%, #8a5d12);
+  box-shadow: 0 18px 50px #0009;
+}
+
+svg { display: block; width: 100%; border-radius: 8px; user-select: none }
+
+.tile { --stone: #f8efdc; fill: var(--stone); transition: fill 0.35s; shape-rendering: crispEdges }
+.tile.shaded { --stone: #ecdec2 }
+.seat:not(.unsettled) .tile { fill: color-mix(in oklab, var(--robe) 30%, var(--stone)) }
+.shadow { fill: #33233a26 }
+
+.tally { fill: var(--ink); font: 700 12px var(--font-sans); text-anchor: end }
+.tally.wrong { fill: var(--alarm) }
