@@ -7,6 +7,8 @@ pub table Direction | rows: Int | columns: Int {
   left              | 0         | -1
 }
 
+pub fn Direction.opposite(self) -> Direction { Direction.all[(Int(self) + 2) % 4] }
+
 pub type Side = Int where 2 <= it <= 7
 
 pub data Grid { side: Side }

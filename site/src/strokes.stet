@@ -1,0 +1,115 @@
+// Turns the pointer's movements into marks. Nothing changes until a stroke is applied, so one
+// that's interrupted can simply be dropped.
+import ./court { Court }
+import ./grid { Direction, Grid }
+import ./position { Change, Position }
+
+pub type Tool = arrow | cross
+
+pub fn Tool.other(self) -> Tool {
+  if self == :arrow { :cross } else { :arrow }
+}
+
+fn Tool.mark(self, way: Direction) -> Change {
+  if self == :arrow { :back(way) } else { :cross(way) }
+}
+
+// Makes this tool's mark on one side of a courtier, or takes it away if it's there already.
+pub fn Tool.toggle(self, position: Position, cell: Int, way: Direction) -> Change {
+  mark = position.marks[cell]
+  is_there = if self == :arrow { mark.arrow == way } else { mark.crossed.has(way) }
+  if is_there { :unmark(way) } else { @mark(way) }
+}
+
+// These are distances from the middle of a cell, as a share of its width.
+const side_starts = 0.24
+const rim_starts = 0.42
+
+// A place on the floor. `side` is none in the middle of the cell.
+pub data Spot { cell: Int, side: Direction?, is_on_rim: Bool = false }
+
+// `x` and `y` run from 0 to 1 across the floor.
+pub fn spot_at(grid: Grid, x: F64, y: F64) -> Spot? {
+  (across, down) = (x * F64(grid.side), y * F64(grid.side))
+  cell = try grid.cell_at(try down.floor().to_int(), try across.floor().to_int())
+  (dx, dy) = (across - across.floor() - 0.5, down - down.floor() - 0.5)
+  distance = max(dx.abs(), dy.abs())
+  nearest = Direction.all.first_where(way => dx * F64(way.columns) + dy * F64(way.rows) >= distance)
+  Spot {
+    cell,
+    side: if distance > side_starts { nearest } else { none },
+    is_on_rim: distance > rim_starts,
+  }
+}
+
+pub type Stroke {
+  pub readonly pointer: Int,
+  tool: Tool,
+  path: List<Int>,
+  // Where the pointer is, for as long as it has stayed in its first cell.
+  tap: Spot?,
+}
+
+pub fn Stroke.new(pointer: Int, tool: Tool, spot: Spot) -> Stroke {
+  Stroke { pointer, tool, path: [spot.cell], tap: spot }
+}
+
+pub fn Stroke.move_to(edit self, court: Court, to: Spot?) {
+  spot = to else {
+    @tap = none
+    return
+  }
+
+  if @tap?.cell == spot.cell {
+    @tap = spot
+    return
+  }
+
+  // A hand that wobbles over the edge of a cell doesn't mean to enter it.
+  if spot.is_on_rim { return }
+  @tap = none
+  if @path.find(spot.cell) is some(index) {
+    @path.truncate(index + 1)
+  } else {
+    @run_to(court, spot.cell)
+  }
+}
+
+// A quick drag skips cells, so this fills in a straight line. It stops at a throne, and doesn't
+// guess at a diagonal.
+fn Stroke.run_to(edit self, court: Court, end: Int) {
+  grid = court.grid
+  var at = @path[@path.size - 1]
+  rows = (grid.row(end) - grid.row(at)).clamp(-1, 1)
+  columns = (grid.column(end) - grid.column(at)).clamp(-1, 1)
+  way = Direction.all.first_where(it => it.rows == rows and it.columns == columns) else return
+  while at != end and (@path.size == 1 or court.is_courtier(at)) {
+    at = grid.neighbor(at, way) else panic("the end is on the floor")
+    @path.push(at)
+  }
+}
+
+pub fn Stroke.apply_to(self, edit position: Position) {
+  if @tap is some(spot) { apply_tap(edit position, @tool, spot) }
+
+  // Dragging out of a throne recruits, so those arrows point back the way that they came.
+  path = if position.court.is_courtier(@path[0]) { @path } else { @path.reversed() }
+  for index in 1..path.size {
+    way = position.court.grid.direction_to(path[index - 1], path[index])
+      else panic("a path has no gaps")
+    position.apply(path[index - 1], @tool.mark(way))
+  }
+}
+
+fn apply_tap(edit position: Position, tool: Tool, spot: Spot) {
+  way = spot.side else return
+  neighbor = position.court.grid.neighbor(spot.cell, way) else return
+  change = tool.toggle(position, spot.cell, way)
+
+  // An arrow lies across two cells, and a tap on either half of it takes it away.
+  if change is :back(_) and position.backed_by(neighbor) == spot.cell {
+    position.apply(neighbor, :unmark(way.opposite()))
+  } else {
+    position.apply(spot.cell, change)
+  }
+}
