@@ -1,4 +1,6 @@
+import widgets/tooltips
 import ./board { Board }
+import ./toolbar { Toolbar }
 
 view Page() {
   <main class="dark">
@@ -6,5 +8,7 @@ view Page() {
       <h1>"Who Holds Up the Throne"</h1>
     </header>
     <div class="floor"><Board/></div>
+    <Toolbar/>
+    <tooltips.Tooltips/>
   </main>
 }

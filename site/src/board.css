@@ -5,7 +5,7 @@
   box-shadow: 0 18px 50px #0009;
 }
 
-svg { display: block; width: 100%; border-radius: 8px; user-select: none }
+svg { display: block; width: 100%; border-radius: 8px; user-select: none; touch-action: none; cursor: pointer }
 
 .tile { --stone: #f8efdc; fill: var(--stone); transition: fill 0.35s; shape-rendering: crispEdges }
 .tile.shaded { --stone: #ecdec2 }

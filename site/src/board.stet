@@ -1,26 +1,53 @@
 // The floor of the court, drawn in layers: tiles, people, and then the player's marks.
 import ./figures { Courtier, Monarch, Shield }
 import ./game
+import ./marks { At, Marks, Preview, cell_size }
 import ./seats { Seat }
+import ./strokes { Spot, Stroke, spot_at }
 
-const cell_size = 100
+const main_button = 0
+const right_button = 2
 
 pub view Board() {
+  var hovered: Spot? = none
+
+  fn press(event: PointerEvent) {
+    spot = spot_under(event) else return
+    if event.button != main_button and event.button != right_button { return }
+    tool = if event.button == right_button or event.shift { game.tool.other() } else { game.tool }
+    game.begin_stroke(Stroke(event.id, tool, spot))
+  }
+
+  fn move(event: PointerEvent) {
+    spot = spot_under(event)
+    if not event.touch { @hovered = spot }
+    game.continue_stroke(event.id, spot)
+  }
+
   width = game.grid.side * cell_size
 
   <div class="frame">
-    <svg id="board" viewBox="0 0 {width} {width}" role="group" aria-label="The court">
+    <svg
+      id="board"
+      viewBox="0 0 {width} {width}"
+      role="group"
+      aria-label="The court"
+      on.pointerdown={press(event)}
+      on.pointermove={move(event)}
+      on.pointerup={game.finish_stroke(event.id)}
+      on.pointercancel={game.drop_stroke()}
+      on.pointerleave={@hovered = none}
+      on.contextmenu={event.prevent_default()}
+    >
       for seat in game.seats { <At cell={seat.cell}><Person seat={seat}/></At> }
+      for seat in game.seats { <At cell={seat.cell}><Marks seat={seat}/></At> }
+      if @hovered is some(spot) and game.stroke is none { <Preview spot={spot}/> }
     </svg>
   </div>
 }
 
-// Moves the origin to the middle of a cell.
-view At(cell: Int, children: view()) {
-  x = game.grid.column(cell) * cell_size + cell_size / 2
-  y = game.grid.row(cell) * cell_size + cell_size / 2
-
-  <g transform="translate({x} {y})">children()</g>
+fn spot_under(event: PointerEvent) -> Spot? {
+  spot_at(game.grid, event.x / event.width, event.y / event.height)
 }
 
 view Person(seat: Seat) {

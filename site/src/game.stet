@@ -1,9 +1,60 @@
 // The court that's being played, and the moves that change it.
+import extra/undo { History }
 import ./position { Position }
 import ./puzzles { Puzzle }
 import ./seats { seats_of }
+import ./strokes { Spot, Stroke, Tool }
+import ./verdict
 
 pub var position = Position(Puzzle(:manor, 1).answer.court)
+pub var history = History<Position>.new()
+pub var tool = Tool.arrow
+pub var stroke: Stroke? = none
 
-pub live grid = @position.court.grid
-pub live seats = seats_of(@position)
+pub live court = @position.court
+pub live grid = @court.grid
+pub live is_solved = verdict.is_solved(@position)
+
+// The page shows a drag's marks, and judges them, before the pointer is let go.
+pub live shown = if @stroke is some(it) and it.is_drag() {
+  it.applied_to(@position)
+} else {
+  @position
+}
+
+pub live seats = seats_of(@shown)
+
+// Every move comes through here, and is one step for Undo.
+fn move_to(take next: Position) {
+  if next == @position { return }
+  @history.record(@position)
+  @position = next
+}
+
+pub fn undo() { @history.undo(edit @position) }
+
+pub fn redo() { @history.redo(edit @position) }
+
+pub fn start_over() { move_to(Position(@court)) }
+
+pub fn choose_tool(chosen: Tool) { @tool = chosen }
+
+pub fn begin_stroke(take begun: Stroke) {
+  if not @is_solved { @stroke = begun }
+}
+
+pub fn continue_stroke(pointer: Int, spot: Spot?) {
+  var moved = @stroke else return
+  if moved.pointer != pointer { return }
+  moved.move_to(@court, spot)
+  @stroke = moved
+}
+
+pub fn finish_stroke(pointer: Int) {
+  finished = @stroke else return
+  if finished.pointer != pointer { return }
+  move_to(finished.applied_to(@position))
+  @stroke = none
+}
+
+pub fn drop_stroke() { @stroke = none }

@@ -54,6 +54,8 @@ pub fn Stroke.new(pointer: Int, tool: Tool, spot: Spot) -> Stroke {
   Stroke { pointer, tool, path: [spot.cell], tap: spot }
 }
 
+pub fn Stroke.is_drag(self) -> Bool { @tap is none }
+
 pub fn Stroke.move_to(edit self, court: Court, to: Spot?) {
   spot = to else {
     @tap = none
@@ -89,7 +91,7 @@ fn Stroke.run_to(edit self, court: Court, end: Int) {
   }
 }
 
-pub fn Stroke.apply_to(self, edit position: Position) {
+pub fn Stroke.applied_to(self, take position: Position) -> Position {
   if @tap is some(spot) { apply_tap(edit position, @tool, spot) }
 
   // Dragging out of a throne recruits, so those arrows point back the way that they came.
@@ -99,6 +101,8 @@ pub fn Stroke.apply_to(self, edit position: Position) {
       else panic("a path has no gaps")
     position.apply(path[index - 1], @tool.mark(way))
   }
+
+  position
 }
 
 fn apply_tap(edit position: Position, tool: Tool, spot: Spot) {

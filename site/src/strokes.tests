@@ -2,11 +2,10 @@ import ./sketches { sketch }
 
 // The position after a drag through the middles of these cells.
 fn dragged(cells: [Int]) -> Position {
-  var position = sketch(["Q . .", ". . .", "D . B"])
+  position = sketch(["Q . .", ". . .", "D . B"])
   var stroke = Stroke(0, :arrow, Spot { cell: cells[0], side: none })
   for cell in cells { stroke.move_to(position.court, Spot { cell, side: none }) }
-  stroke.apply_to(edit position)
-  position
+  stroke.applied_to(position)
 }
 
 test "a quick drag fills in a straight line, and ends at a throne" {

@@ -1,0 +1,90 @@
+import test_tabs { css, open_blank_tab, open_tab }
+import ./playing { arrows, begin_drag, cells_with, click_beside, crosses, drag, point }
+
+with test_tabs
+
+test "one drag draws a whole chain, and is one step to undo" {
+  tab = open_tab("/")
+  drag(tab, [2, 0, 8])
+  expect arrows(tab) == "0v 1< 2< 4v"
+  expect cells_with(tab, ".seat.duke@") == [0, 1, 2, 4, 8]
+  tab.click("Undo")
+  expect arrows(tab) == "" and tab.is_disabled("Undo")
+  tab.click("Redo")
+  tab.click("Start over")
+  expect arrows(tab) == ""
+  tab.click("Undo")
+  expect arrows(tab) == "0v 1< 2< 4v"
+}
+
+test "a click beside a courtier draws an arrow, and a click on either end takes it away" {
+  tab = open_tab("/")
+  click_beside(tab, 1)
+  expect tab.is_disabled("Undo")
+  click_beside(tab, 1, dx: 0.4)
+  click_beside(tab, 7, dy: -0.4)
+  expect arrows(tab) == "1> 7^"
+  click_beside(tab, 1, dx: 0.4)
+  click_beside(tab, 3, dy: 0.4)
+  expect arrows(tab) == ""
+}
+
+test "crosses are drawn with their own tool, with Shift or with the right button" {
+  tab = open_tab("/")
+  tab.key_down("shift")
+  click_beside(tab, 1, dy: 0.4)
+  tab.key_up("shift")
+  tab.click("Cross out")
+  drag(tab, [7, 6])
+  expect crosses(tab) == "1v 7<" and arrows(tab) == ""
+  click_beside(tab, 1, dy: 0.4)
+  expect crosses(tab) == "7<"
+  tab.click("Back")
+  point(tab, 12, dx: 0.4)
+  tab.right_click(css("#board"))
+  expect crosses(tab) == "7< 12>" and arrows(tab) == ""
+}
+
+test "a circle is highlighted before the drag that closes it has ended" {
+  tab = open_tab("/")
+  drag(tab, [1, 3, 7, 6])
+  expect cells_with(tab, ".seat.circling@") == []
+  begin_drag(tab, [6, 2])
+  expect cells_with(tab, ".seat.circling@") == [2, 3, 6, 7]
+}
+
+test "a shield is only called too small once the last way in is crossed out" {
+  tab = open_tab("/")
+  drag(tab, [1, 0, 8])
+  drag(tab, [5, 9])
+  expect tab.texts(css(".tally")) == ["1/2", "2/3", "3/5"]
+  expect cells_with(tab, "@ .too_small") == []
+  expect cells_with(tab, "@ .met") == [5, 6, 9]
+  tab.click("Cross out")
+  drag(tab, [2, 1])
+  expect cells_with(tab, "@ .too_small") == [0, 4]
+}
+
+test "a following that passes its number is flagged" {
+  tab = open_tab("/")
+  drag(tab, [3, 0])
+  expect cells_with(tab, "@ .too_large") == [0]
+  expect tab.attribute(css(".seat[data-cell='0']"), "aria-label")
+    == "Odo has too many followers: 3, not 2."
+}
+
+test "a second finger abandons the first one's drag" {
+  tab = open_blank_tab()
+  tab.add_touch_screen()
+  tab.visit("/")
+  board = css("#board")
+  tab.finger_down(board, 50.0, 50.0)
+  tab.finger_move(board, 50.0, 150.0)
+  expect arrows(tab) == "0v"
+  tab.finger_down(board, 350.0, 50.0, finger: 2)
+  tab.finger_move(board, 50.0, 250.0)
+  tab.finger_up()
+  tab.finger_move(board, 350.0, 150.0, finger: 2)
+  tab.finger_up(finger: 2)
+  expect arrows(tab) == "3v"
+}

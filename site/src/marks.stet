@@ -1,0 +1,70 @@
+// Draws arrows and crosses on the floor.
+import ./game
+import ./grid { Direction }
+import ./seats { Seat }
+import ./strokes { Spot }
+
+pub const cell_size = 100
+
+// Moves the origin to the middle of a cell.
+pub view At(cell: Int, children: view()) {
+  x = game.grid.column(cell) * cell_size + cell_size / 2
+  y = game.grid.row(cell) * cell_size + cell_size / 2
+
+  <g transform="translate({x} {y})">children()</g>
+}
+
+pub view Marks(seat: Seat) {
+  <g class="marks {seat.colors()}" data-cell={seat.cell}>
+    for way in seat.mark.crossed { <Cross cell={seat.cell} way={way}/> }
+    if seat.mark.arrow is some(way) {
+      <Arrow cell={seat.cell} way={way} followers={seat.followers}/>
+    }
+  </g>
+}
+
+// A faint copy of the mark that a click would make.
+pub view Preview(spot: Spot) {
+  way = spot.side else return
+
+  if game.shown.choice(spot.cell, way) is none or is_backed_from(spot.cell, way) { return }
+
+  <At cell={spot.cell}>
+    <g class="preview">
+      match game.tool {
+        :arrow => <Arrow cell={spot.cell} way={way}/>
+        :cross => <Cross cell={spot.cell} way={way}/>
+      }
+    </g>
+  </At>
+}
+
+// An arrow widens with the support that it carries, as a river does.
+pub view Arrow(cell: Int, way: Direction, followers: Int = 0) {
+  shaft = 2.5 + F64(followers).sqrt() * 1.3
+  head = shaft + 7.0
+
+  <path
+    class="arrow"
+    transform={placement(cell, way)}
+    d="M{-shaft} -35V-52H{-head}L0 -67L{head} -52H{shaft}V-35Z"
+  />
+}
+
+pub view Cross(cell: Int, way: Direction) {
+  <path
+    class="cross"
+    transform={placement(cell, way)}
+    d="M0-44l4-4 3 3-4 4 4 4-3 3-4-4-4 4-3-3 4-4-4-4 3-3Z"
+  />
+}
+
+// Marks are drawn on the top side and turned. They step aside for an arrow that comes the other
+// way.
+fn placement(cell: Int, way: Direction) -> Text {
+  "rotate({Int(way) * 90}) translate({if is_backed_from(cell, way) { 19 } else { 0 }} 0)"
+}
+
+fn is_backed_from(cell: Int, way: Direction) -> Bool {
+  game.grid.neighbor(cell, way) is some(neighbor) and game.shown.backed_by(neighbor) == cell
+}

@@ -1,0 +1,57 @@
+// Helpers for the page tests. Most of those play the first court, whose cells and answer are:
+//
+//    0 Odo 2 v     1 Maud <       2 Piers <     3 Edith v
+//    4 Hugh 3 v    5 Sybil 0 v    6 Giles 0 >   7 Isolde v
+//    8 Duke 5      9 Cecily 1 >  10 Bishop 2   11 Joan v
+//   12 Wat ^      13 Queen 6     14 Drogo <    15 Hilda 4 <
+import test_tabs { BrowserTab, css }
+
+// Moves the pointer to a cell of the first court. The offsets are shares of a cell's width.
+pub fn point(tab: BrowserTab, cell: Int, dx: F64 = 0.0, dy: F64 = 0.0) {
+  tab.point_at(
+    css("#board"),
+    (F64(cell % 4) + 0.5 + dx) * 100.0,
+    (F64(cell / 4) + 0.5 + dy) * 100.0,
+  )
+}
+
+pub fn begin_drag(tab: BrowserTab, cells: [Int]) {
+  point(tab, cells[0])
+  tab.pointer_down()
+  for cell in cells[1..] { point(tab, cell) }
+}
+
+pub fn drag(tab: BrowserTab, cells: [Int]) {
+  begin_drag(tab, cells)
+  tab.pointer_up()
+}
+
+pub fn click_beside(tab: BrowserTab, cell: Int, dx: F64 = 0.0, dy: F64 = 0.0) {
+  point(tab, cell, dx, dy)
+  tab.pointer_down()
+  tab.pointer_up()
+}
+
+// The cells that have an element which matches, where "@" in the selector stands for the cell.
+pub fn cells_with(tab: BrowserTab, selector: Str) -> List<Int> {
+  List
+    .filled_by(16, cell => cell)
+    .filter(cell => tab.count(css(selector.replace("@", "[data-cell='{cell}']"))) > 0)
+}
+
+// Reads the arrows back from how they're turned in the drawing, as in "0v 1<".
+pub fn arrows(tab: BrowserTab) -> Text { drawn(tab, "arrow") }
+
+pub fn crosses(tab: BrowserTab) -> Text { drawn(tab, "cross") }
+
+fn drawn(tab: BrowserTab, kind: Str) -> Text {
+  var found = List<Text>()
+  for cell in cells_with(tab, ".marks@ .{kind}") {
+    for turns, sign in ["^", ">", "v", "<"] {
+      mark = css(".marks[data-cell='{cell}'] .{kind}[transform^='rotate({turns * 90})']")
+      if tab.count(mark) > 0 { found.push("{cell}{sign}") }
+    }
+  }
+
+  found.join(" ")
+}

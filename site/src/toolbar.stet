@@ -1,0 +1,28 @@
+import icons { Icon }
+import ./game
+
+pub view Toolbar() {
+  <div class="toolbar">
+    <div class="segmented" role="group" aria-label="What to draw">
+      <button aria-pressed={game.tool == :arrow} on.click={game.choose_tool(:arrow)}>
+        <Icon name={icons.arrow_big_right}/>"Back"
+      </button>
+      <button aria-pressed={game.tool == :cross} on.click={game.choose_tool(:cross)}>
+        <Icon name={icons.x}/>"Cross out"
+      </button>
+    </div>
+    <IconButton label="Undo" disabled={not game.history.can_undo()} on.click={game.undo()}>
+      <Icon name={icons.undo_2}/>
+    </IconButton>
+    <IconButton label="Redo" disabled={not game.history.can_redo()} on.click={game.redo()}>
+      <Icon name={icons.redo_2}/>
+    </IconButton>
+    <IconButton label="Start over" disabled={game.position.is_blank()} on.click={game.start_over()}>
+      <Icon name={icons.eraser}/>
+    </IconButton>
+  </div>
+}
+
+pub view IconButton(label: Str, children: view(), ...button) {
+  <button class="ghost icon" aria-label={label} data-tip={label} ...>children()</button>
+}
