@@ -1,5 +1,6 @@
 import widgets/tooltips
 import ./board { Board }
+import ./hall { Hall }
 import ./toolbar { Toolbar }
 
 view Page() {
@@ -7,8 +8,8 @@ view Page() {
     <header>
       <h1>"Who Holds Up the Throne"</h1>
     </header>
-    <div class="floor"><Board/></div>
-    <Toolbar/>
+    <div class="floor"><Board/><Toolbar/></div>
+    <div class="thrones"><Hall/></div>
     <tooltips.Tooltips/>
   </main>
 }

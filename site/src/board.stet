@@ -57,7 +57,7 @@ view Person(seat: Seat) {
     <rect class="tile" class.shaded={is_dark} x="-50" y="-50" width="100" height="100"/>
     <ellipse class="shadow" cy="33" rx="26" ry="6"/>
     if seat.rival is some(rival) {
-      <Monarch rival={rival}/>
+      <Monarch rival={rival} is_pleased={seat.standing == :met}/>
     } else {
       <Courtier role={seat.role} gaze={seat.mark.arrow}/>
     }

@@ -9,24 +9,29 @@ const hairs: [Literal] = [
   "#4a2c1c", "#b5541f", "#2a2026", "#d9a441", "#7a4a26", "#d8d2cc", "#3b2a22",
 ]
 
-pub view Courtier(role: Int, gaze: Direction? = none) {
+pub view Courtier(role: Int, gaze: Direction? = none, is_lifting: Bool = false) {
+  skin = skins[role % skins.size]
   hair = hairs[role % hairs.size]
 
   <g class="figure">
+    if is_lifting {
+      <path class="robe" d="M-16 14Q-34 2-27-32H-20Q-22-6-9 0ZM16 14Q34 2 27-32H20Q22-6 9 0Z"/>
+      for x in [-23, 23] { <circle cx={x} cy="-34" r="4.5" fill={skin}/> }
+    }
     if role % 6 == 4 { <path fill={hair} d="M-15 3Q-19-28 0-28T15 3Z"/> }
     <path class="robe" d="M-22 31C-23 10-15-3 0-3S23 10 22 31Q0 36-22 31Z"/>
     <path class="linen" d="M-10-1Q0 14 10-1Z"/>
-    <Face skin={skins[role % skins.size]} gaze={gaze}/>
+    <Face skin={skin} gaze={gaze} is_smiling={gaze is not none}/>
     <Headwear style={role % 6} hair={hair}/>
   </g>
 }
 
-view Face(skin: Literal, gaze: Direction?) {
+view Face(skin: Literal, gaze: Direction?, is_smiling: Bool) {
   <circle cy="-13" r="12.5" fill={skin}/>
   <g class="features" style.translate="{(gaze?.columns else 0) * 4}px {(gaze?.rows else 0) * 2}px">
     <circle cx="-4" cy="-12" r="1.6"/>
     <circle cx="4" cy="-12" r="1.6"/>
-    <path class="mouth" d={if gaze is none { "M-2-6.5H2" } else { "M-3-7.5Q0-4.5 3-7.5" }}/>
+    <path class="mouth" d={if is_smiling { "M-3-7.5Q0-4.5 3-7.5" } else { "M-2-6.5H2" }}/>
   </g>
 }
 
@@ -57,7 +62,7 @@ view Headwear(style: Int, hair: Literal) {
   }
 }
 
-pub view Monarch(rival: Rival) {
+pub view Monarch(rival: Rival, is_pleased: Bool) {
   <g class="figure">
     <path class="gilt" d="M-27 36V-24L-31-36-19-31Q0-50 19-31L31-36 27-24V36Z"/>
     <path class="trim" d="M-21 20V-23Q0-43 21-23V20Z"/>
@@ -65,7 +70,7 @@ pub view Monarch(rival: Rival) {
     <path class="robe" d="M-22 36C-24 10-15-3 0-3S24 10 22 36Z"/>
     if rival == :queen { <path fill="#b5541f" d="M-16 3Q-19-27 0-27T16 3Z"/> }
     <path class="linen" d="M-17 5Q0-11 17 5 0 13-17 5Z"/>
-    <Face skin={skins[Int(rival) * 3 % skins.size]} gaze={none}/>
+    <Face skin={skins[Int(rival) * 3 % skins.size]} gaze={none} is_smiling={is_pleased}/>
     match rival {
       :queen => <path class="gilt" d="M-12-19-15-34-7-27 0-37 7-27 15-34 12-19Z"/>
       :duke => {

@@ -1,0 +1,96 @@
+// The three thrones, each held aloft by the courtiers whose support reaches it.
+import ./court { Rival }
+import ./figures { Courtier, Monarch }
+import ./game
+import ./seats { Seat }
+import ./verdict { support, unsettled }
+
+const floor_y = 292
+const highest_rise = 195.0
+const bearer_height = 40.0
+const lane_width = 23.0
+
+// How much a throne rises for each supporter. It's the same for all three, and keeps them in view.
+live step = {
+  counts = Rival.all.map(rival => max(support(game.shown, rival), claimed_by(rival)))
+  tallest = counts.max() else panic("there are three rivals")
+  min((highest_rise - bearer_height) / F64(tallest - 1), bearer_height - 3.0)
+}
+
+fn seat_of(rival: Rival) -> Seat { game.seats[game.court.throne(rival)] }
+
+fn claimed_by(rival: Rival) -> Int { seat_of(rival).number else panic("a throne wears a number") }
+
+fn rise(supporters: Int) -> F64 {
+  if supporters == 0 { 0.0 } else { bearer_height + F64(supporters - 1) * @step }
+}
+
+pub view Hall() {
+  <section class="hall" aria-label="The thrones">
+    <svg viewBox="0 0 420 300" aria-hidden="true">
+      for rival in Rival.all { <Tower rival={rival}/> }
+      <rect class="ground" y={floor_y} width="420" height="8"/>
+    </svg>
+    <ul class="plaques">
+      for rival in Rival.all { <Plaque rival={rival}/> }
+    </ul>
+    <Ledger/>
+  </section>
+}
+
+view Tower(rival: Rival) {
+  // The humblest stand at the bottom.
+  bearers = game.seats.filter(seat => seat.allegiance == rival).sorted_by(seat => seat.followers)
+  lanes = (bearer_height / @step).round().to_int_clamped(1, 4)
+  is_met = seat_of(rival).standing == :met
+
+  <g
+    class="tower {rival.name}"
+    class.met={is_met}
+    transform="translate({70 + Int(rival) * 140} {floor_y})"
+  >
+    <path class="window" d="M-56 0V-215Q-56-262 0-286 56-262 56-215V0Z"/>
+    <path class="goal" d="M-56 {-rise(claimed_by(rival)) - 3.0}H56"/>
+    for place in 1..min(lanes, bearers.size) {
+      height = F64(place) * @step
+      <rect class="stool" x={lane_x(place, lanes) - 11.0} y={-height} width="22" height={height}/>
+    }
+    for place, seat in bearers {
+      <g class="bearer" style.translate="{lane_x(place, lanes)}px {-F64(place) * @step}px">
+        <g transform="scale(0.56) translate(0 -34)">
+          <Courtier role={seat.role} gaze={:up} is_lifting/>
+        </g>
+      </g>
+    }
+    <g class="throne" style.translate="0px {-rise(support(game.shown, rival))}px">
+      <g transform="scale(0.85) translate(0 -45)"><Monarch rival={rival} is_pleased={is_met}/></g>
+      <rect class="litter" x="-50" y="-6" width="100" height="6" rx="3"/>
+    </g>
+  </g>
+}
+
+fn lane_x(place: Int, lanes: Int) -> F64 {
+  (F64(place % lanes) - F64(lanes - 1) / 2.0) * lane_width
+}
+
+view Plaque(rival: Rival) {
+  seat = seat_of(rival)
+
+  <li class={rival.name}>
+    <span class="name">{seat.name}</span>
+    <span class="count">
+      "{support(game.shown, rival)} of {claimed_by(rival)}"
+      if seat.standing == :too_large { <em>" too many"</em> }
+      if seat.standing == :too_small { <em>" too few"</em> }
+    </span>
+  </li>
+}
+
+view Ledger() {
+  <p class="ledger">
+    for rival in Rival.all {
+      <b class={rival.name}>"{support(game.shown, rival)}"</b> " + "
+    }
+    <b>"{unsettled(game.shown)}"</b> " unsettled = {game.court.courtier_count()} courtiers"
+  </p>
+}
