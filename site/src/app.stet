@@ -1,5 +1,6 @@
 import widgets/tooltips
 import ./board { Board }
+import ./counsel { Counsel }
 import ./hall { Hall }
 import ./toolbar { Toolbar }
 
@@ -9,6 +10,7 @@ view Page() {
       <h1>"Who Holds Up the Throne"</h1>
     </header>
     <div class="floor"><Board/><Toolbar/></div>
+    <div class="advice"><Counsel/></div>
     <div class="thrones"><Hall/></div>
     <tooltips.Tooltips/>
   </main>

@@ -12,5 +12,5 @@ svg { display: block; width: 100%; border-radius: 8px; user-select: none; touch-
 .seat:not(.unsettled) .tile { fill: color-mix(in oklab, var(--robe) 30%, var(--stone)) }
 .shadow { fill: #33233a26 }
 
-.tally { fill: var(--ink); font: 700 12px var(--font-sans); text-anchor: end }
+.tally { fill: var(--ink); font: 700 calc(6px + var(--side) * 1.4px) var(--font-sans); text-anchor: end }
 .tally.wrong { fill: var(--alarm) }

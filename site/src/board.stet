@@ -3,6 +3,7 @@ import ./figures { Courtier, Monarch, Shield }
 import ./game
 import ./marks { At, Marks, Preview, cell_size }
 import ./seats { Seat }
+import ./spotlight { Spotlight }
 import ./strokes { Spot, Stroke, spot_at }
 
 const main_button = 0
@@ -30,6 +31,7 @@ pub view Board() {
     <svg
       id="board"
       viewBox="0 0 {width} {width}"
+      style.--side={game.grid.side}
       role="group"
       aria-label="The court"
       on.pointerdown={press(event)}
@@ -41,6 +43,7 @@ pub view Board() {
     >
       for seat in game.seats { <At cell={seat.cell}><Person seat={seat}/></At> }
       for seat in game.seats { <At cell={seat.cell}><Marks seat={seat}/></At> }
+      if game.hint is some(hint) { <Spotlight hint={hint}/> }
       if @hovered is some(spot) and game.stroke is none { <Preview spot={spot}/> }
     </svg>
   </div>

@@ -39,7 +39,7 @@ test "crosses are drawn with their own tool, with Shift or with the right button
   expect crosses(tab) == "1v 7<" and arrows(tab) == ""
   click_beside(tab, 1, dy: 0.4)
   expect crosses(tab) == "7<"
-  tab.click("Back")
+  tab.click("Arrow")
   point(tab, 12, dx: 0.4)
   tab.right_click(css("#board"))
   expect crosses(tab) == "7< 12>" and arrows(tab) == ""

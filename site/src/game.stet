@@ -1,12 +1,16 @@
 // The court that's being played, and the moves that change it.
 import extra/undo { History }
-import ./position { Position }
+import ./chains { follows }
+import ./hints { next_hint }
+import ./position { Change, Position }
 import ./puzzles { Puzzle }
 import ./seats { seats_of }
 import ./strokes { Spot, Stroke, Tool }
 import ./verdict
 
-pub var position = Position(Puzzle(:manor, 1).answer.court)
+live answer = Puzzle(:manor, 1).answer
+
+pub var position = Position(@answer.court)
 pub var history = History<Position>.new()
 pub var tool = Tool.arrow
 pub var stroke: Stroke? = none
@@ -24,11 +28,42 @@ pub live shown = if @stroke is some(it) and it.is_drag() {
 
 pub live seats = seats_of(@shown)
 
+pub fn followers_of(leader: Int) -> List<Int> {
+  backs = @shown.backs()
+  @grid.cells().filter(cell => follows(backs, cell, leader))
+}
+
+// A hint is about one position, and goes away as soon as another is shown.
+var hint_asked_at: Position? = none
+pub var chosen_objection = 0
+pub live hint = if @hint_asked_at == @shown { next_hint(@shown, @answer) } else { none }
+
+pub fn ask_for_hint() {
+  @hint_asked_at = @position
+  @chosen_objection = 0
+}
+
+pub fn choose_objection(index: Int) { @chosen_objection = index }
+
+pub fn dismiss_hint() { @hint_asked_at = none }
+
+pub fn follow_hint() {
+  if @hint is some(it) { mark(it.cell, it.change()) }
+}
+
+pub fn mark(cell: Int, change: Change) {
+  if @is_solved { return }
+  var next = @position
+  next.apply(cell, change)
+  move_to(next)
+}
+
 // Every move comes through here, and is one step for Undo.
 fn move_to(take next: Position) {
   if next == @position { return }
   @history.record(@position)
   @position = next
+  dismiss_hint()
 }
 
 pub fn undo() { @history.undo(edit @position) }

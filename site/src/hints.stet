@@ -1,11 +1,15 @@
 // Picks the next thing to tell a player who is stuck.
-import ./grid { Direction }
+import ./grid { Direction, Grid }
 import ./objections { Inquiry, Objection, Reason }
 import ./position { Change, Position }
 
 pub type Advice = wrong_arrow | wrong_cross | must_back | cannot_back
 
 pub data Hint { advice: Advice, cell: Int, way: Direction, objections: List<Objection> = [] }
+
+pub fn Hint.target(self, grid: Grid) -> Int {
+  grid.neighbor(@cell, @way) else panic("no hint faces a wall")
+}
 
 pub fn Hint.change(self) -> Change {
   match @advice {

@@ -55,3 +55,11 @@ fn drawn(tab: BrowserTab, kind: Str) -> Text {
 
   found.join(" ")
 }
+
+pub fn solve_first_court(tab: BrowserTab) {
+  drag(tab, [2, 0, 8])
+  drag(tab, [12, 8])
+  drag(tab, [5, 9, 10])
+  drag(tab, [6, 7])
+  drag(tab, [3, 15, 13])
+}

@@ -13,6 +13,8 @@ pub data Seat {
   rival: Rival?,
   allegiance: Rival?,
   is_circling: Bool,
+  // Every neighbor has been crossed out.
+  is_stranded: Bool,
   mark: Mark,
   number: Int?,
   followers: Int,
@@ -30,6 +32,7 @@ pub fn seats_of(position: Position) -> List<Seat> {
     rival: court.rival_at(cell),
     allegiance: allegiance(position, cell),
     is_circling: circle.has(cell),
+    is_stranded: position.is_undecided(cell) and position.choices(cell).is_empty(),
     mark: position.marks[cell],
     number: court.numbers[cell],
     followers: following(backs, cell),

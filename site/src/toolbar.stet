@@ -5,7 +5,7 @@ pub view Toolbar() {
   <div class="toolbar">
     <div class="segmented" role="group" aria-label="What to draw">
       <button aria-pressed={game.tool == :arrow} on.click={game.choose_tool(:arrow)}>
-        <Icon name={icons.arrow_big_right}/>"Back"
+        <Icon name={icons.arrow_big_right}/>"Arrow"
       </button>
       <button aria-pressed={game.tool == :cross} on.click={game.choose_tool(:cross)}>
         <Icon name={icons.x}/>"Cross out"
@@ -20,6 +20,9 @@ pub view Toolbar() {
     <IconButton label="Start over" disabled={game.position.is_blank()} on.click={game.start_over()}>
       <Icon name={icons.eraser}/>
     </IconButton>
+    <button class="hint" disabled={game.is_solved} on.click={game.ask_for_hint()}>
+      <Icon name={icons.lightbulb}/>"Hint"
+    </button>
   </div>
 }
 

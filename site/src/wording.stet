@@ -7,7 +7,7 @@ import ./room { Room }
 
 pub fn headline(court: Court, hint: Hint) -> Text {
   who = name(court, hint.cell)
-  whom = name(court, court.grid.neighbor(hint.cell, hint.way) else panic("a hint faces a wall"))
+  whom = name(court, hint.target(court.grid))
   match hint.advice {
     :wrong_arrow => "{who} doesn't back {whom}. That arrow is a mistake."
     :wrong_cross => "Don't rule out {who} backing {whom}. That cross is a mistake."
@@ -35,14 +35,16 @@ pub fn explanation(court: Court, cell: Int, objection: Objection) -> Text {
 fn shortage(court: Court, room: Room) -> Text {
   needed = worn(court, room.leader).with_noun("follower", "followers")
   ceiling = if room.most == 0 {
-    "nobody else can get in"
+    "Nobody else could get in."
+  } else if room.most == 1 {
+    "That would leave only the starred courtier."
   } else if room.most == room.members.size {
-    "only the {room.most.with_noun("lit courtier", "lit courtiers")} could be in that following"
+    "That would leave only the {room.most} starred courtiers."
   } else {
-    "those who are lit, with the followers their numbers promise, come to only {room.most}"
+    "That would leave only {room.most}: whoever is starred, plus the numbers they wear."
   }
 
-  "{name(court, room.leader)} needs {needed} and has no room to grow elsewhere: {ceiling}."
+  "{name(court, room.leader)} needs {needed} and has no room to grow elsewhere. {ceiling}"
 }
 
 fn worn(court: Court, leader: Int) -> Int {

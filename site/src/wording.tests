@@ -20,9 +20,11 @@ test "plain reasons name the people and the numbers" {
 
 test "a lack of room says how large the following could get" {
   expect why_not(["Q2 . . .", "v . . .", ". . . .", "D5 . . B6"], 1, :right)
-    == "The Queen needs 2 followers and has no room to grow elsewhere: nobody else can get in."
+    == "The Queen needs 2 followers and has no room to grow elsewhere. Nobody else could get in."
   expect why_not(["Q2 . . .", "0 . . .", ". . . .", "D5 . . B6"], 1, :right)
-    == "The Queen needs 2 followers and has no room to grow elsewhere: only the 1 lit courtier could be in that following."
+    == "The Queen needs 2 followers and has no room to grow elsewhere. That would leave only the starred courtier."
   expect why_not(["Q4 . . .", "2 . . .", ". . . .", "D4 . . B5"], 1, :right)
-    == "The Queen needs 4 followers and has no room to grow elsewhere: those who are lit, with the followers their numbers promise, come to only 3."
+    == "The Queen needs 4 followers and has no room to grow elsewhere. That would leave only 3: whoever is starred, plus the numbers they wear."
+  expect why_not(["Q3 . . .", ". > . .", ". > . .", "D4 . . B6"], 1, :right)
+    == "The Queen needs 3 followers and has no room to grow elsewhere. That would leave only the 2 starred courtiers."
 }

@@ -1,0 +1,68 @@
+// The panel that talks to the player.
+import ./game
+import ./herald { proclamation, troubles }
+import ./hints { Hint }
+import ./names { name }
+import ./wording { explanation, headline }
+
+pub view Counsel() {
+  problems = troubles(game.seats)
+
+  <section id="counsel" aria-label="Counsel" aria-live="polite" class.solved={game.is_solved}>
+    if game.is_solved {
+      <Victory/>
+    } else if game.hint is some(hint) {
+      <Advice hint={hint}/>
+    } else if problems.is_empty() {
+      <Rules/>
+    } else {
+      <h2 class="trouble">"Trouble at court"</h2>
+      <ul class="troubles">
+        for problem in problems { <li>{problem}</li> }
+      </ul>
+    }
+  </section>
+}
+
+view Rules() {
+  <h2>"Who backs whom?"</h2>
+  <ul>
+    <li>
+      <b>"Every courtier backs one neighbor."</b> " Drag from one to the next to draw an arrow."
+    </li>
+    <li>
+      <b>"A number is a whole following:"</b>
+      " everyone whose arrows lead to that person, however many steps it takes."
+    </li>
+    <li><b>"Every chain ends at a throne."</b></li>
+  </ul>
+}
+
+view Advice(hint: Hint) {
+  <h2>{headline(game.court, hint)}</h2>
+  for index, objection in hint.objections key index {
+    <button
+      class="plain objection"
+      aria-pressed={index == game.chosen_objection}
+      on.click={game.choose_objection(index)}
+    >
+      if hint.advice == :must_back { <b>"Why not {name(game.court, objection.target)}? "</b> }
+      {explanation(game.court, hint.cell, objection)}
+    </button>
+  }
+  <div class="row">
+    <button class="primary" on.click={game.follow_hint()}>
+      match hint.advice {
+        :wrong_arrow | :wrong_cross => "Rub it out"
+        :must_back => "Draw the arrow"
+        :cannot_back => "Draw the cross"
+      }
+    </button>
+    <button class="ghost" on.click={game.dismiss_hint()}>"Dismiss"</button>
+  </div>
+}
+
+view Victory() {
+  <h2>"The court is settled!"</h2>
+  <p>{proclamation(game.seats)}</p>
+}

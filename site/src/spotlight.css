@@ -1,0 +1,20 @@
+.veil { fill: var(--night); opacity: 0.55; shape-rendering: crispEdges }
+.star { fill: var(--gold); stroke: var(--ink); stroke-width: 1.4; stroke-linejoin: round }
+.subject { fill: none; stroke: #e09a00; stroke-width: 5 }
+.proposal { --house: #c98400 }
+.proposal.wrong_arrow { --house: var(--alarm) }
+
+.name-tag {
+  fill: white;
+  stroke: var(--ink);
+  stroke-width: 5;
+  stroke-linejoin: round;
+  paint-order: stroke;
+  font: 700 calc(7px + var(--side) * 1.4px) var(--font-sans);
+}
+
+@media (prefers-reduced-motion: no-preference) {
+  .proposal { animation: beckon 0.7s infinite alternate }
+}
+
+@keyframes beckon { to { opacity: 0.45 } }
