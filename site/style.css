@@ -1,6 +1,6 @@
 @import "stet/look";
 
-@palette { color: #f0c24f; gray: warm }
+@palette { color: #7a55d6 }
 
 :root {
   --font-heading: "Iowan Old Style", "Palatino Linotype", Palatino, Georgia, serif;
@@ -26,3 +26,6 @@ body {
   min-height: 100dvh;
   background: radial-gradient(ellipse at 50% 0, #35244f, var(--night) 75%);
 }
+
+button.primary, .segmented [aria-pressed="true"] { background: var(--gold); color: var(--ink) }
+button.primary:hover { background: #ffd975 }

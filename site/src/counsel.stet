@@ -65,4 +65,9 @@ view Advice(hint: Hint) {
 view Victory() {
   <h2>"The court is settled!"</h2>
   <p>{proclamation(game.seats)}</p>
+  if game.id.plus(1) is some(next) {
+    <button class="primary" on.click={game.open(next)}>
+      "On to {next.rank.title} {next.number}"
+    </button>
+  }
 }

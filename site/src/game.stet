@@ -1,21 +1,30 @@
 // The court that's being played, and the moves that change it.
+import router
+import storage
 import extra/undo { History }
 import ./chains { follows }
 import ./hints { next_hint }
 import ./position { Change, Position }
+import ./progress { CourtId, Progress }
 import ./puzzles { Puzzle }
 import ./seats { seats_of }
 import ./strokes { Spot, Stroke, Tool }
 import ./verdict
 
-live answer = Puzzle(:manor, 1).answer
+live saved = storage.slot("progress", Progress {}, on.outside_change: @history.clear())
+pub live progress = @saved.value
 
-pub var position = Position(@answer.court)
+// The address says which court this is, so that a link to it can be sent to a friend.
+pub var id = CourtId.parse(router.query("court") else "") else @progress.latest()
+
+live answer = Puzzle(@id.rank, @id.number).answer
+pub live position = @progress.restore(@id, @answer)
+
 pub var history = History<Position>.new()
 pub var tool = Tool.arrow
 pub var stroke: Stroke? = none
 
-pub live court = @position.court
+pub live court = @answer.court
 pub live grid = @court.grid
 pub live is_solved = verdict.is_solved(@position)
 
@@ -62,13 +71,43 @@ pub fn mark(cell: Int, change: Change) {
 fn move_to(take next: Position) {
   if next == @position { return }
   @history.record(@position)
-  @position = next
+  save(next)
+}
+
+fn save(next: Position) {
+  court_id = @id
+  @saved.change(it => {
+    it.note_opened(court_id)
+    it.store(court_id, next)
+  })
+
   dismiss_hint()
 }
 
-pub fn undo() { @history.undo(edit @position) }
+pub fn open(court_id: CourtId) {
+  if court_id == @id { return }
+  drop_stroke()
+  dismiss_hint()
+  @history.clear()
+  @id = court_id
+  @saved.change(it => it.note_opened(court_id))
+}
 
-pub fn redo() { @history.redo(edit @position) }
+task show_address {
+  restart on @id
+
+  router.replace("?court={@id.slug()}")
+}
+
+pub fn undo() {
+  var earlier = copy @position
+  if @history.undo(edit earlier) { save(earlier) }
+}
+
+pub fn redo() {
+  var later = copy @position
+  if @history.redo(edit later) { save(later) }
+}
 
 pub fn start_over() { move_to(Position(@court)) }
 

@@ -1,3 +1,2 @@
 .toolbar { display: flex; align-items: center; gap: 0.25rem }
 .segmented { margin-inline-end: auto }
-.segmented [aria-pressed="true"] { background: var(--gold); color: var(--ink) }

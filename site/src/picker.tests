@@ -1,0 +1,63 @@
+import test_tabs { BrowserTab, css, open_tab }
+import ./playing { arrows, solve_first_court }
+
+with test_tabs
+
+fn follow_hint(tab: BrowserTab) {
+  tab.click("Hint")
+  tab.click(css("#counsel .primary"))
+}
+
+test "each court keeps its own marks, and Undo doesn't reach into another" {
+  tab = open_tab("/")
+  follow_hint(tab)
+  tab.click("Castle")
+  tab.click("Next court")
+  expect tab.count(css(".seat")) == 25 and arrows(tab) == "" and tab.is_disabled("Undo")
+  tab.visit("/")
+  expect tab.address() == "/?court=castle-2"
+  tab.click("Manor")
+  expect arrows(tab) == "4v" and tab.is_disabled("Previous court")
+}
+
+test "a solved court is remembered and counted once, and leads on to the next" {
+  tab = open_tab("/")
+  solve_first_court(tab)
+  tab.click("Undo")
+  expect tab.count(css("header small")) == 0
+  tab.click("Redo")
+  tab.reload()
+  expect tab.texts(css("header small")) == ["1 solved"]
+  tab.click("On to Manor 2")
+  expect tab.is_visible("No. 2") and arrows(tab) == ""
+}
+
+test "a link opens its court, and a bad one opens the first" {
+  expect open_tab("/?court=palace-12").count(css(".seat")) == 36
+  for slug in ["palace-0", "hovel-1", "palace", "manor-99999999999999999999"] {
+    expect open_tab("/?court={slug}").address() == "/?court=manor-1"
+  }
+}
+
+test "two tabs share their marks, and one can't undo over the other's" {
+  first = open_tab("/")
+  second = open_tab("/")
+  follow_hint(first)
+  follow_hint(second)
+  expect arrows(first) == "0v 4v" and first.is_disabled("Undo")
+}
+
+test "a court can be played though nothing can be saved" {
+  tab = open_tab("/")
+  tab.set_storage_full(true)
+  follow_hint(tab)
+  follow_hint(tab)
+  expect arrows(tab) == "0v 4v"
+}
+
+test "saved marks that break the rules are left out" {
+  tab = open_tab("/")
+  tab.store(:local, "progress", `{"begun":{"manor-1":[{"arrow":"up"},{"arrow":"left"}]}}`)
+  tab.reload()
+  expect arrows(tab) == "1<"
+}

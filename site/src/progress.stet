@@ -1,0 +1,68 @@
+// What's kept between visits. Courts aren't saved, since their ids are enough to make them again.
+import json { Json }
+import ./position { Mark, Position }
+import ./puzzles { Rank }
+import ./verdict { is_solved }
+
+pub type CourtNumber = Int where 1 <= it
+
+pub data CourtId { rank: Rank, number: CourtNumber = 1 }
+
+pub fn CourtId.slug(self) -> Text { "{@rank.name}-{@number}" }
+
+pub fn CourtId.parse(slug: Str) -> CourtId? {
+  (rank, some(number)) = slug.cut('-') else return none
+  CourtId { rank: try Rank.from_name(rank), number: try CourtNumber.of(try number.to_int()) }
+}
+
+pub fn CourtId.plus(self, offset: Int) -> CourtId? {
+  CourtId { rank: @rank, number: try CourtNumber.of(try @number.checked_add(offset)) }
+}
+
+pub data Progress {
+  // The last court that was opened in each rank, with the latest of those at the end.
+  opened: List<CourtId> = [],
+  solved: List<CourtId> = [],
+  // The marks on each unfinished court, by its slug.
+  begun: Map<Text, List<Mark>> = Map(),
+}
+
+Progress is Json
+
+pub fn Progress.latest(self) -> CourtId { @opened.last() else CourtId { rank: :manor } }
+
+pub fn Progress.latest_in(self, rank: Rank) -> CourtId {
+  @opened.first_where(id => id.rank == rank) else CourtId { rank }
+}
+
+pub fn Progress.note_opened(edit self, id: CourtId) {
+  @opened.retain(other => other.rank != id.rank)
+  @opened.push(id)
+}
+
+pub fn Progress.store(edit self, id: CourtId, position: Position) {
+  @solved.retain(other => other != id)
+  _ = @begun.swap_remove(id.slug())
+  if is_solved(position) {
+    @solved.push(id)
+  } else if not position.is_blank() {
+    @begun[id.slug()] = position.marks
+  }
+}
+
+// The marks are played again as moves, so a save that's been tampered with can't break a rule.
+pub fn Progress.restore(self, id: CourtId, answer: Position) -> Position {
+  marks = if @solved.has(id) {
+    answer.marks.map(mark => Mark { arrow: mark.arrow })
+  } else {
+    @begun.get(id.slug()) else []
+  }
+
+  var position = Position(answer.court)
+  for cell, mark in marks {
+    for way in mark.crossed { position.apply(cell, :cross(way)) }
+    if mark.arrow is some(way) { position.apply(cell, :back(way)) }
+  }
+
+  position
+}
