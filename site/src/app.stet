@@ -1,20 +1,42 @@
+import icons { Icon }
+import widgets/shortcuts { Listener }
 import widgets/tooltips
 import ./board { Board }
 import ./counsel { Counsel }
 import ./game
 import ./hall { Hall }
+import ./help { Help }
+import ./keys { PageKey, page_keys }
 import ./picker { Picker }
-import ./toolbar { Toolbar }
+import ./toolbar { IconButton, Toolbar }
 
 view Page() {
-  <main class="dark">
+  var listener = Listener()
+  var shows_help = false
+
+  fn run(key: PageKey) {
+    match key {
+      :switch_tool => game.choose_tool(game.tool.other())
+      :hint => game.ask_for_hint()
+      :undo => game.undo()
+      :redo => game.redo()
+      :cancel => game.cancel()
+      :help => @shows_help = true
+    }
+  }
+
+  <main class="dark" on.keydown={if @listener.press(event, page_keys) is some(key) { run(key) }}>
     <header>
       <h1>"Who Holds Up the Throne"</h1>
-      <Picker/>
+      <div class="courts"><Picker/></div>
+      <IconButton label="How to play" on.click={@shows_help = true}>
+        <Icon name={icons.circle_question_mark}/>
+      </IconButton>
     </header>
     <div class="floor"><Board key={game.id.slug()}/><Toolbar/></div>
     <div class="advice"><Counsel/></div>
     <div class="thrones"><Hall/></div>
+    if @shows_help { <Help on.close={@shows_help = false}/> }
     <tooltips.Tooltips/>
   </main>
 }

@@ -1,4 +1,5 @@
 import test_tabs { css, open_tab }
+import ./playing { arrows, begin_drag, crosses }
 
 with test_tabs
 
@@ -6,4 +7,51 @@ test "the first court shows everyone, and the numbers that they wear" {
   tab = open_tab("/")
   expect tab.count(css(".seat")) == 16
   expect tab.texts(css(".shield")) == ["2", "3", "0", "0", "5", "1", "2", "6", "4"]
+}
+
+test "the keyboard can draw, cross out, clear and undo" {
+  tab = open_tab("/")
+  tab.focus(css("#board"))
+  for key in ["up", "shift+up", "shift+down", "right", "shift+left", "x", "shift+down"] {
+    tab.press(key)
+  }
+
+  expect arrows(tab) == "0v 1<" and crosses(tab) == "1v"
+  tab.press("backspace")
+  expect arrows(tab) == "0v" and crosses(tab) == ""
+  tab.press("ctrl+z")
+  expect arrows(tab) == "0v 1<" and crosses(tab) == "1v"
+  tab.press("h")
+  expect tab.is_visible("Draw the arrow")
+}
+
+test "Escape abandons a drag" {
+  tab = open_tab("/")
+  begin_drag(tab, [2, 0])
+  expect arrows(tab) == "1< 2<"
+  tab.press("escape")
+  tab.pointer_up()
+  expect arrows(tab) == "" and tab.is_disabled("Undo")
+}
+
+test "the help opens and closes" {
+  tab = open_tab("/")
+  tab.click("How to play")
+  tab.click("To court!")
+  expect tab.count(css("dialog")) == 0
+}
+
+test "the largest court fits a phone" {
+  set_time_limit(120s)
+  tab = open_tab("/?court=empire-100")
+  tab.resize(360, 740)
+  tab.click("Hint")
+  expect not tab.overflows_horizontally(css("html"))
+}
+
+test "clicking at random breaks nothing" {
+  set_time_limit(120s)
+  tab = open_tab("/")
+  tab.run_random_steps(60)
+  expect tab.count(css(".tower")) == 3
 }

@@ -14,3 +14,7 @@ svg { display: block; width: 100%; border-radius: 8px; user-select: none; touch-
 
 .tally { fill: var(--ink); font: 700 calc(6px + var(--side) * 1.4px) var(--font-sans); text-anchor: end }
 .tally.wrong { fill: var(--alarm) }
+
+svg:focus { outline: none }
+.cursor { fill: none; stroke-width: 4 }
+svg:focus-visible .cursor, svg:focus .cursor.in-use { stroke: var(--ink) }

@@ -1,6 +1,8 @@
 // The floor of the court, drawn in layers: tiles, people, and then the player's marks.
+import widgets/shortcuts { Listener }
 import ./figures { Courtier, Monarch, Shield }
 import ./game
+import ./keys { BoardKey, board_keys }
 import ./marks { At, Marks, Preview, cell_size }
 import ./seats { Seat }
 import ./spotlight { Spotlight }
@@ -11,11 +13,25 @@ const right_button = 2
 
 pub view Board() {
   var hovered: Spot? = none
+  var cursor = 0
+  var shows_cursor = false
+  var listener = Listener()
+
+  fn run(key: BoardKey) {
+    @shows_cursor = true
+    match key {
+      :move(way) => @cursor = game.grid.neighbor(@cursor, way) else @cursor
+      :draw(way) => game.mark(@cursor, game.tool.toggle(game.position, @cursor, way))
+      :clear => game.mark(@cursor, :clear)
+    }
+  }
 
   fn press(event: PointerEvent) {
     spot = spot_under(event) else return
     if event.button != main_button and event.button != right_button { return }
     tool = if event.button == right_button or event.shift { game.tool.other() } else { game.tool }
+    @cursor = spot.cell
+    @shows_cursor = false
     game.begin_stroke(Stroke(event.id, tool, spot))
   }
 
@@ -32,8 +48,11 @@ pub view Board() {
       id="board"
       viewBox="0 0 {width} {width}"
       style.--side={game.grid.side}
-      role="group"
+      role="application"
+      tabindex="0"
+      aria-activedescendant="seat-{@cursor}"
       aria-label="The court"
+      on.keydown={if @listener.press(event, board_keys) is some(key) { run(key) }}
       on.pointerdown={press(event)}
       on.pointermove={move(event)}
       on.pointerup={game.finish_stroke(event.id)}
@@ -42,6 +61,17 @@ pub view Board() {
       on.contextmenu={event.prevent_default()}
     >
       for seat in game.seats { <At cell={seat.cell}><Person seat={seat}/></At> }
+      <At cell={@cursor}>
+        <rect
+          class="cursor"
+          class.in-use={@shows_cursor}
+          x="-46"
+          y="-46"
+          width="92"
+          height="92"
+          rx="10"
+        />
+      </At>
       for seat in game.seats { <At cell={seat.cell}><Marks seat={seat}/></At> }
       if game.hint is some(hint) { <Spotlight hint={hint}/> }
       if @hovered is some(spot) and game.stroke is none { <Preview spot={spot}/> }
@@ -56,7 +86,13 @@ fn spot_under(event: PointerEvent) -> Spot? {
 view Person(seat: Seat) {
   is_dark = (game.grid.row(seat.cell) + game.grid.column(seat.cell)) % 2 == 1
 
-  <g class="seat {seat.colors()}" data-cell={seat.cell} role="img" aria-label={seat.description()}>
+  <g
+    id="seat-{seat.cell}"
+    class="seat {seat.colors()}"
+    data-cell={seat.cell}
+    role="img"
+    aria-label={seat.description()}
+  >
     <rect class="tile" class.shaded={is_dark} x="-50" y="-50" width="100" height="100"/>
     <ellipse class="shadow" cy="33" rx="26" ry="6"/>
     if seat.rival is some(rival) {

@@ -86,8 +86,7 @@ fn save(next: Position) {
 
 pub fn open(court_id: CourtId) {
   if court_id == @id { return }
-  drop_stroke()
-  dismiss_hint()
+  cancel()
   @history.clear()
   @id = court_id
   @saved.change(it => it.note_opened(court_id))
@@ -132,3 +131,8 @@ pub fn finish_stroke(pointer: Int) {
 }
 
 pub fn drop_stroke() { @stroke = none }
+
+pub fn cancel() {
+  drop_stroke()
+  dismiss_hint()
+}

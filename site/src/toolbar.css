@@ -1,2 +1,7 @@
-.toolbar { display: flex; align-items: center; gap: 0.25rem }
+.toolbar { display: flex; flex-wrap: wrap; align-items: center; gap: 0.25rem }
 .segmented { margin-inline-end: auto }
+
+@media (max-width: 26rem) {
+  .toolbar { gap: 0.25rem 0 }
+  .segmented button, .hint { gap: 0.25rem; padding-inline: 0.45rem }
+}

@@ -1,0 +1,28 @@
+// The keyboard. The lists here feed both the listeners and the help sheet.
+import widgets/shortcuts { Command }
+import ./grid { Direction }
+
+pub type BoardKey = move(Direction) | draw(Direction) | clear
+pub type PageKey = switch_tool | hint | undo | redo | cancel | help
+
+// These work only while the board has the focus, so that the arrows can still scroll the page.
+pub const board_keys: List<Command<BoardKey>> = [
+  Command { id: :move(:up), label: "Move up", keys: "up" },
+  Command { id: :draw(:up), label: "Draw up", keys: "shift+up" },
+  Command { id: :move(:down), label: "Move down", keys: "down" },
+  Command { id: :draw(:down), label: "Draw down", keys: "shift+down" },
+  Command { id: :move(:left), label: "Move left", keys: "left" },
+  Command { id: :draw(:left), label: "Draw left", keys: "shift+left" },
+  Command { id: :move(:right), label: "Move right", keys: "right" },
+  Command { id: :draw(:right), label: "Draw right", keys: "shift+right" },
+  Command { id: :clear, label: "Clear a courtier", keys: "backspace" },
+]
+
+pub const page_keys: List<Command<PageKey>> = [
+  Command { id: :switch_tool, label: "Arrow or cross", keys: "x" },
+  Command { id: :hint, label: "Hint", keys: "h" },
+  Command { id: :undo, label: "Undo", keys: "mod+z" },
+  Command { id: :redo, label: "Redo", keys: "mod+shift+z" },
+  Command { id: :cancel, label: "Cancel a drag or hint", keys: "escape" },
+  Command { id: :help, label: "How to play", keys: "?" },
+]
