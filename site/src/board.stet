@@ -5,7 +5,7 @@ import ./game
 import ./keys { BoardKey, board_keys }
 import ./marks { At, Marks, Preview, cell_size }
 import ./seats { Seat }
-import ./spotlight { Spotlight }
+import ./spotlight { FollowingOutline, Spotlight, TroubleTags }
 import ./strokes { Spot, Stroke, spot_at }
 
 const main_button = 0
@@ -72,8 +72,9 @@ pub view Board() {
           rx="10"
         />
       </At>
+      if @hovered is some(spot) and game.hint is none { <FollowingOutline leader={spot.cell}/> }
       for seat in game.seats { <At cell={seat.cell}><Marks seat={seat}/></At> }
-      if game.hint is some(hint) { <Spotlight hint={hint}/> }
+      if game.hint is some(hint) { <Spotlight hint={hint}/> } else { <TroubleTags/> }
       if @hovered is some(spot) and game.stroke is none { <Preview spot={spot}/> }
     </svg>
   </div>

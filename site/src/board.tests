@@ -88,3 +88,14 @@ test "a second finger abandons the first one's drag" {
   tab.finger_up(finger: 2)
   expect arrows(tab) == "3v"
 }
+
+test "pointing at someone names them and outlines their following" {
+  tab = open_tab("/")
+  drag(tab, [2, 0, 8])
+  point(tab, 0)
+  expect cells_with(tab, ".outline @") == [0, 1, 2] and tab.count(css(".outline path")) == 8
+  expect tab.texts(css(".name-tag")) == ["Odo"]
+  drag(tab, [7, 6])
+  point(tab, 12)
+  expect tab.texts(css(".name-tag")) == ["Wat", "Giles"]
+}

@@ -10,7 +10,7 @@ pub fn troubles(seats: [Seat]) -> List<Text> {
   }
 
   for seat in seats {
-    if seat.standing == :too_large or seat.standing == :too_small { found.push(seat.summary()) }
+    if seat.has_wrong_count() { found.push(seat.summary()) }
     if seat.is_stranded { found.push("{seat.name} has nobody left to back.") }
   }
 

@@ -47,6 +47,8 @@ pub fn Seat.colors(self) -> Literal {
   if house is some(rival) { rival.name } else { "unsettled" }
 }
 
+pub fn Seat.has_wrong_count(self) -> Bool { @standing == :too_large or @standing == :too_small }
+
 pub fn Seat.summary(self) -> Text {
   count = @followers.with_noun("follower", "followers")
   (some(number), some(verdict)) = (@number, @standing) else return "{@name} has {count}."

@@ -3,6 +3,7 @@
 .subject { fill: none; stroke: #e09a00; stroke-width: 5 }
 .proposal { --house: #c98400 }
 .proposal.wrong_arrow { --house: var(--alarm) }
+.outline path { stroke: var(--house); stroke-width: 2.5; stroke-linecap: round }
 
 .name-tag {
   fill: white;

@@ -1,5 +1,6 @@
-// Shows a hint on the floor, by dimming everyone that it doesn't concern.
+// Picks people out on the floor: those in a hint, those in trouble, or those in one following.
 import ./game
+import ./grid { Direction }
 import ./hints { Hint }
 import ./marks { Arrow, At, Cross }
 import ./objections { Objection }
@@ -20,6 +21,7 @@ fn evidence_for(cell: Int, objection: Objection) -> Evidence {
   }
 }
 
+// Dims everyone that the hint doesn't concern.
 pub view Spotlight(hint: Hint) {
   objection = hint.objections.get(game.chosen_objection)
   evidence = if objection is some(it) { evidence_for(hint.cell, it) } else { Evidence {} }
@@ -52,6 +54,32 @@ pub view Spotlight(hint: Hint) {
       </g>
     </At>
     for seat in game.seats if named.has(seat.cell) {
+      <At cell={seat.cell}><NameTag name={seat.name}/></At>
+    }
+  </g>
+}
+
+// Draws a border round a leader and all of their followers.
+pub view FollowingOutline(leader: Int) {
+  members = [leader] + game.followers_of(leader)
+
+  <g class="outline {game.seats[leader].colors()}" aria-hidden="true">
+    for cell in members {
+      <At cell={cell}>
+        for way in Direction.all {
+          if game.grid.neighbor(cell, way) is some(neighbor) and members.has(neighbor) { continue }
+          <path data-cell={cell} d="M-50-50H50" transform="rotate({Int(way) * 90})"/>
+        }
+      </At>
+    }
+    <At cell={leader}><NameTag name={game.seats[leader].name}/></At>
+  </g>
+}
+
+// Labels the people whom the counsel panel is complaining about.
+pub view TroubleTags() {
+  <g aria-hidden="true">
+    for seat in game.seats if seat.is_circling or seat.is_stranded or seat.has_wrong_count() {
       <At cell={seat.cell}><NameTag name={seat.name}/></At>
     }
   </g>
