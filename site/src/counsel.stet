@@ -47,7 +47,7 @@ view Advice(hint: Hint) {
       on.click={game.choose_objection(index)}
     >
       if hint.advice == :must_back { <b>"Why not {name(game.court, objection.target)}? "</b> }
-      {explanation(game.court, hint.cell, objection)}
+      {explanation(game.shown, hint.cell, objection)}
     </button>
   }
   <div class="row">

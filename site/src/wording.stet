@@ -1,8 +1,10 @@
 // Puts hints into words.
+import ./chains { following }
 import ./court { Court }
 import ./hints { Hint }
 import ./names { capitalized, name }
 import ./objections { Objection }
+import ./position { Position }
 import ./room { Room }
 
 pub fn headline(court: Court, hint: Hint) -> Text {
@@ -18,18 +20,27 @@ pub fn headline(court: Court, hint: Hint) -> Text {
   }
 }
 
-pub fn explanation(court: Court, cell: Int, objection: Objection) -> Text {
+pub fn explanation(position: Position, cell: Int, objection: Objection) -> Text {
+  court = position.court
   who = name(court, cell)
   whom = name(court, objection.target)
   capitalized(match objection.reason {
     :circle(_) => "{whom} already follows {who}, so it would close a circle."
     :too_many(leader, _) if worn(court, leader) == 0 => "nobody backs someone who wears a 0."
-    :too_many(leader, total) => "{name(court, leader)} wears {worn(court, leader)}, but would end up with at least {total} followers."
+    :too_many(leader, total) => excess(position, cell, leader, total)
     :dead_end(1, _) => "no number beyond {whom} has space left for {who}."
     :dead_end(party, _) =>
       "{who} brings a party of {party}, and no number beyond {whom} has space for so many."
     :no_room(room) => shortage(court, room)
   })
+}
+
+// The total may be more than the arrows show, and then the player needs to be told why.
+fn excess(position: Position, cell: Int, leader: Int, total: Int) -> Text {
+  court = position.court
+  drawn = following(position.backs(), leader) + following(position.backs(), cell) + 1
+  proviso = if total > drawn { ", once their own numbers were met" } else { "" }
+  "{name(court, leader)} wears {worn(court, leader)}, but would end up with at least {total} followers{proviso}."
 }
 
 fn shortage(court: Court, room: Room) -> Text {

@@ -5,14 +5,16 @@ import ./sketches { sketch }
 fn why_not(rows: [Str], cell: Int, way: Direction) -> Text? {
   position = sketch(rows)
   objections = Inquiry(position).objections(cell)
-  explanation(position.court, cell, try objections.first_where(it => it.way == way))
+  explanation(position, cell, try objections.first_where(it => it.way == way))
 }
 
 test "plain reasons name the people and the numbers" {
   expect why_not(["Q4 . <", ". > ^", "D1 . B1"], 1, :down)
     == "Cecily already follows Giles, so it would close a circle."
   expect why_not(["Q3 < 2", ". . .", "D0 . B3"], 2, :left)
-    == "The Queen wears 3, but would end up with at least 4 followers."
+    == "The Queen wears 3, but would end up with at least 4 followers, once their own numbers were met."
+  expect why_not(["Q1 < .", ". . .", "D2 . B3"], 2, :left)
+    == "The Queen wears 1, but would end up with at least 2 followers."
   expect why_not(["Q3 < 2", ". . .", "D0 . B3"], 7, :left) == "Nobody backs someone who wears a 0."
   expect why_not([". 3 . Q6", "1 . . .", ". . . .", "D4 . . B3"], 1, :left)
     == "Winifred brings a party of 4, and no number beyond Jasper has space for so many."
