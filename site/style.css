@@ -27,5 +27,6 @@ body {
   background: radial-gradient(ellipse at 50% 0, #35244f, var(--night) 75%);
 }
 
+.segmented, button.hint { background: #342851 }
 button.primary, .segmented [aria-pressed="true"] { background: var(--gold); color: var(--ink) }
 button.primary:hover { background: #ffd975 }

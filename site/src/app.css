@@ -20,6 +20,7 @@ h1 { margin: 0 auto 0 0; color: var(--gold); font-size: clamp(1.4rem, 2.4vw, 2re
 .advice { grid-area: counsel }
 
 @media (max-width: 48rem) {
-  main { grid-template: "header" "floor" "counsel" "thrones" / minmax(0, 34rem); padding: 0.6rem }
+  main { grid-template: "header" "floor" "thrones" "counsel" / minmax(0, 34rem); padding: 0.6rem }
+  .counsel-first { grid-template-areas: "header" "floor" "counsel" "thrones" }
   .courts { order: 1; width: 100% }
 }

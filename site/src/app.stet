@@ -25,7 +25,14 @@ view Page() {
     }
   }
 
-  <main class="dark" on.keydown={if @listener.press(event, page_keys) is some(key) { run(key) }}>
+  // On a phone, only one panel fits under the board.
+  has_urgent_counsel = game.position.is_blank() or game.hint is not none or game.is_solved
+
+  <main
+    class="dark"
+    class.counsel-first={has_urgent_counsel}
+    on.keydown={if @listener.press(event, page_keys) is some(key) { run(key) }}
+  >
     <header>
       <h1>"Who Holds Up the Throne"</h1>
       <div class="courts"><Picker/></div>

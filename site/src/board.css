@@ -12,9 +12,28 @@ svg { display: block; width: 100%; border-radius: 8px; user-select: none; touch-
 .seat:not(.unsettled) .tile { fill: color-mix(in oklab, var(--robe) 30%, var(--stone)) }
 .shadow { fill: #33233a26 }
 
-.tally { fill: var(--ink); font: 700 calc(6px + var(--side) * 1.4px) var(--font-sans); text-anchor: end }
+.tally {
+  fill: var(--ink);
+  stroke: #fffaf0;
+  stroke-width: 3;
+  stroke-linejoin: round;
+  paint-order: stroke;
+  font: 700 calc(7px + var(--side) * 1px) var(--font-sans);
+  text-anchor: end;
+}
+
 .tally.wrong { fill: var(--alarm) }
 
 svg:focus { outline: none }
 .cursor { fill: none; stroke-width: 4 }
 svg:focus-visible .cursor, svg:focus .cursor.in-use { stroke: var(--ink) }
+
+/* A cheer runs across a solved court, from corner to corner. */
+.solved { box-shadow: 0 0 45px #f0c24f66; transition: box-shadow 1s }
+.solved svg { cursor: default }
+
+@media (prefers-reduced-motion: no-preference) {
+  .solved :global(.figure), .solved :global(.shield) { animation: cheer 1.1s calc(var(--diagonal) * 80ms) 3 }
+}
+
+@keyframes cheer { 20% { translate: 0 -11px } 40% { translate: 0 0 } }

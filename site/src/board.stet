@@ -43,7 +43,7 @@ pub view Board() {
 
   width = game.grid.side * cell_size
 
-  <div class="frame">
+  <div class="frame" class.solved={game.is_solved}>
     <svg
       id="board"
       viewBox="0 0 {width} {width}"
@@ -85,16 +85,17 @@ fn spot_under(event: PointerEvent) -> Spot? {
 }
 
 view Person(seat: Seat) {
-  is_dark = (game.grid.row(seat.cell) + game.grid.column(seat.cell)) % 2 == 1
+  diagonal = game.grid.row(seat.cell) + game.grid.column(seat.cell)
 
   <g
     id="seat-{seat.cell}"
     class="seat {seat.colors()}"
     data-cell={seat.cell}
+    style.--diagonal={diagonal}
     role="img"
     aria-label={seat.description()}
   >
-    <rect class="tile" class.shaded={is_dark} x="-50" y="-50" width="100" height="100"/>
+    <rect class="tile" class.shaded={diagonal % 2 == 1} x="-50" y="-50" width="100" height="100"/>
     <ellipse class="shadow" cy="33" rx="26" ry="6"/>
     if seat.rival is some(rival) {
       <Monarch rival={rival} is_pleased={seat.standing == :met}/>

@@ -1,5 +1,14 @@
-.hall { padding: 0.75rem 0.75rem 0.6rem; border: 1px solid var(--panel-edge); border-radius: 14px; background: var(--panel) }
-svg { display: block; width: 100%; max-height: max(11rem, 100dvh - 30rem) }
+.hall {
+  --height: max(13rem, 100dvh - 30rem);
+  padding: 0.75rem 0.75rem 0.6rem;
+  border: 1px solid var(--panel-edge);
+  border-radius: 14px;
+  background: var(--panel);
+}
+
+/* The plaques stay under their towers, however little height there is for the drawing. */
+svg, .plaques { width: min(100%, 1.4 * var(--height)); margin-inline: auto }
+svg { display: block }
 
 .window { fill: var(--house); fill-opacity: 0.2; stroke: var(--panel-edge); stroke-width: 3; transition: 0.8s }
 .met .window { fill-opacity: 0.7; stroke: var(--gold) }
@@ -7,7 +16,7 @@ svg { display: block; width: 100%; max-height: max(11rem, 100dvh - 30rem) }
 .ground, .stool { fill: #5b4a86 }
 .litter { fill: var(--old-gold); stroke: var(--ink) }
 
-.plaques { display: grid; grid-template-columns: repeat(3, 1fr); margin: 0.4rem 0 0; padding: 0; text-align: center }
+.plaques { display: grid; grid-template-columns: repeat(3, 1fr); margin-block: 0.4rem 0; padding: 0; text-align: center }
 .plaques li { display: grid; margin: 0; line-height: 1.3 }
 .name { color: color-mix(in oklab, var(--robe), white 35%); font: 600 1.05rem var(--font-heading) }
 .count { font-weight: 600 }
@@ -15,6 +24,10 @@ svg { display: block; width: 100%; max-height: max(11rem, 100dvh - 30rem) }
 
 .ledger { margin: 0.4rem 0 0; color: #c3b8dc; font-size: 0.875rem; text-align: center }
 .ledger b { color: color-mix(in oklab, var(--robe), white 35%) }
+
+@media (max-width: 48rem) {
+  .hall { --height: 13rem }
+}
 
 @media (prefers-reduced-motion: no-preference) {
   .throne, .bearer { transition: translate 0.6s cubic-bezier(0.3, 1.35, 0.5, 1) }
