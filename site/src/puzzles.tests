@@ -87,3 +87,11 @@ test "nothing ever objects to a true loyalty, even in a court with many answers"
     expect inquiry.objections(cell).all(it => it.target != backs[cell])
   }
 }
+
+// Links and saves name a court only by its rank and number, so a change here would spoil them.
+test "a rank and a number always give the same court" {
+  court = Puzzle(:empire, 1).answer.court
+  expect court.thrones == [33, 36, 42]
+  expect court.numbers.filter_map(number => number)
+    == [2, 1, 7, 1, 9, 7, 13, 11, 13, 19, 9, 0, 1, 18, 7, 4, 1]
+}
