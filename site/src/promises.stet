@@ -16,7 +16,6 @@ pub proof fn followings_add_up(position: Position) {
   if is_solved(position) {
     prove every cell in 0..position.marks.size { not reaches_no_throne(position, cell) }
     count_range(range_list(0, position.marks.size), cell => reaches_no_throne(position, cell))
-    prove unsettled(position) == 0
   }
 }
 
@@ -50,7 +49,6 @@ proof fn counted_once(position: Position, cell: Int) {
 
   backs = position.backs()
   thrones = position.court.thrones
-  prove every throne in thrones { backs[throne] is none }
   one_end(backs, cell, thrones[0], thrones[1])
   one_end(backs, cell, thrones[0], thrones[2])
   one_end(backs, cell, thrones[1], thrones[2])

@@ -32,8 +32,6 @@ fn can_grow(position: Position, leader: Int) -> Bool {
 
   backs = position.backs()
   for cell in 0..backs.size {
-    invariant every earlier in 0..cell { not is_way_in(position, earlier, leader) }
-
     if cell == leader { continue }
     for index, way in Direction.all {
       invariant every earlier: Direction {
