@@ -55,7 +55,7 @@ pub fn Progress.restore(self, id: CourtId, answer: Position) -> Position {
   marks = if @solved.has(id) {
     answer.marks.map(mark => Mark { arrow: mark.arrow })
   } else {
-    @begun.get(id.slug()) else []
+    copy @begun.get(id.slug()) else []
   }
 
   var position = Position(answer.court)

@@ -23,7 +23,7 @@ fn evidence_for(cell: Int, objection: Objection) -> Evidence {
 
 // Dims everyone that the hint doesn't concern.
 pub view Spotlight(hint: Hint) {
-  objection = hint.objections.get(game.chosen_objection)
+  objection: read Objection? = hint.objections.get(game.chosen_objection)
   evidence = if objection is some(it) { evidence_for(hint.cell, it) } else { Evidence {} }
   named = evidence.named + [hint.cell, hint.target(game.grid)]
   concerned = named + evidence.starred + evidence.others
