@@ -15,6 +15,7 @@ test "a hint gives a reason for each other way, and shows the chosen one on the 
     "Why not Giles? Nobody backs someone who wears a 0.",
   ]
   expect cells_with(tab, ".star@") == [1]
+  expect cells_with(tab, ".veil@") == [4, 5, 6, 7, 8, 9, 10, 11, 12, 13, 14, 15]
   expect tab.texts(css(".name-tag")) == ["Odo", "Maud", "Piers", "Edith"]
   expect tab.count(css(".proposal .cross[transform^='rotate(90)']")) == 1
   expect tab.count(css(".proposal .arrow[transform^='rotate(270)']")) == 1

@@ -18,6 +18,8 @@ test "each court keeps its own marks, and Undo doesn't reach into another" {
   expect tab.address() == "/?court=castle-2"
   tab.click("Manor")
   expect arrows(tab) == "4v" and tab.is_disabled("Previous court")
+  tab.click("Castle")
+  expect tab.is_visible("No. 2")
 }
 
 test "a solved court is remembered and counted once, and leads on to the next" {

@@ -28,3 +28,11 @@ test "a spot is a cell's middle or its nearest side" {
   expect spot_at(grid, 0.51, 0.8) == Spot { cell: 3, side: :left, is_on_rim: true }
   expect spot_at(grid, -0.01, 0.5) is none and spot_at(grid, 0.5, 1.0) is none
 }
+
+test "a drag that only brushes a cell's rim doesn't enter it" {
+  position = sketch(["Q . .", ". . .", "D . B"])
+  var stroke = Stroke(0, :arrow, Spot { cell: 2, side: none })
+  stroke.move_to(position.court, Spot { cell: 1, side: none })
+  stroke.move_to(position.court, Spot { cell: 4, side: :up, is_on_rim: true })
+  expect stroke.applied_to(position) == sketch(["Q . <", ". . .", "D . B"])
+}
