@@ -1,3 +1,4 @@
+import crc { crc32 }
 import random
 import ./puzzles { Puzzle, Rank }
 import ./sketches { sketch }
@@ -33,4 +34,27 @@ test "hints alone solve a court, from blank or from scribbles, and never advise 
   }
 
   expect is_solved(position)
+}
+
+// A checksum of a rank's first ten courts, and of every step that hints advise in them.
+fn fingerprint(rank: Rank) -> u32 {
+  var record = ""
+  for number in 1..=10 {
+    answer = Puzzle(rank, number).answer
+    for throne in answer.court.thrones { record.add("{throne} ") }
+    for worn in answer.court.numbers { record.add("{worn else -1} ") }
+
+    var position = Position(answer.court)
+    while next_hint(position, answer) is some(hint) {
+      record.add("{hint.cell} {hint.advice.name} {hint.way.name} ")
+      position.apply(hint.cell, hint.change())
+    }
+  }
+
+  crc32(0, record)
+}
+
+test "the same courts get the same steps, in the same order" {
+  set_time_limit(120s)
+  expect Rank.all.map(fingerprint) == [454516641, 3458166913, 2973746400, 1821652727]
 }
