@@ -1,5 +1,7 @@
 import ./grid { Direction }
+import ./hints { next_hint }
 import ./objections { Inquiry }
+import ./puzzles { Puzzle, Rank }
 import ./sketches { sketch }
 
 fn why_not(rows: [Str], cell: Int, way: Direction) -> Text? {
@@ -29,4 +31,23 @@ test "a lack of room says how large the following could get" {
     == "The Queen needs 4 followers and has no room to grow elsewhere. That would leave only 3: whoever is starred, plus the numbers they wear."
   expect why_not(["Q3 . . .", ". > . .", ". > . .", "D4 . . B6"], 1, :right)
     == "The Queen needs 3 followers and has no room to grow elsewhere. That would leave only the 2 starred courtiers."
+}
+
+// The headline and the reasons of a court's nth hint, after every earlier one has been followed.
+fn nth_hint(rank: Rank, number: Int, nth: Int) -> List<Text> {
+  answer = Puzzle(rank, number).answer
+  var position = Position(answer.court)
+  for _ in 1..nth {
+    earlier = next_hint(position, answer) else panic("too few hints")
+    position.apply(earlier.cell, earlier.change())
+  }
+
+  hint = next_hint(position, answer) else panic("too few hints")
+  [headline(answer.court, hint)] + hint.objections.map(it => explanation(position, hint.cell, it))
+}
+
+test "a number with space for the party is too small for those picked up on the way" {
+  words = nth_hint(:castle, 1, 6)
+  expect words[0] == "Lambert must back Ursula."
+  expect words[1].contains("Drogo has space for 2, but at least 3 would arrive")
 }
