@@ -61,12 +61,15 @@ test "the thrones' numbers add up to the courtiers, and only some courtiers wear
   expect court.numbers.count(number => number is none) >= court.courtier_count() / 3
 }
 
-test "nothing ever objects to a true loyalty, even in a court with many answers" (seed: u32) {
+// A random court with some true arrows and crosses on it, and the answer that they agree with.
+pub fn half_played(seed: u32) -> (Position, List<Int?>)? {
   var rng = random.new(seed)
   grid = Grid { side: rng.between(3, 6) }
   thrones = rng.sample(grid.cells(), 3)
   backs = grow_followings(grid, thrones, edit rng)
-  if backs.count(backed => backed is none) > 3 { return }  // The thrones have walled someone in.
+
+  // The thrones have walled someone in.
+  if backs.count(backed => backed is none) > 3 { return none }
 
   numbers: List<Int?> = grid.cells().map(cell => {
     if thrones.has(cell) or rng.chance(0.5) { some(following(backs, cell)) } else { none }
@@ -82,8 +85,13 @@ test "nothing ever objects to a true loyalty, even in a court with many answers"
     }
   }
 
+  (position, backs)
+}
+
+test "nothing ever objects to a true loyalty, even in a court with many answers" (seed: u32) {
+  (position, backs) = half_played(seed) else return
   inquiry = Inquiry(position)
-  for cell in grid.cells() {
+  for cell in position.court.grid.cells() {
     expect inquiry.objections(cell).all(it => it.target != backs[cell])
   }
 }

@@ -1,0 +1,146 @@
+// A player who checks every sentence of a reason, by drawing arrows and counting heads. It's a slow
+// model, and shares nothing with deduction.
+import ./chains { following, follows, is_in_circle }
+import ./grid { Direction }
+import ./hints { next_hint }
+import ./names { capitalized, name }
+import ./objections { Inquiry, Objection }
+import ./position { Position }
+import ./puzzles { Puzzle, Rank, half_played }
+import ./wording { explanation }
+
+// The followers that someone has so far, taking each backer's number at its word.
+fn sure_of(position: Position, leader: Int) -> Int {
+  court = position.court
+  backers = court.grid.cells().filter(cell => position.backed_by(cell) == leader)
+  backers.sum(cell => 1 + (court.numbers[cell] else sure_of(position, cell)))
+}
+
+// A first number that some support gets to, and the board with the arrows that take it there.
+data Ending { wearer: Int, number: Int, board: Position }
+
+fn Ending.excess(self) -> Int { sure_of(@board, @wearer) - @number }
+
+// Draws an arrow, and then tries every way on from it that closes no circle.
+fn endings(position: Position, cell: Int, way: Direction) -> List<Ending> {
+  var board = copy position, at = cell
+  board.apply(cell, :back(way))
+  if is_in_circle(board.backs(), cell) { return [] }
+  while board.backed_by(at) is some(next) {
+    if board.court.numbers[next] is some(number) { return [Ending { wearer: next, number, board }] }
+    at = next
+  }
+
+  board.open_ways(at).flat_map(onward => endings(board, at, onward))
+}
+
+// What's true of the number that the support gets to with no more arrows, if it's passed.
+fn excess_truths(tried: Position, ending: Ending) -> List<Text> {
+  if ending.board != tried or ending.excess() <= 0 { return [] }
+  if ending.number == 0 { return ["nobody backs someone who wears a 0"] }
+  total = sure_of(tried, ending.wearer)
+  is_drawn = total == following(tried.backs(), ending.wearer)
+  proviso = if is_drawn { "" } else { ", once their own numbers were met" }
+  wearer = name(tried.court, ending.wearer)
+  ["{wearer} wears {ending.number}, but would end up with at least {total} followers{proviso}"]
+}
+
+// Whether nobody without a star can get to one of these numbers first, and fit.
+fn admit_only(tried: Position, wearers: [Int], starred: [Int]) -> Bool {
+  tried.court.courtiers().all(cell => {
+    if starred.has(cell) { return true }
+    ways: List<Direction> = if tried.marks[cell].arrow is some(way) {
+      [way]
+    } else {
+      tried.open_ways(cell)
+    }
+
+    // Of the outsiders on any way in, the last has to back an insider.
+    ways.all(way => {
+      next = tried.court.grid.neighbor(cell, way) else panic("a way through a wall")
+      if not (starred.has(next) or wearers.has(next)) { return true }
+      endings(tried, cell, way).all(it => not wearers.has(it.wearer) or it.excess() > 0)
+    })
+  })
+}
+
+// What's true of a following that couldn't be finished.
+fn shortage_truths(tried: Position, leader: Int, starred: [Int]) -> List<Text> {
+  numbers = tried.court.numbers
+  needed = numbers[leader] else return []
+  with_numbers = starred.sum(cell => 1 + (numbers[cell] else 0))
+  wearers = starred.filter(cell => numbers[cell] is not none) + [leader]
+
+  var truths = List<Text>()
+  if with_numbers < needed and admit_only(tried, [leader], starred) {
+    truths.push(
+      "that would leave only {with_numbers}: whoever is starred, plus the numbers they wear"
+    )
+  }
+
+  if starred.size < needed and admit_only(tried, wearers, starred) {
+    truths.push(match starred.size {
+      0 => "nobody else could get in"
+      1 => "that would leave only the starred courtier"
+      else => "that would leave only the {starred.size} starred courtiers"
+    })
+  }
+
+  if truths.is_empty() { return [] }
+  followers = needed.with_noun("follower", "followers")
+  truths + ["{name(tried.court, leader)} needs {followers} and has no room to grow elsewhere"]
+}
+
+// What's true of support that no number could take.
+fn dead_end_truths(position: Position, cell: Int, objection: Objection) -> List<Text> {
+  court = position.court
+  who = name(court, cell)
+  whom = name(court, objection.target)
+  party = 1 + (court.numbers[cell] else sure_of(position, cell))
+  ends = endings(position, cell, objection.way)
+  if ends.any(it => it.number - sure_of(position, it.wearer) >= party) { return [] }
+  [
+    "no number beyond {whom} has space left for {who}",
+    "{who} brings a party of {party}, and no number beyond {whom} has space for so many",
+  ]
+}
+
+// The sentences of a reason that the board doesn't bear out. A new sentence counts as one of them
+// until this file says when it's true.
+fn untruths(position: Position, cell: Int, objection: Objection) -> List<Text> {
+  court = position.court
+  var tried = copy position
+  tried.apply(cell, :back(objection.way))
+  truths: List<Text> = match objection.reason {
+    :circle(_) if follows(position.backs(), objection.target, cell) => [
+      "{name(court, objection.target)} already follows {name(court, cell)}, so it would close a circle",
+    ]
+    :circle(_) => []
+    :too_many(_, _) =>
+      endings(position, cell, objection.way).flat_map(it => excess_truths(tried, it))
+    :dead_end(_, _) => dead_end_truths(position, cell, objection)
+    :no_room(room) => shortage_truths(tried, room.leader, room.members)
+  }
+
+  words = explanation(position, cell, objection)
+  sentences = words.split('.').list().map(it => Text(it.trim())).filter(it => not it.is_empty())
+  sentences.filter(sentence => not truths.any(it => capitalized(it) == sentence))
+}
+
+test "every reason is true of the board, as hints solve a court" {
+  set_time_limit(120s)
+  answer = Puzzle(Rank.all[each(0..4)], each(1..=5)).answer
+  var position = Position(answer.court)
+  while next_hint(position, answer) is some(hint) {
+    expect hint.objections.flat_map(it => untruths(position, hint.cell, it)) == []
+    position.apply(hint.cell, hint.change())
+  }
+}
+
+test "every reason is true of the board, whatever the player has marked" (seed: u32) {
+  (position, _) = half_played(seed) else return
+  inquiry = Inquiry(position)
+  for cell in position.court.courtiers() {
+    expect inquiry.objections(cell).flat_map(it => untruths(position, cell, it)) == []
+  }
+}
