@@ -5,6 +5,7 @@ import ./grid { Direction }
 import ./hints { next_hint }
 import ./names { capitalized, name }
 import ./objections { Inquiry, Objection }
+import ./overflows { overflows }
 import ./position { Position }
 import ./puzzles { Puzzle, Rank, half_played }
 import ./wording { explanation }
@@ -142,5 +143,23 @@ test "every reason is true of the board, whatever the player has marked" (seed: 
   inquiry = Inquiry(position)
   for cell in position.court.courtiers() {
     expect inquiry.objections(cell).flat_map(it => untruths(position, cell, it)) == []
+  }
+}
+
+test "every number beyond a dead end is found, with the least that it's overfilled by" (seed: u32) {
+  (position, _) = half_played(seed) else return
+  inquiry = Inquiry(position)
+  for cell in position.court.courtiers() {
+    for objection in inquiry.objections(cell) {
+      if objection.reason is not :dead_end(_, _) { continue }
+      ends = endings(position, cell, objection.way)
+      least = position.court.grid.cells().filter_map(wearer => {
+        excesses = ends.filter(it => it.wearer == wearer).map(it => it.excess())
+        (try excesses.min(), wearer)
+      })
+
+      found = overflows(position, cell, objection.target)
+      expect found.map(it => (it.arriving - it.space, it.wearer)) == least.sorted()
+    }
   }
 }
