@@ -1,5 +1,5 @@
-import test_tabs { css, open_tab }
-import ./playing { arrows, cells_with, crosses, drag, solve_first_court }
+import test_tabs { BrowserTab, css, open_tab }
+import ./playing { arrows, cells_with, crosses, drag, follow_hint, solve_first_court }
 
 with test_tabs
 
@@ -24,6 +24,84 @@ test "a hint gives a reason for each other way, and shows the chosen one on the 
   expect tab.texts(css(".name-tag")) == ["Maud", "Piers", "Giles"]
   tab.click("Draw the arrow")
   expect arrows(tab) == "0v 1< 2< 4v 5v 12^" and tab.count(css(".veil")) == 0
+}
+
+// Opens a blank court, follows every hint before the nth, and asks for that one.
+fn open_at_hint(court: Str, nth: Int) -> BrowserTab {
+  tab = open_tab("/?court={court}")
+  for _ in 1..nth { follow_hint(tab) }
+  tab.click("Hint")
+  tab
+}
+
+fn starred_names(tab: BrowserTab) -> List<Text> {
+  var found = List<Text>()
+  for cell in 0..tab.count(css(".seat")) {
+    if tab.count(css(".star[data-cell='{cell}']")) == 0 { continue }
+    label = tab.attribute(css("#seat-{cell}"), "aria-label") else panic("a seat has a label")
+    found.push(label.cut(' ').0)
+  }
+
+  found.sorted()
+}
+
+test "a dead end names the number that comes closest, and stars whoever is picked up" {
+  tab = open_at_hint("castle-1", 6)
+  expect tab.is_visible("Lambert must back Ursula.")
+  expect tab.texts(css(".objection")) == [
+    "Why not Hilda? Counting followers promised by numbers but not yet drawn, Drogo has space for 2, but at least 3 would arrive. That's Lambert's party of 2, plus 1 picked up on the way (starred). No other number that way can take them either.",
+  ]
+  expect starred_names(tab) == ["Hilda"]
+  expect tab.texts(css(".name-tag")) == ["Drogo", "Hilda", "Lambert", "Ursula"]
+}
+
+test "a courtier with no party is counted with whoever they pick up" {
+  tab = open_at_hint("manor-33", 5)
+  expect tab.is_visible("Simeon must back Agnes.")
+  expect tab.texts(css(".objection")) == [
+    "Why not Verity? Noll has space for 1, but at least 2 would arrive. That's Simeon, plus 1 picked up on the way (starred). No other number that way can take them either.",
+  ]
+  expect starred_names(tab) == ["Verity"]
+  expect tab.texts(css(".name-tag")) == ["Simeon", "Verity", "Noll", "Agnes"]
+}
+
+test "the whole way to a distant throne is starred" {
+  tab = open_at_hint("castle-2", 7)
+  expect tab.is_visible("Drogo must back Avice.")
+  expect tab.texts(css(".objection"))[0]
+    == "Why not Mabel? Counting followers promised by numbers but not yet drawn, the Duke has space for 11, but at least 13 would arrive. That's Drogo's party of 10, plus 3 picked up on the way (starred). No other number that way can take them either."
+  expect starred_names(tab) == ["Avice", "Fulk", "Mabel"]
+  expect tab.texts(css(".name-tag")).sorted() == ["Avice", "Drogo", "Duke", "Mabel"]
+}
+
+test "the number that's named is the least overfilled, and not the nearest" {
+  tab = open_at_hint("castle-2", 13)
+  expect tab.is_visible("Rohese must back Fulk.")
+  expect tab.texts(css(".objection")) == [
+    "Why not Crispin? The Queen has space for 5, but at least 6 would arrive. That's Rohese's party of 3, plus 3 picked up on the way (starred). No other number that way can take them either.",
+    "Why not Wat? Wat already follows Rohese, so it would close a circle.",
+  ]
+  expect starred_names(tab) == ["Crispin", "Emma", "Godfrey"]
+  expect tab.texts(css(".name-tag")).sorted() == ["Crispin", "Fulk", "Queen", "Rohese"]
+
+  tab.click(css(".objection[aria-pressed=false]"))
+  expect starred_names(tab) == [] and tab.texts(css(".name-tag")) == ["Wat", "Rohese", "Fulk"]
+}
+
+// The Duke wears 4. Two of his followers are next to Ida, but the one in cell 13 isn't.
+test "the named number's followers stay lit, so that its space can be checked" {
+  tab = open_at_hint("manor-35", 11)
+  expect tab.texts(css(".objection"))[0].starts_with("Why not Ida? The Duke has space for 1,")
+  expect cells_with(tab, ".veil@") == [0, 1, 2, 3, 6, 7, 11, 14, 15]
+}
+
+test "the very first hint rests on plain reasons" {
+  tab = open_at_hint("manor-1", 1)
+  expect tab.is_visible("Hugh must back the Duke.")
+  expect tab.texts(css(".objection")) == [
+    "Why not Odo? Odo wears 2, but would end up with at least 4 followers, once their own numbers were met.",
+    "Why not Sybil? Nobody backs someone who wears a 0.",
+  ]
 }
 
 test "a hint rubs out a wrong cross, and goes away when the player moves" {

@@ -1,12 +1,7 @@
-import test_tabs { BrowserTab, css, open_tab }
-import ./playing { arrows, solve_first_court }
+import test_tabs { css, open_tab }
+import ./playing { arrows, follow_hint, solve_first_court }
 
 with test_tabs
-
-fn follow_hint(tab: BrowserTab) {
-  tab.click("Hint")
-  tab.click(css("#counsel .primary"))
-}
 
 test "each court keeps its own marks, and Undo doesn't reach into another" {
   tab = open_tab("/")

@@ -56,6 +56,11 @@ fn drawn(tab: BrowserTab, kind: Str) -> Text {
   found.join(" ")
 }
 
+pub fn follow_hint(tab: BrowserTab) {
+  tab.click("Hint")
+  tab.click(css("#counsel .primary"))
+}
+
 pub fn solve_first_court(tab: BrowserTab) {
   drag(tab, [2, 0, 8])
   drag(tab, [12, 8])

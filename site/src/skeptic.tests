@@ -92,18 +92,51 @@ fn shortage_truths(tried: Position, leader: Int, starred: [Int]) -> List<Text> {
   truths + ["{name(tried.court, leader)} needs {followers} and has no room to grow elsewhere"]
 }
 
-// What's true of support that no number could take.
-fn dead_end_truths(position: Position, cell: Int, objection: Objection) -> List<Text> {
+// Whom this ending adds to the wearer's following, apart from a courtier and their own followers.
+fn Ending.picked_up(self, before: Position, cell: Int) -> List<Int> {
+  backs = before.backs()
+  outsiders = before.court.courtiers()
+    .filter(it => it != cell and not follows(backs, it, cell) and not follows(backs, it, @wearer))
+
+  outsiders.filter(it => follows(@board.backs(), it, @wearer))
+}
+
+// What's true of support that no number could take, naming the wearer who comes closest.
+fn dead_end_truths(position: Position, cell: Int, way: Direction, starred: [Int]) -> List<Text> {
   court = position.court
   who = name(court, cell)
-  whom = name(court, objection.target)
+  ends = endings(position, cell, way)
+  closest = ends.min_by(it => (it.excess(), it.wearer, it.picked_up(position, cell) != starred))
+    else return ["that way, {who}'s support could never reach a throne"]
+  if closest.excess() <= 0 or closest.picked_up(position, cell) != starred { return [] }
+
+  wearer = closest.wearer
+  taken = sure_of(position, wearer)
+  total = sure_of(closest.board, wearer)
+  is_drawn = total == following(closest.board.backs(), wearer)
+  proviso = if is_drawn { "" } else { "counting followers promised by numbers but not yet drawn, " }
+  space = if taken == closest.number {
+    "no space left"
+  } else {
+    "space for {closest.number - taken}"
+  }
+
   party = 1 + (court.numbers[cell] else sure_of(position, cell))
-  ends = endings(position, cell, objection.way)
-  if ends.any(it => it.number - sure_of(position, it.wearer) >= party) { return [] }
-  [
-    "no number beyond {whom} has space left for {who}",
-    "{who} brings a party of {party}, and no number beyond {whom} has space for so many",
+  setting_out = if party == 1 { who } else { "{who}'s party of {party}" }
+  joining = total - taken - party
+  unseen = joining - starred.size
+  stars = if unseen == 0 { "starred" } else { "{starred.size} starred, {unseen} promised" }
+
+  var truths: List<Text> = [
+    "{proviso}{name(court, wearer)} has {space}, but at least {total - taken} would arrive",
+    "that's {setting_out}, plus {joining} picked up on the way ({stars})",
   ]
+
+  if ends.any(it => it.wearer != wearer) {
+    truths.push("no other number that way can take them either")
+  }
+
+  truths
 }
 
 // The sentences of a reason that the board doesn't bear out. A new sentence counts as one of them
@@ -119,7 +152,10 @@ fn untruths(position: Position, cell: Int, objection: Objection) -> List<Text> {
     :circle(_) => []
     :too_many(_, _) =>
       endings(position, cell, objection.way).flat_map(it => excess_truths(tried, it))
-    :dead_end(_, _) => dead_end_truths(position, cell, objection)
+    :dead_end(_, _) => {
+      beyond = overflows(position, cell, objection.target)
+      dead_end_truths(position, cell, objection.way, beyond.first()?.picked_up else [])
+    }
     :no_room(room) => shortage_truths(tried, room.leader, room.members)
   }
 

@@ -4,6 +4,7 @@ import ./grid { Direction }
 import ./hints { Hint }
 import ./marks { Arrow, At, Cross }
 import ./objections { Objection }
+import ./overflows { overflows }
 
 // The people that an objection talks about, counts, or otherwise rests on.
 data Evidence { named: List<Int> = [], starred: List<Int> = [], others: List<Int> = [] }
@@ -16,7 +17,16 @@ fn evidence_for(cell: Int, objection: Objection) -> Evidence {
       named: [target, leader],
       others: game.followers_of(leader) + game.followers_of(cell),
     }
-    :dead_end(_, passage) => Evidence { named: [target], others: passage + game.followers_of(cell) }
+    :dead_end(_, passage) => {
+      var evidence = Evidence { named: [target], others: passage + game.followers_of(cell) }
+      if overflows(game.shown, cell, target).first() is some(closest) {
+        evidence.named.push(closest.wearer)
+        evidence.starred = closest.picked_up
+        evidence.others += game.followers_of(closest.wearer)
+      }
+
+      evidence
+    }
     :no_room(room) => Evidence { named: [target, room.leader], starred: room.members }
   }
 }

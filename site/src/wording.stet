@@ -4,6 +4,7 @@ import ./court { Court }
 import ./hints { Hint }
 import ./names { capitalized, name }
 import ./objections { Objection }
+import ./overflows { Overflow, overflows }
 import ./position { Position }
 import ./room { Room }
 
@@ -28,9 +29,7 @@ pub fn explanation(position: Position, cell: Int, objection: Objection) -> Text 
     :circle(_) => "{whom} already follows {who}, so it would close a circle."
     :too_many(leader, _) if worn(court, leader) == 0 => "nobody backs someone who wears a 0."
     :too_many(leader, total) => excess(position, cell, leader, total)
-    :dead_end(1, _) => "no number beyond {whom} has space left for {who}."
-    :dead_end(party, _) =>
-      "{who} brings a party of {party}, and no number beyond {whom} has space for so many."
+    :dead_end(party, _) => dead_end(position, cell, objection.target, party)
     :no_room(room) => shortage(court, room)
   })
 }
@@ -41,6 +40,36 @@ fn excess(position: Position, cell: Int, leader: Int, total: Int) -> Text {
   drawn = following(position.backs(), leader) + following(position.backs(), cell) + 1
   proviso = if total > drawn { ", once their own numbers were met" } else { "" }
   "{name(court, leader)} wears {worn(court, leader)}, but would end up with at least {total} followers{proviso}."
+}
+
+fn dead_end(position: Position, cell: Int, target: Int, party: Int) -> Text {
+  who = name(position.court, cell)
+  beyond = overflows(position, cell, target)
+  closest = beyond.first() else return "that way, {who}'s support could never reach a throne."
+
+  setting_out = if party == 1 { who } else { "{who}'s party of {party}" }
+  joining = closest.arriving - party
+  starred = closest.picked_up.size
+  stars = if joining == starred {
+    "starred"
+  } else {
+    "{starred} starred, {joining - starred} promised"
+  }
+
+  sum = "That's {setting_out}, plus {joining} picked up on the way ({stars})."
+  others = if beyond.size > 1 { " No other number that way can take them either." } else { "" }
+  "{overfilling(position, cell, closest)} {sum}{others}"
+}
+
+// Either figure may differ from what the arrows show, and then the player needs to be told why.
+fn overfilling(position: Position, cell: Int, overflow: Overflow) -> Text {
+  court = position.court
+  backs = position.backs()
+  is_drawn = overflow.space == worn(court, overflow.wearer) - following(backs, overflow.wearer)
+    and overflow.arriving == 1 + following(backs, cell) + overflow.picked_up.size
+  proviso = if is_drawn { "" } else { "counting followers promised by numbers but not yet drawn, " }
+  space = if overflow.space == 0 { "no space left" } else { "space for {overflow.space}" }
+  "{proviso}{name(court, overflow.wearer)} has {space}, but at least {overflow.arriving} would arrive."
 }
 
 fn shortage(court: Court, room: Room) -> Text {

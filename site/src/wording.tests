@@ -19,7 +19,7 @@ test "plain reasons name the people and the numbers" {
     == "The Queen wears 1, but would end up with at least 2 followers."
   expect why_not(["Q3 < 2", ". . .", "D0 . B3"], 7, :left) == "Nobody backs someone who wears a 0."
   expect why_not([". 3 . Q6", "1 . . .", ". . . .", "D4 . . B3"], 1, :left)
-    == "Winifred brings a party of 4, and no number beyond Jasper has space for so many."
+    == "Counting followers promised by numbers but not yet drawn, Rollo has space for 1, but at least 5 would arrive. That's Winifred's party of 4, plus 1 picked up on the way (starred)."
 }
 
 test "a lack of room says how large the following could get" {
@@ -50,4 +50,20 @@ test "a number with space for the party is too small for those picked up on the 
   words = nth_hint(:castle, 1, 6)
   expect words[0] == "Lambert must back Ursula."
   expect words[1].contains("Drogo has space for 2, but at least 3 would arrive")
+}
+
+test "a dead end owns up to promised followers in either figure, and only then" {
+  expect why_not([". . Q2 .", "^ 0 . .", ". . . .", "D5 . . B6"], 0, :right)
+    == "The Queen has space for 2, but at least 3 would arrive. That's Lettice's party of 2, plus 1 picked up on the way (starred). No other number that way can take them either."
+  expect why_not([". . Q4 1<", "^ 0 . .", ". . . .", "D4 . . B5"], 0, :right)
+    == "Counting followers promised by numbers but not yet drawn, the Queen has space for 2, but at least 3 would arrive. That's Lettice's party of 2, plus 1 picked up on the way (starred). No other number that way can take them either."
+  expect why_not([". . Q4 .", ". 2^ . .", ". . . .", "D4 . . B5"], 0, :right)
+    == "Counting followers promised by numbers but not yet drawn, the Queen has space for 4, but at least 5 would arrive. That's Lettice, plus 4 picked up on the way (2 starred, 2 promised)."
+}
+
+test "a dead end may lead only to full numbers, or to none" {
+  expect why_not([". . Q1 <", ". 0 . .", ". . . .", "D6 . . B6"], 0, :right)
+    == "The Queen has no space left, but at least 2 would arrive. That's Lettice, plus 1 picked up on the way (starred). No other number that way can take them either."
+  expect why_not([". . Q4 .", "> 2^ . .", ". . . .", "D4 . . B5"], 1, :left)
+    == "That way, Miles's support could never reach a throne."
 }
