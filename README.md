@@ -10,6 +10,12 @@ on the courtiers whose support reaches it.
 - Rule a loyalty out with **Cross out**, the right button or Shift.
 - **Hint** points out a mistake if there is one. Otherwise it gives an easy next step, with a reason
   against each other way. Choose a reason to see it on the board.
+- If no number beyond a way could take the support, the reason names and tags whoever would be
+  overfilled by the fewest, or the first in reading order on a tie. It gives their space and the
+  fewest who would arrive, and stars those picked up on the way, with their followers. It says if a
+  figure counts followers who are only promised, and if other numbers can't take the support either.
+  Only the first number on each route counts, and no route may close a circle. If that leaves none,
+  it says that the support could never reach a throne.
 - There are four sizes, from 4 by 4 to 7 by 7, with as many courts as you like. Your marks are kept
   in the browser, and the address is a link to the court. Press `?` for the keys.
 
@@ -42,6 +48,8 @@ These are **only tested**:
 - A court has just one answer. Courts are only set if deduction solves them, and 24 of the two
   smaller sizes are compared with a search of every arrow.
 - Hints never rule out a true loyalty, and are enough to finish a court.
+- Every figure and statement in a hint's reason is true of the board. A slow model checks each
+  sentence, as hints solve 20 courts, and on random half-played ones.
 - Making a court comes to an end. It's done in the browser, and the largest takes a moment.
 - All that's drawn or said, including that a circle lights up at once, even in the middle of a drag,
   and how high each throne stands. So are the pointer, the keys, Undo and saving.
@@ -54,12 +62,13 @@ It's all in site/src.
 |-|-|
 | The rules and their proofs | grid, chains, court, position, verdict, promises |
 | Deduction, and making courts | survey, room, objections, hints, puzzles |
-| Words | names, wording, seats, herald |
+| Words, and their figures | names, wording, overflows, seats, herald |
 | Input and state | strokes, keys, progress, game |
 | Views | app, board, marks, spotlight, figures, hall, counsel, toolbar, picker, help |
 
 Links and saves name a court by its size and number, so a change to deduction or to how courts are
-made changes what they refer to. A test pins one court to give warning of that.
+made changes what they refer to. Tests pin ten courts of each size, and the steps that hints advise
+in them, to give warning of that.
 
 The page uses Stet's look, icons, dialog, tooltips, shortcuts and extra/undo. It leaves out tabs,
 since a size is one half of choosing a court and not a panel of its own, and toasts, since a hint or
