@@ -20,6 +20,8 @@ fn is_allowed(court: Court, cell: Int, mark: Mark) -> Bool {
 }
 
 pub fn Position.new(take court: Court) -> Position {
+  claim result.court == court and result.is_blank()
+
   marks = List.filled(court.grid.size(), Mark {})
   Position { court, marks }
 }
@@ -43,10 +45,37 @@ fn Mark.without(self, way: Direction) -> Mark {
   }
 }
 
-// Does nothing to a rival, or toward a wall.
+// Nothing can be marked on a rival, or toward a wall.
+pub spec fn can_mark(court: Court, cell: Int, change: Change) -> Bool {
+  court.is_courtier(cell) and match change {
+    :back(way) | :cross(way) => court.grid.neighbor(cell, way) is not none
+    :unmark(_) | :clear => true
+  }
+}
+
+// The side that a change names ends up as asked. The other sides stay as they were, except that a
+// new arrow replaces the old one.
+pub spec fn carries_out(change: Change, before: Mark, after: Mark) -> Bool {
+  every side: Direction {
+    had_arrow = before.arrow == side
+    had_cross = before.crossed.has(side)
+    (after.arrow == side, after.crossed.has(side)) == match change {
+      :back(way) => (side == way, had_cross and side != way)
+      :cross(way) => (had_arrow and side != way, had_cross or side == way)
+      :unmark(way) => (had_arrow and side != way, had_cross and side != way)
+      :clear => (false, false)
+    }
+  }
+}
+
 pub fn Position.apply(edit self, cell: Int, change: Change) {
   claim @court == old @court
   claim every other, mark in old @marks { other == cell or @marks[other] == mark }
+  claim if can_mark(@court, cell, change) {
+    carries_out(change, (old @marks)[cell], @marks[cell])
+  } else {
+    @marks == old @marks
+  }
 
   if not @court.is_courtier(cell) { return }
   if change is :back(way) | :cross(way) and @court.grid.neighbor(cell, way) is none { return }
@@ -73,11 +102,19 @@ pub fn Position.is_undecided(self, cell: Int) -> Bool {
 
 // The neighbor in that direction, if this courtier is undecided and hasn't crossed them out.
 pub fn Position.choice(self, cell: Int, way: Direction) -> Int? {
+  spec is_open =
+    @court.is_courtier(cell) and @marks[cell].arrow is none and not @marks[cell].crossed.has(way)
+  claim if is_open { result == @court.grid.neighbor(cell, way) } else { result is none }
+
   if not @is_undecided(cell) or @marks[cell].crossed.has(way) { return none }
   @court.grid.neighbor(cell, way)
 }
 
 pub fn Position.choices(self, cell: Int) -> List<Int> {
+  claim every target: Int {
+    result.has(target) == any way: Direction { @choice(cell, way) == target }
+  }
+
   Direction.all.filter_map(way => @choice(cell, way))
 }
 
