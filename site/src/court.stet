@@ -30,6 +30,8 @@ pub fn Court.checked(grid: Grid, thrones: [Int], take numbers: List<Int?>) -> Co
 pub fn Court.throne(self, rival: Rival) -> Int { @thrones[Int(rival)] }
 
 pub fn Court.rival_at(self, cell: Int) -> Rival? {
+  claim every rival: Rival { (result == rival) == (@throne(rival) == cell) }
+
   Rival.all.first_where(rival => @throne(rival) == cell)
 }
 

@@ -2,7 +2,7 @@
 import ./court { Rival }
 import ./figures { Courtier, Monarch }
 import ./game
-import ./seats { Seat }
+import ./seats { Seat, bearers_of }
 import ./verdict { support, unsettled }
 
 const floor_y = 292
@@ -39,8 +39,7 @@ pub view Hall() {
 }
 
 view Tower(rival: Rival) {
-  // The humblest stand at the bottom.
-  bearers = game.seats.filter(seat => seat.allegiance == rival).sorted_by(seat => seat.followers)
+  bearers = bearers_of(game.seats, rival)
   lanes = (bearer_height / @step).round().to_int_clamped(1, 4)
   is_met = seat_of(rival).standing == :met
 

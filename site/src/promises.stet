@@ -1,5 +1,7 @@
-// Two promises that compare several verdicts. Nothing here runs: it's proved for every position.
-import ./chains { Steps, ahead, arrives, following, supports }
+// Promises that compare several verdicts. Nothing here runs: it's proved for every position.
+import ./chain_facts { first_step, is_with, joins_by_backing, one_end, stays_in_circle }
+import ./chains { Steps, ahead, following, supports }
+import ./court { Rival }
 import ./position { Position }
 import ./verdict {
   has_way_in, holds_up, is_solved, reaches_no_throne, standing, support, unsettled,
@@ -47,45 +49,35 @@ proof fn counted_once(position: Position, cell: Int) {
       + Int(reaches_no_throne(position, cell))
     == Int(position.court.is_courtier(cell))
 
+  holds_up_one_throne(position, cell)
+  bearers_are_courtiers(position, cell, :queen)
+  bearers_are_courtiers(position, cell, :duke)
+  bearers_are_courtiers(position, cell, :bishop)
+}
+
+// No throne is held up by a rival, or by anyone in a circle.
+pub proof fn bearers_are_courtiers(position: Position, cell: Int, rival: Rival) {
+  claim if holds_up(position, cell, rival) {
+    position.court.is_courtier(cell) and not supports(position.backs(), cell, cell)
+  }
+
+  throne = position.court.throne(rival)
+  first_step(position.backs(), cell, throne)
+  stays_in_circle(position.backs(), cell, throne)
+  first_step(position.backs(), throne, cell)
+}
+
+pub proof fn holds_up_one_throne(position: Position, cell: Int) {
+  claim Int(holds_up(position, cell, :queen))
+      + Int(holds_up(position, cell, :duke))
+      + Int(holds_up(position, cell, :bishop))
+    <= 1
+
   backs = position.backs()
   thrones = position.court.thrones
   one_end(backs, cell, thrones[0], thrones[1])
   one_end(backs, cell, thrones[0], thrones[2])
   one_end(backs, cell, thrones[1], thrones[2])
-  if thrones.has(cell) {
-    prove every steps: Steps {
-      if steps.count > 0 { ahead(backs, cell, steps.count) is none }
-    } by {
-      stops_at_end(backs, cell, cell, 0, steps.count)
-    }
-  }
-}
-
-// A chain can't reach two different people who back nobody.
-proof fn one_end(backs: [Int?], from: Int, a: Int, b: Int) {
-  require 0 <= a < backs.size, 0 <= b < backs.size, backs[a] is none, backs[b] is none, a != b
-  claim not (supports(backs, from, a) and supports(backs, from, b))
-
-  prove every to_a: Steps {
-    every to_b: Steps {
-      if to_a.count > 0 and to_b.count > 0 and ahead(backs, from, to_a.count) == some(a) {
-        ahead(backs, from, to_b.count) != some(b)
-      }
-    }
-  } by {
-    stops_at_end(backs, from, a, to_a.count, to_b.count)
-    stops_at_end(backs, from, b, to_b.count, to_a.count)
-  }
-}
-
-proof fn stops_at_end(backs: [Int?], from: Int, end: Int, arrival: Int, steps: Int) {
-  require 0 <= end < backs.size, backs[end] is none
-  decreases steps
-  claim if 0 <= arrival < steps and ahead(backs, from, arrival) == some(end) {
-    ahead(backs, from, steps) is none
-  }
-
-  if steps > 0 { stops_at_end(backs, from, end, arrival, steps - 1) }
 }
 
 // Whether `later` keeps all the arrows of `now`, and has none that `now` crosses out.
@@ -123,10 +115,6 @@ pub proof fn too_small_cannot_grow(now: Position, later: Position, leader: Int) 
   }
 }
 
-spec fn is_with(backs: [Int?], cell: Int, leader: Int) -> Bool {
-  cell == leader or supports(backs, cell, leader)
-}
-
 // The cell has no new arrow into the leader's old following.
 spec fn gains_nothing_from(before: [Int?], after: [Int?], leader: Int, cell: Int) -> Bool {
   require 0 <= cell < before.size, before.size == after.size
@@ -157,30 +145,4 @@ proof fn was_already_with(before: [Int?], after: [Int?], leader: Int, from: Int,
     was_already_with(before, after, leader, from, steps - 1)
     joins_by_backing(before, cell, leader)
   }
-}
-
-proof fn joins_by_backing(backs: [Int?], cell: Int, leader: Int) {
-  claim if 0 <= cell < backs.size and backs[cell] is some(next) and is_with(backs, next, leader) {
-    supports(backs, cell, leader)
-  }
-
-  if 0 <= cell < backs.size and backs[cell] is some(next) {
-    arrives(backs, cell, next, Steps { count: 1 })
-    prove every steps: Steps {
-      if steps.count > 0 and ahead(backs, next, steps.count) == some(leader) {
-        supports(backs, cell, leader)
-      }
-    } by {
-      one_step_behind(backs, cell, next, steps.count)
-      arrives(backs, cell, leader, Steps { count: steps.count + 1 })
-    }
-  }
-}
-
-proof fn one_step_behind(backs: [Int?], cell: Int, next: Int, steps: Int) {
-  require 0 <= cell < backs.size, backs[cell] == some(next), steps >= 0
-  decreases steps
-  claim ahead(backs, cell, steps + 1) == ahead(backs, next, steps)
-
-  if steps > 0 { one_step_behind(backs, cell, next, steps - 1) }
 }

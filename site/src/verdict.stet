@@ -3,6 +3,7 @@ import ./chains { following, follows, is_in_circle, supports }
 import ./court { Rival }
 import ./grid { Direction }
 import ./position { Position }
+import ./promises { holds_up_one_throne }
 
 pub type Standing = unfinished | met | too_large | too_small
 
@@ -71,6 +72,9 @@ pub fn standing(position: Position, leader: Int) -> Standing? {
 
 // The rival whose throne this courtier's chain of arrows ends at, if it gets that far.
 pub fn allegiance(position: Position, cell: Int) -> Rival? {
+  claim every rival: Rival { (result == rival) == holds_up(position, cell, rival) }
+
+  proof holds_up_one_throne(position, cell)
   backs = position.backs()
   Rival.all.first_where(rival => follows(backs, cell, position.court.throne(rival)))
 }
