@@ -4,7 +4,20 @@
 //    4 Hugh 3 v    5 Sybil 0 v    6 Giles 0 >   7 Isolde v
 //    8 Duke 5      9 Cecily 1 >  10 Bishop 2   11 Joan v
 //   12 Wat ^      13 Queen 6     14 Drogo <    15 Hilda 4 <
-import test_tabs { BrowserTab, css }
+import json
+import test_tabs { BrowserTab, css, open_blank_tab }
+import ./position { Position }
+import ./progress { CourtId, Progress }
+
+// Opens a court as if these marks had been made on an earlier visit.
+pub fn open_with_marks(id: CourtId, position: Position) -> BrowserTab {
+  var progress = Progress {}
+  progress.store(id, position)
+  tab = open_blank_tab()
+  tab.store(:local, "progress", json.encode(progress))
+  tab.visit("/?court={id.slug()}")
+  tab
+}
 
 // Moves the pointer to a cell of the first court. The offsets are shares of a cell's width.
 pub fn point(tab: BrowserTab, cell: Int, dx: F64 = 0.0, dy: F64 = 0.0) {
@@ -35,7 +48,7 @@ pub fn click_beside(tab: BrowserTab, cell: Int, dx: F64 = 0.0, dy: F64 = 0.0) {
 // The cells that have an element which matches, where "@" in the selector stands for the cell.
 pub fn cells_with(tab: BrowserTab, selector: Str) -> List<Int> {
   List
-    .filled_by(16, cell => cell)
+    .filled_by(tab.count(css(".seat")), cell => cell)
     .filter(cell => tab.count(css(selector.replace("@", "[data-cell='{cell}']"))) > 0)
 }
 

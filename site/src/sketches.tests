@@ -1,4 +1,5 @@
-// Lets a test draw a position in text.
+// Lets a test draw a position in text, or at random.
+import random
 import ./court { Court }
 import ./grid { Direction, Grid }
 import ./position { Position }
@@ -16,6 +17,17 @@ pub fn sketch(rows: [Str]) -> Position {
     for way in Direction.all {
       if word.has("^>v<"[Int(way)]) { position.apply(cell, :back(way)) }
     }
+  }
+
+  position
+}
+
+// Arrows and crosses with no regard for the answer, so that circles and wrong counts are common.
+pub fn scribbled(court: Court, seed: u32) -> Position {
+  var position = Position(court), rng = random.new(seed)
+  for _ in 0..rng.below(court.grid.size() * 6) {
+    way = Direction.all[rng.below(4)]
+    position.apply(rng.below(court.grid.size()), if rng.chance(0.6) { :back(way) } else { :cross(way) })
   }
 
   position
