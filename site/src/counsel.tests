@@ -1,5 +1,9 @@
 import test_tabs { BrowserTab, css, open_tab }
-import ./playing { arrows, cells_with, crosses, drag, follow_hint, solve_first_court }
+import ./playing {
+  arrows, cells_with, crosses, drag, follow_hint, open_with_marks, solve_first_court,
+}
+import ./progress { CourtId }
+import ./sketches { sketch }
 
 with test_tabs
 
@@ -93,6 +97,34 @@ test "the named number's followers stay lit, so that its space can be checked" {
   tab = open_at_hint("manor-35", 11)
   expect tab.texts(css(".objection"))[0].starts_with("Why not Ida? The Duke has space for 1,")
   expect cells_with(tab, ".veil@") == [0, 1, 2, 3, 6, 7, 11, 14, 15]
+}
+
+fn lit_cells(tab: BrowserTab) -> List<Int> {
+  veiled = cells_with(tab, ".veil@")
+  cells_with(tab, ".seat@").filter(cell => not veiled.has(cell))
+}
+
+// Maud is in cell 1, and Avice in cell 13.
+test "whoever would have too many followers is tagged, and all who are counted are lit" {
+  var position = sketch(["> . 3> .", ". v 0 B6", "0 v 0 .", "Q4 3 0 D3"])
+  position.apply(1, :cross(:left))
+  tab = open_with_marks(CourtId { rank: :manor, number: 5 }, position)
+  tab.click("Hint")
+  expect tab.texts(css(".objection[aria-pressed=true]"))
+    == ["Why not Sybil? Avice wears 3, but would end up with at least 4 followers."]
+  expect tab.texts(css(".name-tag")) == ["Maud", "Piers", "Sybil", "Avice"]
+  expect lit_cells(tab) == [0, 1, 2, 5, 9, 13] and starred_names(tab) == []
+}
+
+// Giles is in cell 4. The courtier in cell 12 follows him too, but wouldn't be in the circle.
+test "all of a circle that would be closed is lit" {
+  position = sketch([". B6 . v", ". v 1v 1", "3^ 1< D5 .", "0^ Q2 . 0<"])
+  tab = open_with_marks(CourtId { rank: :manor, number: 8 }, position)
+  tab.click("Hint")
+  expect tab.texts(css(".objection[aria-pressed=true]"))
+    == ["Why not Isolde? Isolde already follows Giles, so it would close a circle."]
+  expect tab.texts(css(".name-tag")) == ["Piers", "Giles", "Isolde"]
+  expect lit_cells(tab) == [0, 4, 5, 8, 9] and starred_names(tab) == []
 }
 
 test "the very first hint rests on plain reasons" {

@@ -2,7 +2,6 @@
 import router
 import storage
 import extra/undo { History }
-import ./chains { follows }
 import ./hints { next_hint }
 import ./position { Change, Position }
 import ./progress { CourtId, Progress }
@@ -36,11 +35,6 @@ pub live shown = if @stroke is some(it) and it.is_drag() {
 }
 
 pub live seats = seats_of(@shown)
-
-pub fn followers_of(leader: Int) -> List<Int> {
-  backs = @shown.backs()
-  @grid.cells().filter(cell => follows(backs, cell, leader))
-}
 
 // A hint is about one position, and goes away as soon as another is shown.
 var hint_asked_at: Position? = none

@@ -1,6 +1,7 @@
 // A player who checks every sentence of a reason, by drawing arrows and counting heads. It's a slow
 // model, and shares nothing with deduction.
 import ./chains { following, follows, is_in_circle }
+import ./evidence { evidence_for }
 import ./grid { Direction }
 import ./hints { next_hint }
 import ./names { capitalized, name }
@@ -145,6 +146,7 @@ fn untruths(position: Position, cell: Int, objection: Objection) -> List<Text> {
   court = position.court
   var tried = copy position
   tried.apply(cell, :back(objection.way))
+  starred = evidence_for(position, cell, objection).starred
   truths: List<Text> = match objection.reason {
     :circle(_) if follows(position.backs(), objection.target, cell) => [
       "{name(court, objection.target)} already follows {name(court, cell)}, so it would close a circle",
@@ -152,16 +154,38 @@ fn untruths(position: Position, cell: Int, objection: Objection) -> List<Text> {
     :circle(_) => []
     :too_many(_, _) =>
       endings(position, cell, objection.way).flat_map(it => excess_truths(tried, it))
-    :dead_end(_, _) => {
-      beyond = overflows(position, cell, objection.target)
-      dead_end_truths(position, cell, objection.way, beyond.first()?.picked_up else [])
-    }
-    :no_room(room) => shortage_truths(tried, room.leader, room.members)
+    :dead_end(_, _) => dead_end_truths(position, cell, objection.way, starred)
+    :no_room(room) => shortage_truths(tried, room.leader, starred)
   }
 
   words = explanation(position, cell, objection)
   sentences = words.split('.').list().map(it => Text(it.trim())).filter(it => not it.is_empty())
   sentences.filter(sentence => not truths.any(it => capitalized(it) == sentence))
+}
+
+// Those whom a reason names but doesn't tag, or counts but leaves in the dark. The spotlight tags
+// the courtier themselves, whatever the reason.
+fn overlooked(position: Position, cell: Int, objection: Objection) -> List<Int> {
+  court = position.court
+  var tried = copy position
+  tried.apply(cell, :back(objection.way))
+  words = explanation(position, cell, objection).lower_ascii()
+  shown = evidence_for(position, cell, objection)
+  lit = shown.named + shown.starred + shown.others
+  court.grid.cells().filter(other => {
+    is_counted = match objection.reason {
+      :circle(_) => is_in_circle(tried.backs(), other)
+      :too_many(leader, _) => follows(tried.backs(), other, leader)
+      :dead_end(_, _) => follows(position.backs(), other, cell)
+      :no_room(_) => false  // It counts only its stars, which `untruths` checks.
+    }
+
+    is_named = [" ", ",", "'"].any(
+      after => " {words}".contains(" {name(court, other).lower_ascii()}{after}")
+    )
+    other != cell
+      and ((is_named and not shown.named.has(other)) or (is_counted and not lit.has(other)))
+  })
 }
 
 test "every reason is true of the board, as hints solve a court" {
@@ -170,6 +194,7 @@ test "every reason is true of the board, as hints solve a court" {
   var position = Position(answer.court)
   while next_hint(position, answer) is some(hint) {
     expect hint.objections.flat_map(it => untruths(position, hint.cell, it)) == []
+    expect hint.objections.flat_map(it => overlooked(position, hint.cell, it)) == []
     position.apply(hint.cell, hint.change())
   }
 }
@@ -179,6 +204,7 @@ test "every reason is true of the board, whatever the player has marked" (seed: 
   inquiry = Inquiry(position)
   for cell in position.court.courtiers() {
     expect inquiry.objections(cell).flat_map(it => untruths(position, cell, it)) == []
+    expect inquiry.objections(cell).flat_map(it => overlooked(position, cell, it)) == []
   }
 }
 

@@ -27,7 +27,10 @@ pub fn scribbled(court: Court, seed: u32) -> Position {
   var position = Position(court), rng = random.new(seed)
   for _ in 0..rng.below(court.grid.size() * 6) {
     way = Direction.all[rng.below(4)]
-    position.apply(rng.below(court.grid.size()), if rng.chance(0.6) { :back(way) } else { :cross(way) })
+    position.apply(
+      rng.below(court.grid.size()),
+      if rng.chance(0.6) { :back(way) } else { :cross(way) },
+    )
   }
 
   position

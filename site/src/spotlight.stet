@@ -1,40 +1,21 @@
 // Picks people out on the floor: those in a hint, those in trouble, or those in one following.
+import ./evidence { Evidence, evidence_for }
 import ./game
 import ./grid { Direction }
 import ./hints { Hint }
 import ./marks { Arrow, At, Cross }
 import ./objections { Objection }
-import ./overflows { overflows }
-
-// The people that an objection talks about, counts, or otherwise rests on.
-data Evidence { named: List<Int> = [], starred: List<Int> = [], others: List<Int> = [] }
-
-fn evidence_for(cell: Int, objection: Objection) -> Evidence {
-  target = objection.target
-  match objection.reason {
-    :circle(members) => Evidence { named: [target], others: members }
-    :too_many(leader, _) => Evidence {
-      named: [target, leader],
-      others: game.followers_of(leader) + game.followers_of(cell),
-    }
-    :dead_end(_, passage) => {
-      var evidence = Evidence { named: [target], others: passage + game.followers_of(cell) }
-      if overflows(game.shown, cell, target).first() is some(closest) {
-        evidence.named.push(closest.wearer)
-        evidence.starred = closest.picked_up
-        evidence.others += game.followers_of(closest.wearer)
-      }
-
-      evidence
-    }
-    :no_room(room) => Evidence { named: [target, room.leader], starred: room.members }
-  }
-}
+import ./verdict { followers_of }
 
 // Dims everyone that the hint doesn't concern.
 pub view Spotlight(hint: Hint) {
   objection: read Objection? = hint.objections.get(game.chosen_objection)
-  evidence = if objection is some(it) { evidence_for(hint.cell, it) } else { Evidence {} }
+  evidence = if objection is some(it) {
+    evidence_for(game.shown, hint.cell, it)
+  } else {
+    Evidence {}
+  }
+
   named = evidence.named + [hint.cell, hint.target(game.grid)]
   concerned = named + evidence.starred + evidence.others
 
@@ -71,7 +52,7 @@ pub view Spotlight(hint: Hint) {
 
 // Draws a border round a leader and all of their followers.
 pub view FollowingOutline(leader: Int) {
-  members = [leader] + game.followers_of(leader)
+  members = [leader] + followers_of(game.shown, leader)
 
   <g class="outline {game.seats[leader].colors()}" aria-hidden="true">
     for cell in members {

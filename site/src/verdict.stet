@@ -105,6 +105,15 @@ pub fn unsettled(position: Position) -> Int {
   count
 }
 
+pub fn followers_of(position: Position, leader: Int) -> List<Int> {
+  claim every cell in 0..position.marks.size {
+    result.has(cell) == (cell != leader and supports(position.backs(), cell, leader))
+  }
+
+  backs = position.backs()
+  position.court.grid.cells().filter(cell => follows(backs, cell, leader))
+}
+
 // Everyone whose own support comes back round to them.
 pub fn circling(position: Position) -> List<Int> {
   claim every cell in 0..position.marks.size {
