@@ -127,6 +127,38 @@ test "all of a circle that would be closed is lit" {
   expect lit_cells(tab) == [0, 4, 5, 8, 9] and starred_names(tab) == []
 }
 
+// Emma is in cell 23. Godfrey, in the corner, could only back her or one of her followers.
+test "a way that leads only back to the courtier could never reach a throne" {
+  var position = sketch(["0v > B6 > 1v", "3 . 2> D8 <", ". . . 0 0", "v 0 . 2v <", "Q8 5< < . ."])
+  position.apply(13, :cross(:down))
+  tab = open_with_marks(CourtId { rank: :castle, number: 22 }, position)
+  tab.click("Hint")
+  expect tab.is_visible("Emma must back Crispin.")
+  expect tab.texts(css(".objection")) == [
+    "Why not Godfrey? That way, Emma's support could never reach a throne.",
+    "Why not Fulk? Fulk already follows Emma, so it would close a circle.",
+  ]
+  expect tab.texts(css(".name-tag")) == ["Crispin", "Emma", "Godfrey"]
+  expect lit_cells(tab) == [18, 19, 22, 23, 24] and starred_names(tab) == []
+}
+
+test "a hint that rules a loyalty out names the backer first, and draws the cross on them" {
+  tab = open_at_hint("castle-29", 5)
+  expect tab.texts(css("#counsel h2")) == ["Tancred can't back Nell."]
+  expect tab.name_of(css("#seat-11")).starts_with("Tancred ")
+  expect tab.name_of(css("#seat-10")).starts_with("Nell ")
+  expect tab.texts(css(".objection")) == [
+    "Godfrey has space for 1, but at least 2 would arrive. That's Tancred, plus 1 picked up on the way (starred). No other number that way can take them either.",
+  ]
+
+  on_tancred = "[transform='translate(150 250)']"
+  expect tab.count(css("{on_tancred} .subject")) == 1
+  expect tab.count(css("{on_tancred} .proposal .cross[transform^='rotate(270)']")) == 1
+  expect tab.count(css(".proposal .arrow")) == 0
+  tab.click("Draw the cross")
+  expect crosses(tab) == "11<" and arrows(tab) == "0v 7< 20> 21^"
+}
+
 test "the very first hint rests on plain reasons" {
   tab = open_at_hint("manor-1", 1)
   expect tab.is_visible("Hugh must back the Duke.")
@@ -147,6 +179,28 @@ test "a hint rubs out a wrong cross, and goes away when the player moves" {
   tab.click("Hint")
   tab.click("Rub it out")
   expect crosses(tab) == "4>"
+}
+
+test "a hint points out a wrong arrow, and rubs out only that one" {
+  tab = open_tab("/")
+  drag(tab, [0, 4, 8])
+  drag(tab, [12, 13])
+  tab.click("Hint")
+  expect tab.texts(css("#counsel h2")) == ["Wat doesn't back the Queen. That arrow is a mistake."]
+  expect tab.texts(css(".name-tag")) == ["Wat", "Queen"] and lit_cells(tab) == [12, 13]
+  expect tab.count(css(".proposal.wrong_arrow .arrow[transform^='rotate(90)']")) == 1
+  tab.click("Rub it out")
+  expect arrows(tab) == "0v 4v" and crosses(tab) == ""
+}
+
+test "a hint can be dismissed, and the next one starts at its first reason" {
+  tab = open_at_hint("manor-1", 1)
+  tab.click(css(".objection[aria-pressed=false]"))
+  expect tab.has_text(css(".objection[aria-pressed=true]"), "Why not Sybil?")
+  tab.click("Dismiss")
+  expect tab.count(css(".objection, .veil")) == 0 and arrows(tab) == ""
+  tab.click("Hint")
+  expect tab.has_text(css(".objection[aria-pressed=true]"), "Why not Odo?")
 }
 
 test "troubles are named, and go when they're mended" {

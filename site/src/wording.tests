@@ -10,6 +10,21 @@ fn why_not(rows: [Str], cell: Int, way: Direction) -> Text? {
   explanation(position, cell, try objections.first_where(it => it.way == way))
 }
 
+test "every headline names the backer first, and then whom they would back" {
+  court = sketch(["Q4 . .", ". . .", "D1 . B1"]).court
+  about_giles = Hint { advice: :must_back, cell: 1, way: :left }
+  objections: List<Objection> = [Objection { way: :down, target: 4, reason: :circle([4, 1]) }]
+  expect headline(court, about_giles)
+    == "Giles must back the Queen. Every other way is crossed out."
+  expect headline(court, Hint { ..about_giles, objections }) == "Giles must back the Queen."
+  expect headline(court, Hint { ..about_giles, advice: :cannot_back, way: :down, objections })
+    == "Giles can't back Cecily."
+  expect headline(court, Hint { ..about_giles, advice: :wrong_arrow })
+    == "Giles doesn't back the Queen. That arrow is a mistake."
+  expect headline(court, Hint { ..about_giles, advice: :wrong_cross })
+    == "Don't rule out Giles backing the Queen. That cross is a mistake."
+}
+
 test "plain reasons name the people and the numbers" {
   expect why_not(["Q4 . <", ". > ^", "D1 . B1"], 1, :down)
     == "Cecily already follows Giles, so it would close a circle."
