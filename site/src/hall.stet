@@ -2,28 +2,16 @@
 import ./court { Rival }
 import ./figures { Courtier, Monarch }
 import ./game
+import ./heights { bearer_height, claimed_by, rise, step_for }
 import ./seats { Seat, bearers_of }
 import ./verdict { support, unsettled }
 
 const floor_y = 292
-const highest_rise = 195.0
-const bearer_height = 40.0
 const lane_width = 23.0
 
-// How much a throne rises for each supporter. It's the same for all three, and keeps them in view.
-live step = {
-  counts = Rival.all.map(rival => max(support(game.shown, rival), claimed_by(rival)))
-  tallest = counts.max() else panic("there are three rivals")
-  min((highest_rise - bearer_height) / F64(tallest - 1), bearer_height - 3.0)
-}
+live step = step_for(game.shown)
 
 fn seat_of(rival: Rival) -> Seat { game.seats[game.court.throne(rival)] }
-
-fn claimed_by(rival: Rival) -> Int { seat_of(rival).number else panic("a throne wears a number") }
-
-fn rise(supporters: Int) -> F64 {
-  if supporters == 0 { 0.0 } else { bearer_height + F64(supporters - 1) * @step }
-}
 
 pub view Hall() {
   <section class="hall" aria-label="The thrones">
@@ -49,7 +37,7 @@ view Tower(rival: Rival) {
     transform="translate({70 + Int(rival) * 140} {floor_y})"
   >
     <path class="window" d="M-56 0V-215Q-56-262 0-286 56-262 56-215V0Z"/>
-    <path class="goal" d="M-56 {-rise(claimed_by(rival)) - 3.0}H56"/>
+    <path class="goal" d="M-56 {-rise(claimed_by(game.court, rival), @step) - 3.0}H56"/>
     for place in 1..min(lanes, bearers.size) {
       height = F64(place) * @step
       <rect class="stool" x={lane_x(place, lanes) - 11.0} y={-height} width="22" height={height}/>
@@ -61,7 +49,7 @@ view Tower(rival: Rival) {
         </g>
       </g>
     }
-    <g class="throne" style.translate="0px {-rise(support(game.shown, rival))}px">
+    <g class="throne" style.translate="0px {-rise(support(game.shown, rival), @step)}px">
       <g transform="scale(0.85) translate(0 -45)"><Monarch rival={rival} is_pleased={is_met}/></g>
       <rect class="litter" x="-50" y="-6" width="100" height="6" rx="3"/>
     </g>
@@ -78,7 +66,7 @@ view Plaque(rival: Rival) {
   <li class={rival.name}>
     <span class="name">{seat.name}</span>
     <span class="count">
-      "{support(game.shown, rival)} of {claimed_by(rival)}"
+      "{support(game.shown, rival)} of {claimed_by(game.court, rival)}"
       if seat.standing == :too_large { <em>" too many"</em> }
       if seat.standing == :too_small { <em>" too few"</em> }
     </span>

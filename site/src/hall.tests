@@ -33,3 +33,37 @@ test "a throne rises to its line as support reaches it, and sinks when the chain
   expect with_four < top_of(tab, ".duke .litter") < ground
   expect top_of(tab, ".queen .litter") == ground
 }
+
+test "a throne with more support than any number stays in view, and all three are rescaled" {
+  tab = open_tab("/")
+  drag(tab, [5, 9, 10])
+  bishop_before = top_of(tab, ".bishop .litter")
+  drag(tab, [14, 15, 3, 0, 8])
+  drag(tab, [6, 2])
+  drag(tab, [12, 8])
+  expect tab.texts(css(".plaques .count")) == ["0 of 6 too few", "11 of 5 too many", "2 of 2"]
+  expect top_of(tab, ".hall svg") <= top_of(tab, ".duke .throne")
+  expect top_of(tab, ".duke .litter") < top_of(tab, ".queen .goal") < top_of(tab, ".duke .goal")
+
+  bishop_after = top_of(tab, ".bishop .litter")
+  expect bishop_before < bishop_after
+  expect (bishop_after - top_of(tab, ".bishop .goal")).abs() < 5.0
+}
+
+// A bearer has no name, but any five courtiers in a row have different faces.
+fn skin_of(tab: BrowserTab, person: Str) -> Text {
+  tab.attribute(css("{person} circle[r='12.5']"), "fill") else panic("a face has a color")
+}
+
+test "those who stand under a throne are the ones who hold it up, with the humblest lowest" {
+  tab = open_tab("/")
+  drag(tab, [2, 0, 8])
+  wait(1s)
+  for place, cell in [2, 1, 0, 4] {
+    expect skin_of(tab, ".duke :nth-child({place + 1} of .bearer)") == skin_of(tab, "#seat-{cell}")
+  }
+
+  bearers = tab.bounding_boxes(css(".duke .bearer"))
+  expect bearers.size == 4 and bearers[0].y > bearers[1].y > bearers[2].y > bearers[3].y
+  expect bearers[3].overlaps(tab.bounding_box(css(".duke .litter")))
+}
