@@ -1,0 +1,103 @@
+#!/usr/bin/env node
+// Tests the rules that the style sheets keep. A page test sees an element's classes, but not its color.
+import assert from "node:assert/strict";
+import { test } from "node:test";
+import { withPage } from "./lib/chromium.mjs";
+
+// Marks on the first court, which is drawn at the top of playing.tests.
+const [up, right, down, left] = ["up", "right", "down", "left"].map((arrow) => ({ arrow }));
+const marks = [
+  down, { crossed: ["left"] }, down, down,
+  down, down,                  {},   up,
+  {},   right,                 {},   left,
+  up,   {},                    left, {},
+];
+
+// A courtier of each kind, with an arrow and no number.
+const wearers = { circling: 3, unsettled: 2, queen: 14, duke: 12, bishop: 11 };
+
+// These are loose enough for another shade, and not for another color.
+const isRedOrOrange = ([red, green, blue]) => red > 180 && green < red * 0.7 && blue < red * 0.45;
+const isGold = ([red, green, blue]) => red > 180 && green > red * 0.7 && blue < red * 0.55;
+const differ = (a, b, by = 40) => Math.hypot(...a.map((level, channel) => level - b[channel])) > by;
+const brightness = ([red, green, blue]) => red + green + blue;
+
+await withPage(process.env.SITE, async (page) => {
+  const robe = (cell) => page.color(`#seat-${cell} .robe`, 0.6, 0.55);
+  const tile = (cell) => page.color(`#seat-${cell} .tile`, 0.85, 0.12);
+  const arrow = (cell) => page.color(`.marks[data-cell='${cell}'] .arrow`);
+  const shield = (standing) => page.color(`#board .shield.${standing} path`, 0.12, 0.15);
+
+  async function pulses(cell) {
+    const seen = [];
+    while (seen.length < 40) {
+      const now = await arrow(cell);
+      if (seen.some((earlier) => differ(earlier, now, 20))) return true;
+      seen.push(now);
+    }
+    return false;
+  }
+
+  async function expectHighlighted(cell) {
+    assert.ok(isRedOrOrange(await robe(cell)), `the robe in cell ${cell}`);
+    assert.ok(isRedOrOrange(await arrow(cell)), `the arrow in cell ${cell}`);
+  }
+
+  await page.open({ begun: { "manor-1": marks } });
+
+  await test("a circle is red and orange, and only its arrows pulse", async () => {
+    await page.setReducedMotion(false);
+    for (const cell of [3, 7]) {
+      await expectHighlighted(cell);
+      assert.ok(await pulses(cell), `the arrow in cell ${cell} is still`);
+    }
+    assert.ok(!(await pulses(wearers.unsettled)));
+  });
+
+  await test("with reduced motion, a circle is still but keeps its colors", async () => {
+    await page.setReducedMotion(true);
+    await expectHighlighted(wearers.circling);
+    assert.ok(!(await pulses(wearers.circling)));
+  });
+
+  await test("each house, a circle and the unsettled have their own robes, arrows and tiles", async () => {
+    // A tile is only tinted.
+    for (const [part, least] of [[robe, 40], [arrow, 40], [tile, 15]]) {
+      const seen = new Map();
+      for (const [kind, cell] of Object.entries(wearers)) {
+        const color = await part(cell);
+        for (const [other, its] of seen) assert.ok(differ(color, its, least), `${part.name}s: ${kind}, ${other}`);
+        seen.set(kind, color);
+      }
+    }
+  });
+
+  await test("a throne's bearers wear the same robes in the hall as on the floor", async () => {
+    for (const rival of ["queen", "duke", "bishop"]) {
+      // A bearer's first piece of robe is their raised sleeves.
+      const inHall = await page.color(`.tower.${rival} .bearer .robe ~ .robe`, 0.5, 0.8);
+      assert.ok(!differ(inHall, await robe(wearers[rival])), rival);
+    }
+  });
+
+  await test("a shield is gold when it's met, red when it's wrong, and otherwise neither", async () => {
+    for (const standing of ["unfinished", "met", "too_large", "too_small"]) {
+      const color = await shield(standing);
+      assert.equal(isGold(color), standing === "met", standing);
+      assert.equal(isRedOrOrange(color), standing.startsWith("too_"), standing);
+    }
+  });
+
+  await test("a cross stands out from its tile", async () => {
+    assert.ok(differ(await page.color(".marks .cross"), await tile(1), 100));
+  });
+
+  // The hint is about Maud's cross.
+  await test("a hint dims those whom it doesn't concern", async () => {
+    const [maud, wat] = [await tile(1), await tile(12)];
+    await page.run(() => document.querySelector("button.hint").click());
+    await page.waitFor(".veil");
+    assert.deepEqual(await tile(1), maud);
+    assert.ok(brightness(await tile(12)) < brightness(wat) * 0.75);
+  });
+});
