@@ -21,7 +21,7 @@ fn tally(backs: [Int?]) -> List<Tally>? {
 }
 
 // Tries every arrow for every courtier from `cell` on.
-fn count_answers(court: Court, edit backs: List<Int?>, cell: Int) -> Int {
+pub fn count_answers(court: Court, edit backs: List<Int?>, cell: Int) -> Int {
   tallies = tally(backs) else return 0
   is_complete = cell == backs.size
   for leader, found in tallies {
