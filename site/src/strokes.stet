@@ -70,11 +70,8 @@ pub fn Stroke.move_to(edit self, court: Court, to: Spot?) {
   // A hand that wobbles over the edge of a cell doesn't mean to enter it.
   if spot.is_on_rim { return }
   @tap = none
-  if @path.find(spot.cell) is some(index) {
-    @path.truncate(index + 1)
-  } else {
-    @run_to(court, spot.cell)
-  }
+  @run_to(court, spot.cell)
+  if @path.find(spot.cell) is some(index) { @path.truncate(index + 1) }
 }
 
 // A quick drag skips cells, so this fills in a straight line. It stops at a throne, and doesn't
@@ -85,9 +82,17 @@ fn Stroke.run_to(edit self, court: Court, end: Int) {
   rows = (grid.row(end) - grid.row(at)).clamp(-1, 1)
   columns = (grid.column(end) - grid.column(at)).clamp(-1, 1)
   way = Direction.all.first_where(it => it.rows == rows and it.columns == columns) else return
-  while at != end and (@path.size == 1 or court.is_courtier(at)) {
-    at = grid.neighbor(at, way) else panic("the end is on the floor")
-    @path.push(at)
+  while at != end {
+    next = grid.neighbor(at, way) else panic("the end is on the floor")
+    if @path.find(next) is some(index) {
+      @path.truncate(index + 1)
+    } else if @path.size == 1 or court.is_courtier(at) {
+      @path.push(next)
+    } else {
+      return
+    }
+
+    at = next
   }
 }
 

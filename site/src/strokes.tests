@@ -1,12 +1,16 @@
 import ./sketches { sketch }
 
-// The position after a drag through the middles of these cells.
-fn dragged(cells: [Int]) -> Position {
-  position = sketch(["Q . .", ". . .", "D . B"])
+fn blank() -> Position { sketch(["Q . .", ". . .", "D . B"]) }
+
+// A drag through the middles of these cells.
+fn stroke_through(cells: [Int]) -> Stroke {
+  court = blank().court
   var stroke = Stroke(0, :arrow, Spot { cell: cells[0], side: none })
-  for cell in cells { stroke.move_to(position.court, Spot { cell, side: none }) }
-  stroke.applied_to(position)
+  for cell in cells { stroke.move_to(court, Spot { cell, side: none }) }
+  stroke
 }
+
+fn dragged(cells: [Int]) -> Position { stroke_through(cells).applied_to(blank()) }
 
 test "a quick drag fills in a straight line, and ends at a throne" {
   expect dragged([5, 3, 0, 1]) == sketch(["Q . .", "^ < <", "D . B"])
@@ -19,6 +23,43 @@ test "dragging out of a throne points everyone back at it" {
 test "going back along a drag takes its arrows back, and a diagonal draws nothing" {
   expect dragged([2, 1, 4, 1]) == sketch(["Q . <", ". . .", "D . B"])
   expect dragged([2, 1, 2]).is_blank() and dragged([2, 4]).is_blank()
+}
+
+test "a quick drag back past its start leaves no arrow behind" {
+  expect dragged([4, 5, 3]) == sketch(["Q . .", ". < .", "D . B"])
+  expect dragged([3, 0, 6]) == sketch(["Q . .", "v . .", "D . B"])
+}
+
+type Cell = Int where 0 <= it < 9
+
+test "a quick drag draws the same as a slow one along the same lines" (
+  start: Cell,
+  moves: List<(Direction, Bool)>,
+) {
+  grid = Grid { side: 3 }
+  var quick: List<Int> = [start], slow: List<Int> = [start], at: Int = start
+  for (way, is_long) in moves {
+    // Lines are filled in from the end of the chain, and not from a pointer that has run on past a
+    // throne.
+    has_strayed = stroke_through(slow).path.last() != at
+    for _ in 0..1 + Int(is_long) {
+      at = grid.neighbor(at, way) else at
+      slow.push(at)
+      if has_strayed { quick.push(at) }
+    }
+
+    quick.push(at)
+  }
+
+  expect dragged(quick) == dragged(slow)
+}
+
+test "a press that wanders off the floor is no longer a tap" {
+  position = sketch(["Q . .", ". . .", "D . B"])
+  var stroke = Stroke(0, :arrow, Spot { cell: 2, side: :down })
+  expect stroke.applied_to(position) == sketch(["Q . v", ". . .", "D . B"])
+  stroke.move_to(position.court, none)
+  expect stroke.applied_to(position).is_blank()
 }
 
 test "a spot is a cell's middle or its nearest side" {
