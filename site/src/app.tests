@@ -1,5 +1,5 @@
 import test_tabs { css, open_tab }
-import ./playing { arrows, begin_drag, crosses }
+import ./playing { arrows, begin_drag, crosses, solve_first_court }
 
 with test_tabs
 
@@ -23,6 +23,52 @@ test "the keyboard can draw, cross out, clear and undo" {
   expect arrows(tab) == "0v 1<" and crosses(tab) == "1v"
   tab.press("h")
   expect tab.is_visible("Draw the arrow")
+}
+
+test "every arrow key moves and draws its own way" {
+  tab = open_tab("/")
+  tab.focus(css("#board"))
+  for key in ["right", "right", "down", "down", "down", "left", "up", "x"] { tab.press(key) }
+  for key in ["up", "right", "down", "left"] {
+    tab.press("shift+{key}")
+    expect tab.name_of(css("#seat-9")).ends_with(" Not {key}.")
+    tab.press("shift+{key}")
+    expect crosses(tab) == ""
+  }
+}
+
+test "keys redo, dismiss a hint and open the help" {
+  tab = open_tab("/")
+  tab.press_in(css("#board"), "shift+down")
+  tab.press("ctrl+z")
+  expect arrows(tab) == ""
+  tab.press("ctrl+shift+z")
+  expect arrows(tab) == "0v" and tab.is_disabled("Redo")
+  tab.press("h")
+  expect tab.is_visible("Dismiss")
+  tab.press("escape")
+  expect not tab.is_visible("Dismiss")
+  tab.press("?")
+  expect tab.is_visible("To court!")
+}
+
+test "a stray key doesn't spoil a solved court" {
+  tab = open_tab("/")
+  solve_first_court(tab)
+  for key in ["backspace", "shift+left"] { tab.press_in(css("#board"), key) }
+  expect tab.is_visible("The court is settled!")
+}
+
+test "a drag doesn't spoil a court that Redo solves meanwhile" {
+  tab = open_tab("/")
+  solve_first_court(tab)
+  answer = arrows(tab)
+  tab.click("Undo")
+  begin_drag(tab, [0, 1])
+  tab.press("ctrl+shift+z")
+  expect tab.is_visible("The court is settled!") and arrows(tab) == answer
+  tab.pointer_up()
+  expect tab.is_visible("The court is settled!") and arrows(tab) == answer
 }
 
 test "Escape abandons a drag" {

@@ -27,8 +27,9 @@ pub live court = @answer.court
 pub live grid = @court.grid
 pub live is_solved = verdict.is_solved(@position)
 
-// The page shows a drag's marks, and judges them, before the pointer is let go.
-pub live shown = if @stroke is some(it) and it.is_drag() {
+// The page shows a drag's marks, and judges them, before the pointer is let go. A key or another tab
+// may solve the court meanwhile, and then the drag counts for nothing.
+pub live shown = if @stroke is some(it) and it.is_drag() and not @is_solved {
   it.applied_to(@position)
 } else {
   @position
@@ -120,7 +121,7 @@ pub fn continue_stroke(pointer: Int, spot: Spot?) {
 pub fn finish_stroke(pointer: Int) {
   finished = @stroke else return
   if finished.pointer != pointer { return }
-  move_to(finished.applied_to(@position))
+  if not @is_solved { move_to(finished.applied_to(@position)) }
   @stroke = none
 }
 

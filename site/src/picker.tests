@@ -1,5 +1,5 @@
 import test_tabs { css, open_tab }
-import ./playing { arrows, follow_hint, solve_first_court }
+import ./playing { arrows, begin_drag, follow_hint, solve_first_court }
 
 with test_tabs
 
@@ -42,6 +42,35 @@ test "two tabs share their marks, and one can't undo over the other's" {
   follow_hint(first)
   follow_hint(second)
   expect arrows(first) == "0v 4v" and first.is_disabled("Undo")
+}
+
+test "a drag in one tab keeps a mark that another makes meanwhile" {
+  first = open_tab("/")
+  second = open_tab("/")
+  begin_drag(first, [3, 11])
+  follow_hint(second)
+  first.pointer_up()
+  expect arrows(first) == "3v 4v 7v" and arrows(second) == "3v 4v 7v"
+}
+
+test "a drag in one tab doesn't spoil a court that another solves meanwhile" {
+  first = open_tab("/")
+  second = open_tab("/")
+  begin_drag(first, [0, 1])
+  solve_first_court(second)
+  expect arrows(first) == arrows(second)
+  first.pointer_up()
+  expect first.is_visible("The court is settled!") and second.is_visible("The court is settled!")
+}
+
+test "tabs on different courts don't lose each other's marks" {
+  manor = open_tab("/?court=manor-1")
+  castle = open_tab("/?court=castle-1")
+  for tab in [manor, castle, manor, castle] { follow_hint(tab) }
+  for tab in [manor, castle] {
+    tab.reload()
+    expect tab.count(css(".marks .arrow")) == 2
+  }
 }
 
 test "a court can be played though nothing can be saved" {
