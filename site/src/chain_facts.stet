@@ -112,3 +112,17 @@ proof fn comes_round(backs: [Int?], cell: Int, steps: Int) {
     first_step(backs, before, cell)
   }
 }
+
+pub proof fn passes_on(backs: [Int?], cell: Int, middle: Int, leader: Int) {
+  require 0 <= middle < backs.size, backs[middle] == some(leader)
+  claim if is_with(backs, cell, middle) { supports(backs, cell, leader) }
+
+  arrives(backs, middle, leader, Steps { count: 1 })
+  prove every steps: Steps {
+    if steps.count > 0 and ahead(backs, cell, steps.count) == some(middle) {
+      supports(backs, cell, leader)
+    }
+  } by {
+    arrives(backs, cell, leader, Steps { count: steps.count + 1 })
+  }
+}

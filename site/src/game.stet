@@ -27,8 +27,8 @@ pub live court = @answer.court
 pub live grid = @court.grid
 pub live is_solved = verdict.is_solved(@position)
 
-// The page shows a drag's marks, and judges them, before the pointer is let go. A key or another tab
-// may solve the court meanwhile, and then the drag counts for nothing.
+// The page shows a drag's marks, and judges them, before the pointer is let go. A key or another
+// tab may solve the court meanwhile, and then the drag counts for nothing.
 pub live shown = if @stroke is some(it) and it.is_drag() and not @is_solved {
   it.applied_to(@position)
 } else {
