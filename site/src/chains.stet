@@ -23,9 +23,18 @@ pub spec fn supports(backs: [Int?], from: Int, leader: Int) -> Bool {
   }
 }
 
+// Whether each of these people is backed by the one before, and the first by `from`.
+pub spec fn is_trail(backs: [Int?], from: Int, people: [Int]) -> Bool {
+  every place, person in people {
+    backer = if place == 0 { from } else { people[place - 1] }
+    0 <= backer < backs.size and backs[backer] == some(person)
+  }
+}
+
 // Everyone whom this person's support reaches, nearest first. A circle is listed once.
 pub fn chain(backs: [Int?], from: Int) -> List<Int> {
   claim every leader: Int { result.has(leader) == supports(backs, from, leader) }
+  claim is_trail(backs, from, result)
   claim terminates
 
   var reached = List<Int>(), at = from
@@ -33,6 +42,7 @@ pub fn chain(backs: [Int?], from: Int) -> List<Int> {
     decreases range_list(0, backs.size).count(cell => not reached.has(cell))
       + Int(0 <= at < backs.size)
     invariant ahead(backs, from, reached.size) == some(at)
+    invariant is_trail(backs, from, reached) and at == (reached.last() else from)
     invariant every cell in reached { supports(backs, from, cell) }
     invariant from == at or leads_into(backs, from, reached)
     invariant every cell in reached { cell == at or leads_into(backs, cell, reached) }

@@ -1,6 +1,12 @@
 // The facts about a position that deductions start from.
 import ./chains { chain }
 import ./position { Position }
+import ./proofs/answers { finishes }
+import ./proofs/surveys {
+  by_promises, chain_ends, covers, describes, describes_first, is_chain, is_plausible, is_sound,
+  lists_suitors, survey_is_sound,
+}
+import ./proofs/tallies { is_forest }
 
 pub data Survey {
   numbers: List<Int?>,
@@ -15,35 +21,87 @@ pub data Survey {
 }
 
 pub fn Survey.new(position: Position) -> Survey {
+  claim every truth: List<Int?> {
+    if finishes(truth, position) { is_sound(result, position, truth) }
+  }
+
   backs = position.backs()
+  var survey = Survey.of_arrows(position.court.numbers, backs)
+  survey.suitors = survey.find_suitors(position)
+  proof survey_is_sound(survey, position, backs)
+  survey
+}
+
+fn Survey.of_arrows(numbers: [Int?], backs: [Int?]) -> Survey {
+  proved require numbers.size == backs.size
+  claim result.numbers == numbers and describes(result, backs)
+
   var survey = Survey {
-    numbers: position.court.numbers,
+    numbers,
     chains: List.filled_by(backs.size, cell => chain(backs, cell)),
     promised: List.filled(backs.size, 0),
     backers: List.filled(backs.size, List<Int>()),
-    suitors: List.filled(backs.size, List<Int>()),
+    suitors: [],
   }
 
   for cell, backed in backs {
-    if backed is some(target) { survey.backers[target].push(cell) }
-    survey.add_promise(cell)
-  }
+    invariant survey.numbers == numbers and describes_first(survey, backs, cell)
 
-  for cell in 0..backs.size {
-    for target in position.choices(cell) {
-      if not survey.closes_circle(cell, target) and survey.overfills(cell, target) is none {
-        survey.suitors[target].push(cell)
-      }
-    }
+    if backed is some(target) { survey.backers[target].push(cell) }
+    survey.add_promise(cell, proof_only(backs))
   }
 
   survey
 }
 
+fn Survey.find_suitors(self, position: Position) -> List<List<Int>> {
+  proved require covers(self, position.marks.size)
+  claim lists_suitors(self, position, result, position.marks.size)
+
+  var suitors = List.filled(position.marks.size, List<Int>())
+  for cell in 0..position.marks.size {
+    invariant lists_suitors(self, position, suitors, cell)
+
+    choices = position.choices(cell)
+    for index, target in choices {
+      invariant lists_suitors(self, position, suitors, cell)
+      invariant every it in choices[..index] {
+        if is_plausible(self, cell, it) { suitors[it].has(cell) }
+      }
+
+      if not @closes_circle(cell, target) and @overfills(cell, target) is none {
+        suitors[target].push(cell)
+      }
+    }
+  }
+
+  suitors
+}
+
 // A promise stops at the first number that it meets, since that number speaks for it from there on.
-fn Survey.add_promise(edit self, cell: Int) {
+fn Survey.add_promise(edit self, cell: Int, backs: ProofOnly<[Int?]>) {
+  proved require covers(self, backs.size),
+    0 <= cell < backs.size,
+    is_chain(backs, cell, @chains[cell])
+  spec tally = by_promises(backs, old @numbers)
+  claim identical(self, Survey { ..old self, promised: @promised }) and covers(self, backs.size)
+  claim if is_forest(backs) {
+    every it, promised in @promised { promised == (old @promised)[it] + tally.part(cell, it) }
+  }
+
+  proof chain_ends(backs, cell, @chains[cell])
   amount = 1 + (@numbers[cell] else 0)
-  for leader in @chains[cell] {
+  for place, leader in @chains[cell] {
+    invariant identical(self, Survey { ..old self, promised: @promised })
+      and covers(self, backs.size)
+    invariant if is_forest(backs) {
+      at = if place == 0 { cell } else { @chains[cell][place - 1] }
+      every it, promised in @promised {
+        still_due = if tally.counts(at, it) { amount } else { 0 }
+        promised + still_due == (old @promised)[it] + tally.part(cell, it)
+      }
+    }
+
     @promised[leader] += amount
     if @numbers[leader] is not none { break }
   }

@@ -1,0 +1,116 @@
+// What's true of any way of finishing a position. Throughout, `truth[cell]` is whom that cell backs
+// in the end.
+import ../chain_facts { first_step }
+import ../chains { supports }
+import ../grid { Direction }
+import ../position { Position }
+import ./tallies {
+  Tally, are_true, is_forest, leader_has_more, parties_add_up, size_of, total_is_size,
+}
+
+// There are no circles, the numbers are true, and every chain ends at someone who wears one.
+pub spec fn is_answer(truth: [Int?], numbers: [Int?]) -> Bool {
+  is_forest(truth)
+    and are_true(numbers, truth)
+    and every cell, backed in truth { backed is not none or numbers[cell] is not none }
+}
+
+// Whether this is an answer that keeps all of the position's arrows and crosses.
+pub spec fn finishes(truth: [Int?], position: Position) -> Bool {
+  is_answer(truth, position.court.numbers)
+    and every cell, backed in truth { allows(position, cell, backed) }
+}
+
+pub spec fn allows(position: Position, cell: Int, backed: Int?) -> Bool {
+  require position.court.grid.has(cell)
+
+  if position.is_undecided(cell) {
+    backed is not none and any way: Direction { position.choice(cell, way) == backed }
+  } else {
+    backed == position.backed_by(cell)
+  }
+}
+
+pub spec fn is_part_of(drawn: [Int?], truth: [Int?]) -> Bool {
+  drawn.size == truth.size
+    and every cell, backed in drawn { backed is none or backed == truth[cell] }
+}
+
+pub proof fn support_lasts(drawn: [Int?], truth: [Int?], cell: Int, leader: Int) {
+  require is_forest(truth), is_part_of(drawn, truth)
+  decreases truth.size - size_of(truth, cell)
+  claim if supports(drawn, cell, leader) {
+    supports(truth, cell, leader) and size_of(truth, cell) < size_of(truth, leader)
+  }
+
+  first_step(drawn, cell, leader)
+  first_step(truth, cell, leader)
+  if 0 <= cell < drawn.size and drawn[cell] is some(next) {
+    support_lasts(drawn, truth, next, leader)
+  }
+}
+
+pub proof fn part_is_forest(drawn: [Int?], truth: [Int?]) {
+  require is_forest(truth), is_part_of(drawn, truth)
+  claim is_forest(drawn)
+
+  prove every cell, backed in drawn {
+    if backed is some(next) { size_of(drawn, cell) < size_of(drawn, next) }
+  } by {
+    if backed is some(next) {
+      support_lasts(drawn, truth, next, next)
+      leader_has_more(drawn, cell, next)
+    }
+  }
+}
+
+// Nobody is promised more followers than they end up with, and what any one backer has yet to bring
+// fits in the difference.
+pub proof fn promises_are_kept(drawn: Tally, truth: [Int?], leader: Int) {
+  require is_answer(truth, drawn.numbers), is_part_of(drawn.backs, truth)
+  decreases size_of(truth, leader)
+  claim 0 <= drawn.total(leader) <= size_of(truth, leader)
+  claim every backer, backed in truth {
+    if backed == some(leader) {
+      1 + size_of(truth, backer) - drawn.brought_by(backer, leader)
+        <= size_of(truth, leader) - drawn.total(leader)
+    }
+  }
+
+  whole = Tally { ..drawn, backs: truth }
+  prove every backer in 0..truth.size {
+    0 <= drawn.brought_by(backer, leader) <= whole.brought_by(backer, leader)
+      and if truth[backer] == some(leader) {
+        whole.brought_by(backer, leader) == 1 + size_of(truth, backer)
+      }
+  } by {
+    if truth[backer] == some(leader) {
+      promises_are_kept(drawn, truth, backer)
+      total_is_size(whole, backer)
+    }
+  }
+
+  part_is_forest(drawn.backs, truth)
+  parties_add_up(drawn, leader)
+  parties_add_up(whole, leader)
+  total_is_size(whole, leader)
+  shortfalls_add_up(drawn, whole, leader, truth.size)
+}
+
+proof fn shortfalls_add_up(drawn: Tally, whole: Tally, leader: Int, end: Int) {
+  require 0 <= end,
+    every backer in 0..end {
+      0 <= drawn.brought_by(backer, leader) <= whole.brought_by(backer, leader)
+    }
+
+  decreases end
+
+  spec so_far = range_list(0, end).sum(backer => drawn.brought_by(backer, leader))
+  spec at_last = range_list(0, end).sum(backer => whole.brought_by(backer, leader))
+  claim 0 <= so_far <= at_last
+  claim every backer in 0..end {
+    whole.brought_by(backer, leader) - drawn.brought_by(backer, leader) <= at_last - so_far
+  }
+
+  if end > 0 { shortfalls_add_up(drawn, whole, leader, end - 1) }
+}
