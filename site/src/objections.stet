@@ -2,6 +2,12 @@
 // set if they're enough to solve it.
 import ./grid { Direction }
 import ./position { Position }
+import ./proofs/answers { finishes, is_ruled_out }
+import ./proofs/inquiries {
+  everyone_is_housed, has_rooms, houses_everyone, is_home, let_through, truth_is_let_through,
+}
+import ./proofs/rooms { is_complete }
+import ./proofs/surveys { is_plausible, is_sound }
 import ./room { Measure, Room }
 import ./survey { Survey }
 
@@ -19,23 +25,47 @@ pub data Objection { way: Direction, target: Int, reason: Reason }
 
 // A position, with what's needed to find its objections quickly. Its thrones must wear numbers.
 pub type Inquiry { position: Position, survey: Survey, rooms: List<Room> }
+  claim every truth: List<Int?> {
+    if finishes(truth, @position) {
+      is_sound(@survey, @position, truth) and houses_everyone(@rooms, @survey, @position, truth)
+    }
+  }
 
 pub fn Inquiry.new(position: Position) -> Inquiry {
+  claim identical(result.position, position)
+
   survey = Survey(position)
   var rooms = List<Room>()
   for leader, number in survey.numbers {
+    invariant has_rooms(survey, rooms, leader)
+
     is_unfinished = number is some(it) and it > survey.chains.count(chain => chain.has(leader))
     if not is_unfinished { continue }
     for measure in Measure.all { rooms.push(Room(survey, leader, measure)) }
   }
 
+  proof everyone_is_housed(rooms, survey, position)
   Inquiry { position, survey, rooms }
 }
 
 // The plainest objection to each of the courtier's open choices that has one.
 pub fn Inquiry.objections(self, cell: Int) -> List<Objection> {
+  // No answer that keeps the position's marks has a loyalty that's objected to.
+  claim every objection in result {
+    @position.choice(cell, objection.way) == objection.target
+      and is_ruled_out(@position, cell, objection.target)
+  }
+
   if not @position.is_undecided(cell) { return [] }
   rooms = @rooms_without(cell)
+  prove every truth: List<Int?> {
+    if finishes(truth, @position) and truth[cell] is some(target) {
+      is_plausible(@survey, cell, target) and let_through(rooms, @survey, cell, target)
+    }
+  } by {
+    if truth[cell] is some(target) { truth_is_let_through(rooms, @survey, truth, cell, target) }
+  }
+
   Direction.all.filter_map(way => {
     target = try @position.choice(cell, way)
     Objection { way, target, reason: try @reason_against(cell, target, rooms) }
@@ -44,6 +74,13 @@ pub fn Inquiry.objections(self, cell: Int) -> List<Objection> {
 
 // The followings that this courtier could join, as they'd be without them.
 fn Inquiry.rooms_without(self, cell: Int) -> List<Room> {
+  claim every room in result { is_complete(room, @survey, cell) }
+  claim every room in @rooms {
+    if room.members.has(cell) {
+      any it in result { it.leader == room.leader and it.measure == room.measure }
+    }
+  }
+
   @rooms.filter_map(room => {
     if not room.members.has(cell) { return none }
     Room(@survey, room.leader, room.measure, absent: cell)
@@ -51,6 +88,13 @@ fn Inquiry.rooms_without(self, cell: Int) -> List<Room> {
 }
 
 fn Inquiry.reason_against(self, cell: Int, target: Int, rooms: [Room]) -> Reason? {
+  claim if 0 <= cell < @survey.numbers.size
+      and 0 <= target < @survey.numbers.size
+      and is_plausible(@survey, cell, target)
+      and let_through(rooms, @survey, cell, target) {
+    result is none
+  }
+
   party = @survey.party(cell)
   if @survey.closes_circle(cell, target) { return :circle([target] + @survey.chains[target]) }
   if @survey.overfills(cell, target) is some(leader) {

@@ -31,6 +31,12 @@ pub spec fn allows(position: Position, cell: Int, backed: Int?) -> Bool {
   }
 }
 
+pub spec fn is_ruled_out(position: Position, cell: Int, target: Int) -> Bool {
+  every truth: List<Int?> {
+    if finishes(truth, position) { 0 <= cell < truth.size and truth[cell] != some(target) }
+  }
+}
+
 pub spec fn is_part_of(drawn: [Int?], truth: [Int?]) -> Bool {
   drawn.size == truth.size
     and every cell, backed in drawn { backed is none or backed == truth[cell] }
