@@ -23,6 +23,15 @@ pub spec fn supports(backs: [Int?], from: Int, leader: Int) -> Bool {
   }
 }
 
+// The true size of a leader's following.
+pub spec fn size_of(backs: [Int?], leader: Int) -> Int {
+  opaque
+
+  claim 0 <= result <= backs.size
+
+  range_list(0, backs.size).count(cell => cell != leader and supports(backs, cell, leader))
+}
+
 // Whether each of these people is backed by the one before, and the first by `from`.
 pub spec fn is_trail(backs: [Int?], from: Int, people: [Int]) -> Bool {
   every place, person in people {
@@ -97,8 +106,7 @@ pub fn follows(backs: [Int?], cell: Int, leader: Int) -> Bool {
 
 // How many followers a leader has, counting followers of followers.
 pub fn following(backs: [Int?], leader: Int) -> Int {
-  claim result
-    == range_list(0, backs.size).count(cell => cell != leader and supports(backs, cell, leader))
+  claim result == size_of(backs, leader)
 
   var count = 0
   for cell in 0..backs.size {

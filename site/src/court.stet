@@ -35,6 +35,11 @@ pub fn Court.rival_at(self, cell: Int) -> Rival? {
   Rival.all.first_where(rival => @throne(rival) == cell)
 }
 
+// Deduction relies on this, since it supposes that all support meets a number.
+pub spec fn Court.has_numbered_thrones(self) -> Bool {
+  every cell in @thrones { @numbers[cell] is not none }
+}
+
 pub fn Court.is_courtier(self, cell: Int) -> Bool { @grid.has(cell) and not @thrones.has(cell) }
 
 pub fn Court.courtiers(self) -> List<Int> { @grid.cells().filter(cell => @is_courtier(cell)) }

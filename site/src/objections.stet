@@ -2,7 +2,7 @@
 // set if they're enough to solve it.
 import ./grid { Direction }
 import ./position { Position }
-import ./proofs/answers { finishes, is_ruled_out }
+import ./proofs/answers { finishes, is_ruled_out, keeps_answers }
 import ./proofs/inquiries {
   everyone_is_housed, has_rooms, houses_everyone, is_home, let_through, truth_is_let_through,
 }
@@ -134,12 +134,25 @@ fn Inquiry.passage(self, cell: Int, target: Int) -> List<Int> {
 // Crosses out all that can be objected to, and draws each arrow that's left alone, until it's
 // stuck.
 pub fn deduce(edit position: Position) {
+  claim keeps_answers(old position, position)
+
   loop {
-    while draw_plain_arrows(edit position) {}
+    invariant keeps_answers(old position, position)
+
+    while draw_plain_arrows(edit position) {
+      invariant keeps_answers(old position, position)
+    }
 
     inquiry = Inquiry(position)
     for cell in position.court.courtiers() {
-      for objection in inquiry.objections(cell) { position.apply(cell, :cross(objection.way)) }
+      invariant keeps_answers(inquiry.position, position)
+
+      for objection in inquiry.objections(cell) {
+        invariant keeps_answers(inquiry.position, position)
+
+        position.apply(cell, :cross(objection.way))
+      }
+
       if position.open_ways(cell) is [way] { position.apply(cell, :back(way)) }
     }
 
@@ -149,14 +162,24 @@ pub fn deduce(edit position: Position) {
 
 // Circles and full numbers settle most arrows, and are far quicker to find than rooms.
 fn draw_plain_arrows(edit position: Position) -> Bool {
+  claim keeps_answers(old position, position)
+
   survey = Survey(position)
   var has_drawn = false
   for cell in 0..position.marks.size {
+    invariant keeps_answers(old position, position)
+
     if not position.is_undecided(cell) { continue }
     ways = Direction.all.filter(
       way => position.choice(cell, way) is some(target) and survey.suitors[target].has(cell)
     )
     [way] = ways else continue
+
+    // Every answer's arrow is among the ways, so it's this one.
+    prove every truth: List<Int?> {
+      if finishes(truth, old position) { truth[cell] == position.choice(cell, way) }
+    }
+
     position.apply(cell, :back(way))
     has_drawn = true
   }

@@ -119,6 +119,8 @@ pub fn Position.choices(self, cell: Int) -> List<Int> {
 }
 
 pub fn Position.open_ways(self, cell: Int) -> List<Direction> {
+  claim every way: Direction { result.has(way) == (@choice(cell, way) is not none) }
+
   Direction.all.filter(way => @choice(cell, way) is not none)
 }
 

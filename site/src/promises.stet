@@ -81,7 +81,7 @@ pub proof fn holds_up_one_throne(position: Position, cell: Int) {
 }
 
 // Whether `later` keeps all the arrows of `now`, and has none that `now` crosses out.
-spec fn goes_on_from(later: Position, now: Position) -> Bool {
+pub spec fn goes_on_from(later: Position, now: Position) -> Bool {
   later.court == now.court and every cell, mark in now.marks {
     if mark.arrow is not none {
       later.marks[cell].arrow == mark.arrow

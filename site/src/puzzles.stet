@@ -5,6 +5,7 @@ import ./court { Court }
 import ./grid { Direction, Grid, Side }
 import ./objections { deduce }
 import ./position { Position }
+import ./proofs/answers { solved_courts_agree }
 import ./verdict { is_solved }
 
 pub table Rank | title: Str | side: Side | fewest_numbers: Int {
@@ -15,8 +16,18 @@ pub table Rank | title: Str | side: Side | fewest_numbers: Int {
 }
 
 pub type Puzzle { pub readonly answer: Position }
-  // Every court that's set has an answer.
+  // Every court that's set has an answer, and no other arrows solve it.
   claim is_solved(@answer)
+  claim is_only_answer(@answer)
+  claim @answer.court.has_numbered_thrones()
+
+pub spec fn is_only_answer(answer: Position) -> Bool {
+  every other: Position {
+    if other.court == answer.court and is_solved(other) {
+      every cell, mark in answer.marks { other.marks[cell].arrow == mark.arrow }
+    }
+  }
+}
 
 // Grows a random answer with a number on everyone, and then hides numbers for as long as deduction
 // can still find it.
@@ -32,8 +43,13 @@ pub fn Puzzle.new(rank: Rank, number: Int) -> Puzzle {
 }
 
 fn solve(court: Court) -> Puzzle? {
+  proved require court.has_numbered_thrones()
+  claim if result is some(puzzle) { puzzle.answer.court == court }
+
   var answer = Position(court)
+  spec blank = answer
   deduce(edit answer)
+  proof solved_courts_agree(blank, answer)
   if is_solved(answer) { Puzzle { answer } } else { none }
 }
 
@@ -43,6 +59,8 @@ fn Puzzle.hide_numbers(edit self, fewest: Int, edit rng: Rng) {
 
   var shown = courtiers.size
   for cell in courtiers {
+    invariant @answer.court.thrones == old @answer.court.thrones
+
     if shown == fewest { return }
     self = solve(@answer.court.without_number(cell)) else continue
     shown -= 1
@@ -51,6 +69,8 @@ fn Puzzle.hide_numbers(edit self, fewest: Int, edit rng: Rng) {
 
 // Returns none if the thrones are side by side, or one rival has far more support than another.
 fn numbered_court(grid: Grid, edit rng: Rng) -> Court? {
+  claim if result is some(court) { court.has_numbered_thrones() }
+
   thrones = rng.sample(grid.cells(), 3)
   if thrones.any(a => thrones.any(b => grid.direction_to(a, b) is not none)) { return none }
 

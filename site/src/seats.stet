@@ -1,6 +1,6 @@
 // All that the page shows about each person on the floor.
 import ./chain_facts { first_step }
-import ./chains { following, supports }
+import ./chains { following, size_of, supports }
 import ./court { Rival }
 import ./grid { Direction }
 import ./names { capitalized, name, role }
@@ -40,7 +40,7 @@ pub spec fn is_true_of(seat: Seat, position: Position) -> Bool {
         and every way: Direction { position.choice(cell, way) is none })
     and seat.mark == position.marks[cell]
     and seat.number == position.court.numbers[cell]
-    and seat.followers == following(position.backs(), cell)
+    and seat.followers == size_of(position.backs(), cell)
     and seat.standing == standing(position, cell)
 }
 

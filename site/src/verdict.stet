@@ -1,5 +1,5 @@
 // What the page says about a position: how each number stands, and whether the puzzle is solved.
-import ./chains { following, follows, is_in_circle, supports }
+import ./chains { following, follows, is_in_circle, size_of, supports }
 import ./court { Rival }
 import ./grid { Direction }
 import ./position { Position }
@@ -52,7 +52,7 @@ fn can_grow(position: Position, leader: Int) -> Bool {
 // Returns none for someone who wears no number.
 pub fn standing(position: Position, leader: Int) -> Standing? {
   require position.court.grid.has(leader)
-  spec size = following(position.backs(), leader)
+  spec size = size_of(position.backs(), leader)
   claim if position.court.numbers[leader] is some(worn) {
     (result == :met) == (size == worn) and (result == :too_large) == (size > worn)
   } else {
@@ -132,7 +132,7 @@ pub fn is_solved(position: Position) -> Bool {
   }
 
   spec numbers_are_true = every cell, worn in court.numbers {
-    if worn is some(number) { following(position.backs(), cell) == number }
+    if worn is some(number) { size_of(position.backs(), cell) == number }
   }
 
   claim result == (chains_end_at_thrones and numbers_are_true)

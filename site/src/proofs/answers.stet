@@ -1,12 +1,14 @@
 // What's true of any way of finishing a position. Throughout, `truth[cell]` is whom that cell backs
 // in the end.
 import ../chain_facts { first_step }
-import ../chains { supports }
+import ../chains { size_of, supports }
+import ../court { Rival }
 import ../grid { Direction }
 import ../position { Position }
-import ./tallies {
-  Tally, are_true, is_forest, leader_has_more, parties_add_up, size_of, total_is_size,
-}
+import ../promises { bearers_are_courtiers, goes_on_from }
+import ../puzzles { is_only_answer }
+import ../verdict { is_solved }
+import ./tallies { Tally, are_true, is_forest, leader_has_more, parties_add_up, total_is_size }
 
 // There are no circles, the numbers are true, and every chain ends at someone who wears one.
 pub spec fn is_answer(truth: [Int?], numbers: [Int?]) -> Bool {
@@ -31,9 +33,80 @@ pub spec fn allows(position: Position, cell: Int, backed: Int?) -> Bool {
   }
 }
 
+// Any arrows that the page would accept are an answer in that sense.
+pub proof fn solution_finishes(solution: Position, position: Position) {
+  require is_solved(solution),
+    goes_on_from(solution, position),
+    position.court.has_numbered_thrones()
+  claim finishes(solution.backs(), position)
+
+  truth = solution.backs()
+  prove every cell in 0..truth.size {
+    not supports(truth, cell, cell) and not solution.is_undecided(cell)
+  } by {
+    is_settled(solution, cell)
+  }
+
+  prove every cell, backed in truth {
+    if backed is some(next) {
+      0 <= next < truth.size and size_of(truth, cell) < size_of(truth, next)
+    }
+  } by {
+    if backed is some(next) { leader_has_more(truth, cell, next) }
+  }
+
+  prove are_true(position.court.numbers, truth)
+  prove every cell, backed in truth { allows(position, cell, backed) } by {
+    if position.is_undecided(cell) and solution.marks[cell].arrow is some(way) {
+      prove position.choice(cell, way) == backed
+    }
+  }
+}
+
+pub proof fn is_settled(solution: Position, cell: Int) {
+  require is_solved(solution), solution.court.grid.has(cell)
+  claim not supports(solution.backs(), cell, cell) and not solution.is_undecided(cell)
+
+  first_step(solution.backs(), cell, cell)
+  prove every rival: Rival {
+    if supports(solution.backs(), cell, solution.court.throne(rival)) {
+      not supports(solution.backs(), cell, cell) and not solution.is_undecided(cell)
+    }
+  } by {
+    bearers_are_courtiers(solution, cell, rival)
+    first_step(solution.backs(), cell, solution.court.throne(rival))
+  }
+}
+
+// If a blank court was solved without ruling out any answer, it has no other.
+pub proof fn solved_courts_agree(blank: Position, found: Position) {
+  require blank.is_blank(), blank.court.has_numbered_thrones(), keeps_answers(blank, found)
+  claim if is_solved(found) { is_only_answer(found) }
+
+  prove every other: Position {
+    if is_solved(found) and other.court == found.court and is_solved(other) {
+      every cell, mark in found.marks { other.marks[cell].arrow == mark.arrow }
+    }
+  } by {
+    solution_finishes(other, blank)
+    prove finishes(other.backs(), found)
+    prove every cell, mark in found.marks { other.marks[cell].arrow == mark.arrow } by {
+      is_settled(found, cell)
+      prove other.backed_by(cell) == found.backed_by(cell)
+    }
+  }
+}
+
 pub spec fn is_ruled_out(position: Position, cell: Int, target: Int) -> Bool {
   every truth: List<Int?> {
     if finishes(truth, position) { 0 <= cell < truth.size and truth[cell] != some(target) }
+  }
+}
+
+// The marks that have been added rule out no answer.
+pub spec fn keeps_answers(before: Position, after: Position) -> Bool {
+  after.court == before.court and every truth: List<Int?> {
+    if finishes(truth, before) { finishes(truth, after) }
   }
 }
 

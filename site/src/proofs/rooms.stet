@@ -1,10 +1,11 @@
 // A room has space for everyone who is truly in the following.
 import ../chain_facts { first_step, is_with }
+import ../chains { size_of }
 import ../room { Room }
 import ../survey { Survey }
 import ./answers { support_lasts }
 import ./surveys { foresees, gain }
-import ./tallies { Tally, size_of, total_is_size }
+import ./tallies { Tally, total_is_size }
 
 // The number that stands for everyone behind this cell, if the room looks no further.
 pub spec fn stops_at(room: Room, survey: Survey, cell: Int) -> Int? {

@@ -1,13 +1,13 @@
 // A survey never hides a true loyalty, or overstates what's promised.
 import ../chain_facts { passes_on }
-import ../chains { is_trail, supports }
+import ../chains { is_trail, size_of, supports }
 import ../grid { Direction }
 import ../position { Position }
 import ../survey { Survey }
 import ./answers {
   finishes, is_answer, is_part_of, part_is_forest, promises_are_kept, support_lasts,
 }
-import ./tallies { Tally, is_forest, size_of }
+import ./tallies { Tally, is_forest }
 
 // The followers that someone has yet to be promised.
 pub spec fn gain(survey: Survey, truth: [Int?], cell: Int) -> Int {

@@ -1,15 +1,7 @@
 // How a following can be added up from its parts. Deduction's arithmetic rests on this.
 import ../chain_facts { first_step, passes_on }
-import ../chains { supports }
+import ../chains { size_of, supports }
 import ../room { Measure }
-
-pub spec fn size_of(backs: [Int?], leader: Int) -> Int {
-  opaque
-
-  claim 0 <= result <= backs.size
-
-  range_list(0, backs.size).count(cell => cell != leader and supports(backs, cell, leader))
-}
 
 // Everyone backs someone with a larger following. That's so whenever there are no circles, and it
 // lets a proof go along a chain in either direction.
