@@ -2,6 +2,9 @@
 import ./grid { Direction, Grid }
 import ./objections { Inquiry, Objection, Reason }
 import ./position { Change, Position }
+import ./promises { goes_on_from }
+import ./proofs/answers { finishes, is_settled, solution_finishes }
+import ./verdict { is_solved }
 
 pub type Advice = wrong_arrow | wrong_cross | must_back | cannot_back
 
@@ -19,12 +22,49 @@ pub fn Hint.change(self) -> Change {
   }
 }
 
+// What each headline says, of the player's mark and of the answer.
+spec fn is_right(hint: Hint, position: Position, answer: Position) -> Bool {
+  require position.court == answer.court
+
+  if not position.court.is_courtier(hint.cell) { return false }
+  mark = position.marks[hint.cell]
+  is_true_way = answer.marks[hint.cell].arrow == hint.way
+  is_open = position.choice(hint.cell, hint.way) is not none
+  match hint.advice {
+    :wrong_arrow => mark.arrow == hint.way and not is_true_way
+    :wrong_cross => mark.crossed.has(hint.way) and is_true_way
+    :must_back => is_open and is_true_way
+    :cannot_back => is_open and not is_true_way
+  }
+}
+
 // A mistake comes first, since any deduction could rest on it. Only that looks at the answer.
 pub fn next_hint(position: Position, answer: Position) -> Hint? {
+  spec is_its_answer =
+    answer.court == position.court and answer.court.has_numbered_thrones() and is_solved(answer)
+  claim if is_its_answer and result is some(hint) { is_right(hint, position, answer) }
+  claim if is_its_answer and not goes_on_from(answer, position) {
+    result?.advice is some(:wrong_arrow | :wrong_cross)
+  }
+
+  proof if is_its_answer and goes_on_from(answer, position) { solution_finishes(answer, position) }
   mistake(position, answer) else easiest_deduction(position)
 }
 
 fn mistake(position: Position, answer: Position) -> Hint? {
+  claim if answer.court == position.court and is_solved(answer) {
+    match result {
+      some(hint) => hint.advice is :wrong_arrow | :wrong_cross and is_right(hint, position, answer)
+      none => goes_on_from(answer, position)
+    }
+  }
+
+  prove every cell in 0..answer.marks.size {
+    if is_solved(answer) { not answer.is_undecided(cell) }
+  } by {
+    is_settled(answer, cell)
+  }
+
   for cell, mark in position.marks {
     truth = answer.marks[cell].arrow else continue
     if mark.arrow is some(way) and way != truth { return Hint { advice: :wrong_arrow, cell, way } }
@@ -34,13 +74,31 @@ fn mistake(position: Position, answer: Position) -> Hint? {
   none
 }
 
+// Whether every answer that keeps the position's marks agrees with this advice.
+spec fn is_forced(hint: Hint, position: Position) -> Bool {
+  target = position.choice(hint.cell, hint.way) else return false
+  hint.advice is :must_back | :cannot_back and every truth: List<Int?> {
+    if finishes(truth, position) {
+      (truth[hint.cell] == some(target)) == (hint.advice == :must_back)
+    }
+  }
+}
+
 fn easiest_deduction(position: Position) -> Hint? {
+  claim if result is some(hint) { is_forced(hint, position) }
+
   inquiry = Inquiry(position)
   var hints = List<Hint>()
   for cell in position.court.courtiers() {
+    invariant every hint in hints { is_forced(hint, position) }
+
     objections = inquiry.objections(cell)
     left = position.open_ways(cell).filter(way => objections.all(it => it.way != way))
     if left is [way] {
+      prove every truth: List<Int?> {
+        if finishes(truth, position) { truth[cell] == position.choice(cell, way) }
+      }
+
       hints.push(Hint {
         advice: :must_back,
         cell,
@@ -53,6 +111,8 @@ fn easiest_deduction(position: Position) -> Hint? {
 
     // Plain objections are taken for granted by the others, so they aren't worth a cross.
     for objection in objections {
+      invariant every hint in hints { is_forced(hint, position) }
+
       if objection.reason is :circle(_) | :too_many(_, _) { continue }
       hints.push(Hint { advice: :cannot_back, cell, way: objection.way, objections: [objection] })
     }
