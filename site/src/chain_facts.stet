@@ -70,9 +70,6 @@ pub proof fn first_step(backs: [Int?], cell: Int, leader: Int) {
   } by {
     if 0 <= cell < backs.size and backs[cell] is some(next) {
       one_step_behind(backs, cell, next, steps.count - 1)
-      if steps.count > 1 {
-        arrives(backs, next, leader, Steps { count: steps.count - 1 })
-      }
     } else {
       goes_nowhere(backs, cell, steps.count)
     }

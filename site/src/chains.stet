@@ -52,6 +52,8 @@ pub fn chain(backs: [Int?], from: Int) -> List<Int> {
       + Int(0 <= at < backs.size)
     invariant ahead(backs, from, reached.size) == some(at)
     invariant is_trail(backs, from, reached) and at == (reached.last() else from)
+
+    // All that's been reached is supported, and only the arrow at `at` may lead anywhere new.
     invariant every cell in reached { supports(backs, from, cell) }
     invariant from == at or leads_into(backs, from, reached)
     invariant every cell in reached { cell == at or leads_into(backs, cell, reached) }

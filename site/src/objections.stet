@@ -3,9 +3,7 @@
 import ./grid { Direction }
 import ./position { Position }
 import ./proofs/answers { finishes, is_ruled_out, keeps_answers }
-import ./proofs/inquiries {
-  everyone_is_housed, has_rooms, houses_everyone, is_home, let_through, truth_is_let_through,
-}
+import ./proofs/inquiries { everyone_is_housed, houses_everyone, let_through, truth_is_let_through }
 import ./proofs/rooms { is_complete }
 import ./proofs/surveys { is_plausible, is_sound }
 import ./room { Measure, Room }
@@ -37,8 +35,6 @@ pub fn Inquiry.new(position: Position) -> Inquiry {
   survey = Survey(position)
   var rooms = List<Room>()
   for leader, number in survey.numbers {
-    invariant has_rooms(survey, rooms, leader)
-
     is_unfinished = number is some(it) and it > survey.chains.count(chain => chain.has(leader))
     if not is_unfinished { continue }
     for measure in Measure.all { rooms.push(Room(survey, leader, measure)) }
@@ -167,8 +163,6 @@ fn draw_plain_arrows(edit position: Position) -> Bool {
   survey = Survey(position)
   var has_drawn = false
   for cell in 0..position.marks.size {
-    invariant keeps_answers(old position, position)
-
     if not position.is_undecided(cell) { continue }
     ways = Direction.all.filter(
       way => position.choice(cell, way) is some(target) and survey.suitors[target].has(cell)

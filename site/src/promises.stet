@@ -50,9 +50,13 @@ proof fn counted_once(position: Position, cell: Int) {
     == Int(position.court.is_courtier(cell))
 
   holds_up_one_throne(position, cell)
-  bearers_are_courtiers(position, cell, :queen)
-  bearers_are_courtiers(position, cell, :duke)
-  bearers_are_courtiers(position, cell, :bishop)
+
+  // A rival counts toward no throne.
+  prove every rival: Rival {
+    if holds_up(position, cell, rival) { position.court.is_courtier(cell) }
+  } by {
+    bearers_are_courtiers(position, cell, rival)
+  }
 }
 
 // No throne is held up by a rival, or by anyone in a circle.
@@ -62,7 +66,6 @@ pub proof fn bearers_are_courtiers(position: Position, cell: Int, rival: Rival) 
   }
 
   throne = position.court.throne(rival)
-  first_step(position.backs(), cell, throne)
   stays_in_circle(position.backs(), cell, throne)
   first_step(position.backs(), throne, cell)
 }
@@ -126,10 +129,6 @@ spec fn gains_nothing_from(before: [Int?], after: [Int?], leader: Int, cell: Int
 proof fn no_new_arrow_in(now: Position, later: Position, leader: Int, cell: Int) {
   require now.court.grid.has(cell), goes_on_from(later, now), not has_way_in(now, leader)
   claim gains_nothing_from(now.backs(), later.backs(), leader, cell)
-
-  if now.marks[cell].arrow is none and later.marks[cell].arrow is some(way) {
-    prove now.choice(cell, way) == later.backed_by(cell)
-  }
 }
 
 // Walking back from the old following along the new arrows never leaves it.

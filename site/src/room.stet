@@ -32,11 +32,9 @@ pub fn Room.new(survey: Survey, leader: Int, measure: Measure, absent: Int? = no
 
   var waiting: List<Int> = [leader]
   while waiting.pop() is some(cell) {
-    invariant room.leader == leader and room.measure == measure
     invariant is_done_except(room, survey, absent, waiting, none)
 
     for index, backer in survey.backers[cell] {
-      invariant room.leader == leader and room.measure == measure
       invariant is_done_except(room, survey, absent, waiting, cell)
       invariant waiting.has(cell)
         or has_backers(room, survey, survey.backers[cell][..index], room.space[cell])
@@ -45,7 +43,6 @@ pub fn Room.new(survey: Survey, leader: Int, measure: Measure, absent: Int? = no
     }
 
     for index, suitor in survey.suitors[cell] {
-      invariant room.leader == leader and room.measure == measure
       invariant is_done_except(room, survey, absent, waiting, cell)
       invariant waiting.has(cell)
         or has_backers(room, survey, survey.backers[cell], room.space[cell])

@@ -32,6 +32,7 @@ pub fn Survey.new(position: Position) -> Survey {
   survey
 }
 
+// All of a survey but its suitors, who are found from the rest.
 fn Survey.of_arrows(numbers: [Int?], backs: [Int?]) -> Survey {
   proved require numbers.size == backs.size
   claim result.numbers == numbers and describes(result, backs)
@@ -92,8 +93,6 @@ fn Survey.add_promise(edit self, cell: Int, backs: ProofOnly<[Int?]>) {
   proof chain_ends(backs, cell, @chains[cell])
   amount = 1 + (@numbers[cell] else 0)
   for place, leader in @chains[cell] {
-    invariant identical(self, Survey { ..old self, promised: @promised })
-      and covers(self, backs.size)
     invariant if is_forest(backs) {
       at = if place == 0 { cell } else { @chains[cell][place - 1] }
       every it, promised in @promised {

@@ -55,14 +55,10 @@ pub proof fn solution_finishes(solution: Position, position: Position) {
     if backed is some(next) { leader_has_more(truth, cell, next) }
   }
 
-  prove are_true(position.court.numbers, truth)
-  prove every cell, backed in truth { allows(position, cell, backed) } by {
-    if position.is_undecided(cell) and solution.marks[cell].arrow is some(way) {
-      prove position.choice(cell, way) == backed
-    }
-  }
+  prove every cell, backed in truth { allows(position, cell, backed) }
 }
 
+// In a solved court, nobody is in a circle or undecided.
 pub proof fn is_settled(solution: Position, cell: Int) {
   require is_solved(solution), solution.court.grid.has(cell)
   claim not supports(solution.backs(), cell, cell) and not solution.is_undecided(cell)
@@ -74,7 +70,6 @@ pub proof fn is_settled(solution: Position, cell: Int) {
     }
   } by {
     bearers_are_courtiers(solution, cell, rival)
-    first_step(solution.backs(), cell, solution.court.throne(rival))
   }
 }
 
@@ -89,10 +84,11 @@ pub proof fn solved_courts_agree(blank: Position, found: Position) {
     }
   } by {
     solution_finishes(other, blank)
+
+    // The other answer was never ruled out, and no choice is left open.
     prove finishes(other.backs(), found)
     prove every cell, mark in found.marks { other.marks[cell].arrow == mark.arrow } by {
       is_settled(found, cell)
-      prove other.backed_by(cell) == found.backed_by(cell)
     }
   }
 }
@@ -123,7 +119,6 @@ pub proof fn support_lasts(drawn: [Int?], truth: [Int?], cell: Int, leader: Int)
   }
 
   first_step(drawn, cell, leader)
-  first_step(truth, cell, leader)
   if 0 <= cell < drawn.size and drawn[cell] is some(next) {
     support_lasts(drawn, truth, next, leader)
   }
@@ -170,9 +165,10 @@ pub proof fn promises_are_kept(drawn: Tally, truth: [Int?], leader: Int) {
   }
 
   part_is_forest(drawn.backs, truth)
+
+  // Both totals are sums over the leader's backers, so they can be compared term by term.
   parties_add_up(drawn, leader)
   parties_add_up(whole, leader)
-  total_is_size(whole, leader)
   shortfalls_add_up(drawn, whole, leader, truth.size)
 }
 

@@ -69,8 +69,6 @@ proof fn is_housed(rooms: [Room], survey: Survey, truth: [Int?], cell: Int) {
   leader = first_number(truth, survey.numbers, cell)
   meets_a_number(truth, survey.numbers, cell)
   is_still_missed(survey, truth, cell, leader, truth.size)
-  prove survey.numbers.get(leader) is some(some(number))
-    and number > survey.chains.count(chain => chain.has(leader))
   prove every room in rooms {
     if room.leader == leader and room.measure == :promises and is_complete(room, survey, none) {
       room.members.has(cell)

@@ -16,6 +16,7 @@ pub spec fn stops_at(room: Room, survey: Survey, cell: Int) -> Int? {
   }
 }
 
+// What this cell adds to the room's ceiling.
 pub spec fn worth(room: Room, survey: Survey, cell: Int) -> Int {
   if room.members.has(cell) { 1 + (stops_at(room, survey, cell) else 0) } else { 0 }
 }
@@ -190,11 +191,6 @@ pub proof fn room_without(room: Room, survey: Survey, truth: [Int?], cell: Int, 
       if tally.counts(it, room.leader) { followers_get_in(room, survey, truth, cell, it) }
     }
 
-    sum_le(
-      range_list(0, truth.size),
-      it => tally.part(it, room.leader),
-      it => worth(room, survey, it),
-    )
     total_is_size(tally, room.leader)
   }
 }

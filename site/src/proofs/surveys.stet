@@ -53,6 +53,7 @@ spec fn has_space(survey: Survey, truth: [Int?], cell: Int) -> Bool {
     }
 }
 
+// Besides that, every courtier is a backer or a suitor of the person whom they truly back.
 pub spec fn foresees(survey: Survey, truth: [Int?]) -> Bool {
   has_true_figures(survey, truth)
     and survey.suitors.size == truth.size
@@ -170,7 +171,6 @@ pub proof fn truth_is_plausible(
   claim is_plausible(survey, cell, target)
 
   chain = survey.chains[target]
-  if chain.size > 0 { gain_goes_on(survey, backs, truth, target, chain.size - 1) }
   if chain.find_where(it => survey.numbers[it] is not none) is some(steps) {
     gain_goes_on(survey, backs, truth, target, steps)
   }

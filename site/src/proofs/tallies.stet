@@ -82,11 +82,6 @@ pub proof fn parties_add_up(tally: Tally, leader: Int) {
   claim tally.total(leader) == cells.sum(backer => tally.brought_by(backer, leader))
 
   subtotals_add_up(tally, leader, tally.backs.size)
-  sum_same(
-    cells,
-    backer => tally.brought_by(backer, leader),
-    backer => share(tally, backer, leader, tally.backs.size),
-  )
 }
 
 // What the cells before `end` add to the leader's total by way of this backer.
@@ -193,10 +188,7 @@ pub proof fn total_is_size(tally: Tally, leader: Int) {
   prove every backer in 0..tally.backs.size {
     tally.brought_by(backer, leader) == heads.brought_by(backer, leader)
   } by {
-    if tally.is_backer(backer, leader) {
-      total_is_size(tally, backer)
-      heads_add_up(heads, backer, tally.backs.size)
-    }
+    if tally.is_backer(backer, leader) { total_is_size(tally, backer) }
   }
 
   sum_same(
@@ -204,6 +196,8 @@ pub proof fn total_is_size(tally: Tally, leader: Int) {
     backer => tally.brought_by(backer, leader),
     backer => heads.brought_by(backer, leader),
   )
+
+  // Each backer brings the same by either measure, and each total is the sum of what they bring.
   parties_add_up(tally, leader)
   parties_add_up(heads, leader)
   heads_add_up(heads, leader, tally.backs.size)
