@@ -99,3 +99,38 @@ test "pointing at someone names them and outlines their following" {
   point(tab, 12)
   expect tab.texts(css(".name-tag")) == ["Wat", "Giles"]
 }
+
+test "an interrupted touch leaves no marks" {
+  tab = open_blank_tab()
+  tab.add_touch_screen()
+  tab.visit("/")
+  tab.finger_down(css("#board"), 50.0, 50.0)
+  tab.finger_move(css("#board"), 50.0, 150.0)
+  expect arrows(tab) == "0v"
+  tab.cancel_touch()
+  expect arrows(tab) == "" and tab.is_disabled("Undo")
+}
+
+test "the chosen tool shows on its button, and in a faint copy of the mark that a click would make" {
+  tab = open_tab("/")
+  for (tool, mark) in [("Cross out", "cross"), ("Arrow", "arrow")] {
+    tab.click(tool)
+    expect tab.texts(css(".toolbar [aria-pressed=true]")) == [tool]
+    point(tab, 1, dx: 0.4)
+    expect tab.count(css(".preview .{mark}[transform^='rotate(90)']")) == 1
+    point(tab, 1, dy: -0.4)
+    expect tab.count(css(".preview")) == 0
+  }
+}
+
+test "in a circle of two, each arrow lies across both cells, and neither hides the other" {
+  tab = open_tab("/")
+  drag(tab, [3, 7])
+  drag(tab, [7, 3])
+  [down, up] = tab.bounding_boxes(css(".marks .arrow")) else panic("not two arrows")
+  expect not down.overlaps(up)
+  for cell in [3, 7] {
+    tile = tab.bounding_box(css("#seat-{cell} .tile"))
+    expect down.overlaps(tile) and up.overlaps(tile)
+  }
+}

@@ -15,6 +15,7 @@ test "each court keeps its own marks, and Undo doesn't reach into another" {
   expect arrows(tab) == "4v" and tab.is_disabled("Previous court")
   tab.click("Castle")
   expect tab.is_visible("No. 2")
+  expect tab.texts(css("header [aria-pressed=true]")) == ["Castle"]
 }
 
 test "a solved court is remembered and counted once, and leads on to the next" {

@@ -92,12 +92,28 @@ await withPage(process.env.SITE, async (page) => {
     assert.ok(differ(await page.color(".marks .cross"), await tile(1), 100));
   });
 
+  // Wat backs the Duke, who is above him. Only an arrow's head is this far from its middle line.
+  await test("an arrow's head is at the end that's backed", async () => {
+    const wats = `.marks[data-cell='${wearers.duke}'] .arrow`;
+    const ink = await arrow(wearers.duke);
+    assert.ok(!differ(await page.color(wats, 0.25, 0.38), ink));
+    assert.ok(differ(await page.color(wats, 0.25, 0.62), ink));
+  });
+
   // The hint is about Maud's cross.
   await test("a hint dims those whom it doesn't concern", async () => {
     const [maud, wat] = [await tile(1), await tile(12)];
-    await page.run(() => document.querySelector("button.hint").click());
+    await page.click("button.hint");
     await page.waitFor(".veil");
     assert.deepEqual(await tile(1), maud);
     assert.ok(brightness(await tile(12)) < brightness(wat) * 0.75);
+  });
+
+  // The hint here stars Maud, as in the first of counsel.tests.
+  await test("a reason's stars are gold", async () => {
+    await page.open({ begun: { "manor-1": [down, left, {}, {}, down, down, ...Array(6).fill({}), up] } });
+    await page.click("button.hint");
+    await page.waitFor(".star");
+    assert.ok(isGold(await page.color(".star")));
   });
 });

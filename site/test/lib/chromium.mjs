@@ -58,6 +58,10 @@ class Page {
     while (!(await this.run((it) => document.querySelector(it) !== null, selector)));
   }
 
+  async click(selector) {
+    await this.run((it) => document.querySelector(it).click(), selector);
+  }
+
   async open(progress) {
     const source = `localStorage.progress = ${JSON.stringify(JSON.stringify(progress))}`;
     await this.call("Page.enable");
