@@ -1,9 +1,7 @@
 // A room has space for everyone who is truly in the following.
-import ../chain_facts { first_step, is_with }
 import ../chains { size_of }
 import ../room { Room }
 import ../survey { Survey }
-import ./answers { support_lasts }
 import ./surveys { foresees, gain }
 import ./tallies { Tally, total_is_size }
 
