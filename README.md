@@ -22,7 +22,7 @@ on the courtiers whose support reaches it.
 It's written in Stet, whose pages are experimental. It has only been tried in Chromium.
 
     stet run --watch    # serves the page
-    stet test           # needs Node 22.15 or later, and Chromium
+    stet test --scripts # needs Node 22.15 or later, and Chromium
     stet prove
     stet release        # writes the site to site/dist
 
@@ -31,38 +31,60 @@ It's written in Stet, whose pages are experimental. It has only been tried in Ch
 These are **proved**, for every court and every set of marks:
 
 - **Every chain ends at a throne.** A court counts as solved exactly when every courtier's support
-  reaches a throne and every number is true. Every court that's set has such an answer, because one
-  is checked each time that a court is made.
+  reaches a throne and every number is true.
+- **No court has a second answer,** whatever its size or number. That it has a first is checked
+  each time that a court is made, and one that fails the check is never set.
 - **The followings add up.** The three thrones' followings and the unsettled courtiers always come to
   the number of courtiers. In a solved court, the thrones' followings alone do.
 - **Circles are found.** Someone counts as in a circle exactly when their own support comes back to
-  them, however long the circle is.
+  them, however long the circle is, and then they hold up no throne.
 - **A following is never called too small while it can grow.** Once it's called that, no more arrows
   can enlarge it, unless a mark is taken back. It's called too small exactly when it's short and no
   other undecided courtier has an uncrossed way into it. The page doesn't look further ahead than
   that, since that would do the player's deducing.
-- Rivals back nobody, and no arrow goes through a wall or along a way that's crossed out.
+- **A hint's advice is right.** If any mark disagrees with the answer, the hint points one out, and
+  it calls nothing else a mistake. An arrow that it advises is in the answer, and a way that it rules
+  out isn't. That there's always a next step to give is only tested, and so are a hint's words.
+- **The mark that's asked for is made,** unless it's on a rival or toward a wall. It replaces the
+  other kind of mark on that side, an arrow replaces the old arrow, and nothing else changes. Rivals
+  back nobody, and no arrow goes through a wall or along a way that's crossed out. Turning a drag or
+  a key into that request is only tested.
+- **The views are given the truth about each person:** their marks, number, following and verdict,
+  which throne they hold up, and whether they're in a circle or have nobody left to back. The same
+  goes for whose colors they wear, and who stands under each throne. Drawing it is only tested.
+- **Each supporter raises a throne,** and no throne or line is placed above a fixed height, however
+  much support it gets. This supposes that the thrones' numbers are from 2 to 49. That they are, and
+  that a throne at that height is in the picture, is only tested.
+
+The proofs are about calls that come to an end, and don't show that a call ends or never panics.
 
 These are **only tested**:
 
-- A court has just one answer. Courts are only set if deduction solves them, and 24 of the two
-  smaller sizes are compared with a search of every arrow.
-- Hints never rule out a true loyalty, and are enough to finish a court.
-- Every figure and statement in a hint's reason is true of the board. A slow model checks each
-  sentence, as hints solve 20 courts, and on random half-played ones.
+- Hints are enough to finish a court, from blank or from scribbles.
+- Every figure and statement in a hint's reason is true of the board, and it tags those whom it names
+  and lights those whom it counts. A slow model checks each sentence, as hints solve 20 courts, and
+  on random half-played ones. Each kind of advice and of reason is also read back from the page.
 - Making a court comes to an end. It's done in the browser, and the largest takes a moment.
-- All that's drawn or said, including that a circle lights up at once, even in the middle of a drag,
-  and how high each throne stands. So are the pointer, the keys, Undo and saving.
+- All that's drawn or said, including what a screen reader hears, and that a circle lights up at
+  once, even in the middle of a drag. Scribbled boards of each size are read back from the page.
+- The colors. A circle is red and orange, and pulses unless motion is reduced. Each house has its
+  own, and a shield turns gold or red. A script reads these from the built site's pixels.
+- The pointer, the keys, Undo and saving, with one tab or two. A quick drag fills in the cells that
+  it skips. No drag or drawing key changes a solved court, though Undo and Start over do.
+
+As a check on the proof that there's one answer, a search that shares no code with deduction looks
+for a second in 12 courts of each size.
 
 ## The code
 
-It's all in site/src.
+It's all in site/src, apart from the script in site/test.
 
 | For | Files |
 |-|-|
-| The rules and their proofs | grid, chains, court, position, verdict, promises |
+| The rules and their proofs | grid, chains, chain_facts, court, position, verdict, promises |
 | Deduction, and making courts | survey, room, objections, hints, puzzles |
-| Words, and their figures | names, wording, overflows, seats, herald |
+| The proof that deduction loses no answer, in reading order | proofs/tallies, answers, surveys, rooms, inquiries |
+| Words, and their figures | names, wording, overflows, evidence, seats, heights, herald |
 | Input and state | strokes, keys, progress, game |
 | Views | app, board, marks, spotlight, figures, hall, counsel, toolbar, picker, help |
 
