@@ -34,6 +34,17 @@ test "a throne rises to its line as support reaches it, and sinks when the chain
   expect top_of(tab, ".queen .litter") == ground
 }
 
+test "a throne goes on rising past the largest number, and the others stay where they are" {
+  tab = open_tab("/")
+  drag(tab, [5, 9, 10])
+  drag(tab, [2, 3, 15, 13])
+  (with_six, bishop) = (top_of(tab, ".queen .litter"), top_of(tab, ".bishop .litter"))
+  drag(tab, [1, 2])
+  expect tab.texts(css(".plaques .count")) == ["7 of 6 too many", "0 of 5", "2 of 2"]
+  expect top_of(tab, ".queen .litter") < with_six - 3.0
+  expect top_of(tab, ".bishop .litter") == bishop
+}
+
 test "a throne with more support than any number stays in view, and all three are rescaled" {
   tab = open_tab("/")
   drag(tab, [5, 9, 10])
