@@ -2,7 +2,7 @@
 import ./court { Rival }
 import ./figures { Courtier, Monarch }
 import ./game
-import ./heights { bearer_height, claimed_by, rise, step_for }
+import ./heights { bearer_height, claimed_by, rise, step_for, throne_height }
 import ./seats { Seat, bearers_of }
 import ./verdict { support, unsettled }
 
@@ -49,7 +49,7 @@ view Tower(rival: Rival) {
         </g>
       </g>
     }
-    <g class="throne" style.translate="0px {-rise(support(game.shown, rival), @step)}px">
+    <g class="throne" style.translate="0px {-throne_height(game.shown, rival)}px">
       <g transform="scale(0.85) translate(0 -45)"><Monarch rival={rival} is_pleased={is_met}/></g>
       <rect class="litter" x="-50" y="-6" width="100" height="6" rx="3"/>
     </g>

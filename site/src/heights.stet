@@ -14,6 +14,23 @@ pub fn rise(supporters: Int, step: F64) -> F64 {
   if supporters == 0 { 0.0 } else { bearer_height + F64(supporters - 1) * step }
 }
 
+pub fn throne_height(position: Position, rival: Rival) -> F64 {
+  rise(support(position, rival), step_for(position))
+}
+
+// However a court's marks change, a throne with more support stands higher, and one with the same
+// support stands level. That goes for one throne before and after a move, and for two side by side.
+pub proof fn heights_follow_support(before: Position, after: Position, one: Rival, other: Rival) {
+  require before.court == after.court
+  require every rival: Rival {
+    after.court.numbers[after.court.throne(rival)] is some(2..=49)
+  }
+
+  spec gained = support(after, other) - support(before, one)
+  claim if gained > 0 { throne_height(after, other) > throne_height(before, one) }
+  claim if gained == 0 { throne_height(after, other) == throne_height(before, one) }
+}
+
 // A throne with this many supporters is in the picture, and higher by enough to see than it would
 // be with one fewer.
 spec fn stands_well(supporters: Int, step: F64) -> Bool {
