@@ -2,14 +2,12 @@
 import ./court { Rival }
 import ./figures { Courtier, Monarch }
 import ./game
-import ./heights { bearer_height, claimed_by, rise, step_for, throne_height }
+import ./heights { bearer_height, claimed_by, rise, throne_height }
 import ./seats { Seat, bearers_of }
 import ./verdict { support, unsettled }
 
 const floor_y = 292
 const lane_width = 23.0
-
-live step = step_for(game.shown)
 
 fn seat_of(rival: Rival) -> Seat { game.seats[game.court.throne(rival)] }
 
@@ -28,7 +26,8 @@ pub view Hall() {
 
 view Tower(rival: Rival) {
   bearers = bearers_of(game.seats, rival)
-  lanes = (bearer_height / @step).round().to_int_clamped(1, 4)
+  step = step_between(max(bearers.size, 2))
+  lanes = (F64(bearer_height) / step).ceil().to_int_clamped(1, 4)
   is_met = seat_of(rival).standing == :met
 
   <g
@@ -37,13 +36,13 @@ view Tower(rival: Rival) {
     transform="translate({70 + Int(rival) * 140} {floor_y})"
   >
     <path class="window" d="M-56 0V-215Q-56-262 0-286 56-262 56-215V0Z"/>
-    <path class="goal" d="M-56 {-rise(claimed_by(game.court, rival), @step) - 3.0}H56"/>
+    <path class="goal" d="M-56 {-rise(game.court, claimed_by(game.court, rival)) - 3}H56"/>
     for place in 1..min(lanes, bearers.size) {
-      height = F64(place) * @step
+      height = F64(place) * step
       <rect class="stool" x={lane_x(place, lanes) - 11.0} y={-height} width="22" height={height}/>
     }
     for place, seat in bearers {
-      <g class="bearer" style.translate="{lane_x(place, lanes)}px {-F64(place) * @step}px">
+      <g class="bearer" style.translate="{lane_x(place, lanes)}px {-F64(place) * step}px">
         <g transform="scale(0.56) translate(0 -34)">
           <Courtier role={seat.role} gaze={:up} is_lifting/>
         </g>
@@ -54,6 +53,11 @@ view Tower(rival: Rival) {
       <rect class="litter" x="-50" y="-6" width="100" height="6" rx="3"/>
     </g>
   </g>
+}
+
+// Bearers are spaced evenly, from the floor to the throne that they hold up.
+fn step_between(bearers: Int) -> F64 {
+  F64(rise(game.court, bearers) - bearer_height) / F64(bearers - 1)
 }
 
 fn lane_x(place: Int, lanes: Int) -> F64 {

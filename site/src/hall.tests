@@ -45,7 +45,7 @@ test "a throne goes on rising past the largest number, and the others stay where
   expect top_of(tab, ".bishop .litter") == bishop
 }
 
-test "a throne with more support than any number stays in view, and all three are rescaled" {
+test "a throne with more support than any number stays in view, and the others at their lines" {
   tab = open_tab("/")
   drag(tab, [5, 9, 10])
   bishop_before = top_of(tab, ".bishop .litter")
@@ -57,8 +57,19 @@ test "a throne with more support than any number stays in view, and all three ar
   expect top_of(tab, ".duke .litter") < top_of(tab, ".queen .goal") < top_of(tab, ".duke .goal")
 
   bishop_after = top_of(tab, ".bishop .litter")
-  expect bishop_before < bishop_after
+  expect bishop_before == bishop_after
   expect (bishop_after - top_of(tab, ".bishop .goal")).abs() < 5.0
+}
+
+test "a throne with all the support that can reach it is in view, and rests on its bearers" {
+  tab = open_tab("/")
+  drag(tab, [4, 0, 3, 15, 14, 10])
+  drag(tab, [6, 5, 9, 10])
+  expect tab.texts(css(".bishop .count")) == ["12 of 2 too many"]
+  expect top_of(tab, ".hall svg") <= top_of(tab, ".bishop .throne")
+  litter = tab.bounding_box(css(".bishop .litter"))
+  bearers = tab.bounding_boxes(css(".bishop .bearer"))
+  expect bearers[11].overlaps(litter) and bearers.all(bearer => bearer.y >= litter.y)
 }
 
 // A bearer has no name, but any five courtiers in a row have different faces.

@@ -1,62 +1,80 @@
 // How high the thrones stand, in the units of the hall's drawing.
 import ./court { Court, Rival }
 import ./position { Position }
+import ./promises { support_is_bounded }
 import ./verdict { support }
 
-pub const bearer_height = 40.0
-const highest_rise = 195.0
+pub const bearer_height = 40
+const highest_line = 175
+const highest_rise = 215
 
 pub fn claimed_by(court: Court, rival: Rival) -> Int {
   court.numbers[court.throne(rival)] else panic("a throne wears a number")
 }
 
-pub fn rise(supporters: Int, step: F64) -> F64 {
-  if supporters == 0 { 0.0 } else { bearer_height + F64(supporters - 1) * step }
+spec fn fits_the_hall(court: Court) -> Bool {
+  every rival: Rival { court.numbers[court.throne(rival)] is some(2..=45) }
 }
 
-pub fn throne_height(position: Position, rival: Rival) -> F64 {
-  rise(support(position, rival), step_for(position))
+spec fn is_in_view(height: Int) -> Bool { 0 <= height < 216 }
+
+pub fn throne_height(position: Position, rival: Rival) -> Int {
+  rise(position.court, support(position, rival))
 }
 
 // However a court's marks change, a throne with more support stands higher, and one with the same
 // support stands level. That goes for one throne before and after a move, and for two side by side.
 pub proof fn heights_follow_support(before: Position, after: Position, one: Rival, other: Rival) {
-  require before.court == after.court
-  require every rival: Rival {
-    after.court.numbers[after.court.throne(rival)] is some(2..=49)
-  }
+  require before.court == after.court, fits_the_hall(after.court)
 
   spec gained = support(after, other) - support(before, one)
   claim if gained > 0 { throne_height(after, other) > throne_height(before, one) }
   claim if gained == 0 { throne_height(after, other) == throne_height(before, one) }
-}
-
-// A throne with this many supporters is in the picture, and higher by enough to see than it would
-// be with one fewer.
-spec fn stands_well(supporters: Int, step: F64) -> Bool {
-  0 <= supporters <= 49
-    and 0.0 <= rise(supporters, step) < 196.0
-    and if supporters > 0 { rise(supporters, step) >= rise(supporters - 1, step) + 3.0 }
-}
-
-// How much a throne rises for each supporter. It's the same for all three, and keeps them in view.
-pub fn step_for(position: Position) -> F64 {
-  spec court = position.court
-  claim if every rival: Rival { court.numbers[court.throne(rival)] is some(2..=49) } {
-    every rival: Rival {
-      stands_well(support(position, rival), result)
-        and stands_well(claimed_by(court, rival), result)
-    }
+  claim if gained > 0 and support(after, other) <= claimed_by(after.court, other) {
+    throne_height(after, other) >= throne_height(before, one) + 3
   }
 
-  counts = Rival.all.map(rival => max(support(position, rival), claimed_by(position.court, rival)))
-  step_to_fit(counts.max() else panic("there are three rivals"))
+  claim is_in_view(throne_height(after, other))
+  claim is_in_view(rise(after.court, claimed_by(after.court, other)))
+
+  (largest, courtiers) = (largest_number(after.court), after.court.courtier_count())
+  support_is_bounded(before, one)
+  support_is_bounded(after, other)
+  more_is_higher(support(before, one), support(after, other), largest, courtiers)
+  stays_in_view(support(after, other), largest, courtiers)
+  stays_in_view(claimed_by(after.court, other), largest, courtiers)
 }
 
-fn step_to_fit(tallest: Int) -> F64 {
-  claim if 2 <= tallest <= 49 {
-    every supporters in 0..=tallest { stands_well(supporters, result) }
-  }
+// How high this many supporters lift any of the court's thrones.
+pub fn rise(court: Court, supporters: Int) -> Int {
+  rise_to_fit(supporters, largest_number(court), court.courtier_count())
+}
 
-  min((highest_rise - bearer_height) / F64(tallest - 1), bearer_height - 3.0)
+fn largest_number(court: Court) -> Int {
+  claim every rival: Rival { claimed_by(court, rival) <= result }
+  claim if fits_the_hall(court) { 2 <= result <= 45 }
+
+  max(claimed_by(court, :queen), max(claimed_by(court, :duke), claimed_by(court, :bishop)))
+}
+
+// Those who pass the largest number share the height that's left above its line.
+fn rise_to_fit(supporters: Int, largest: Int, courtiers: Int) -> Int {
+  if supporters == 0 { return 0 }
+  step = min((highest_line - bearer_height) / (largest - 1), bearer_height - 3)
+  height = bearer_height + (min(supporters, largest) - 1) * step
+  if supporters <= largest { return height }
+  height + (supporters - largest) * ((highest_rise - height) / (courtiers - largest))
+}
+
+proof fn more_is_higher(fewer: Int, more: Int, largest: Int, courtiers: Int) {
+  require 2 <= largest <= 45, 0 <= fewer, more <= courtiers <= 46
+  claim if fewer < more {
+    gain = rise_to_fit(more, largest, courtiers) - rise_to_fit(fewer, largest, courtiers)
+    gain >= if more <= largest { 3 } else { 1 }
+  }
+}
+
+proof fn stays_in_view(supporters: Int, largest: Int, courtiers: Int) {
+  require 2 <= largest <= 45, 0 <= supporters <= max(largest, courtiers), courtiers <= 46
+  claim is_in_view(rise_to_fit(supporters, largest, courtiers))
 }
