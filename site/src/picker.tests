@@ -1,5 +1,5 @@
 import test_tabs { css, open_tab }
-import ./playing { arrows, begin_drag, follow_hint, solve_first_court }
+import ./playing { arrows, begin_drag, drag, follow_hint, solve_first_court }
 
 with test_tabs
 
@@ -72,6 +72,14 @@ test "tabs on different courts don't lose each other's marks" {
     tab.reload()
     expect tab.count(css(".marks .arrow")) == 2
   }
+}
+
+test "a tab that has missed another's save doesn't unsolve the court" {
+  tab = open_tab("/")
+  tab.store(:local, "progress", `{"solved":[{"rank":"manor","number":1}]}`, is_heard: false)
+  if each(true, false) { drag(tab, [0, 1]) } else { follow_hint(tab) }
+  tab.reload()
+  expect tab.texts(css("header small")) == ["1 solved"]
 }
 
 test "a court can be played though nothing can be saved" {
