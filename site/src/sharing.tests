@@ -1,0 +1,105 @@
+// Plays one tab against a plain model, while other tabs save.
+import json
+import test_tabs { BrowserTab, css, open_tab }
+import ./position { Position }
+import ./progress { CourtId, Progress }
+import ./puzzles { Puzzle }
+import ./sketches { scribbled }
+import ./verdict { is_solved }
+
+with test_tabs
+
+const id = CourtId { rank: :manor }
+const answer = Puzzle(id.rank, id.number).answer
+
+type Play = scribble(seed: u32) | solve | start_over
+type Move = draw | clear | undo | redo | start_over
+type Event = this_tab(Move) | other_tab(play: Play, is_heard: Bool)
+
+type Model {
+  saved: Position,
+  // What the tab last knew of.
+  seen: Position,
+  past: List<Position> = [],
+  future: List<Position> = [],
+}
+
+fn Model.catch_up(edit self) {
+  if @seen != @saved { self = Model { saved: @saved, seen: @saved } }
+}
+
+fn Model.make(edit self, move: Move) {
+  saw_arrow = @seen.marks[0].arrow == :right
+  @catch_up()
+  var next = copy @saved
+  match move {
+    :undo => {
+      next = @past.pop() else return
+      @future.push(@saved)
+    }
+    :redo => {
+      next = @future.pop() else return
+      @past.push(@saved)
+    }
+    :start_over => next = Position(answer.court)
+    _ if is_solved(next) => return
+    :draw => next.apply(0, if saw_arrow { :unmark(:right) } else { :back(:right) })
+    :clear => next.apply(0, :clear)
+  }
+
+  if move is not :undo | :redo and next != @saved {
+    @past.push(@saved)
+    @future.clear()
+  }
+
+  @saved = next
+  @seen = next
+}
+
+fn Move.make_in(self, tab: BrowserTab) {
+  match self {
+    :draw => tab.press_in(css("#board"), "shift+right")
+    :clear => tab.press_in(css("#board"), "backspace")
+    :undo => tab.press("ctrl+z")
+    :redo => tab.press("ctrl+shift+z")
+    :start_over => tab.click("Start over")
+  }
+}
+
+fn stored(tab: BrowserTab) -> Progress {
+  json.try_decode<Progress>(tab.stored(:local, "progress") else "\{}") else panic("a bad save")
+}
+
+fn Play.position(self) -> Position {
+  match self {
+    :scribble(seed) => scribbled(answer.court, seed)
+    :solve => answer
+    :start_over => Position(answer.court)
+  }
+}
+
+test "every move starts from the newest marks, and Undo loses nobody's" (events: List<Event>) {
+  set_time_limit(120s)
+  tab = open_tab("/?court={id.slug()}")
+  var model = Model { saved: Position(answer.court), seen: Position(answer.court) }
+  for event in events {
+    match event {
+      :this_tab(:start_over) if model.seen.is_blank() => expect tab.is_disabled("Start over")
+      :this_tab(move) => {
+        move.make_in(tab)
+        model.make(move)
+      }
+      :other_tab(play, is_heard) => {
+        var progress = stored(tab)
+        progress.store(id, play.position())
+        tab.store(:local, "progress", json.encode(progress), is_heard: is_heard)
+        model.saved = progress.restore(id, answer)
+        if is_heard { model.catch_up() }
+      }
+    }
+
+    expect stored(tab).restore(id, answer) == model.saved
+    expect tab.is_disabled("Undo") == model.past.is_empty()
+    expect tab.is_disabled("Redo") == model.future.is_empty()
+  }
+}
