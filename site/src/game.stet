@@ -56,11 +56,15 @@ pub fn follow_hint() {
 }
 
 pub fn mark(cell: Int, change: Change) {
+  catch_up()
   if @is_solved { return }
   var next = @position
   next.apply(cell, change)
   move_to(next)
 }
+
+// A tab can miss another's save, so this comes before any move that would replace the marks.
+fn catch_up() { @saved.read_again() }
 
 // Every move comes through here, and is one step for Undo.
 fn move_to(take next: Position) {
@@ -94,16 +98,21 @@ task show_address {
 }
 
 pub fn undo() {
+  catch_up()
   var earlier = copy @position
   if @history.undo(edit earlier) { save(earlier) }
 }
 
 pub fn redo() {
+  catch_up()
   var later = copy @position
   if @history.redo(edit later) { save(later) }
 }
 
-pub fn start_over() { move_to(Position(@court)) }
+pub fn start_over() {
+  catch_up()
+  move_to(Position(@court))
+}
 
 pub fn choose_tool(chosen: Tool) { @tool = chosen }
 
@@ -121,6 +130,7 @@ pub fn continue_stroke(pointer: Int, spot: Spot?) {
 pub fn finish_stroke(pointer: Int) {
   finished = @stroke else return
   if finished.pointer != pointer { return }
+  catch_up()
   if not @is_solved { move_to(finished.applied_to(@position)) }
   @stroke = none
 }

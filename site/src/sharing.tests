@@ -78,7 +78,7 @@ fn Play.position(self) -> Position {
   }
 }
 
-test "every move starts from the newest marks, and Undo loses nobody's" (events: List<Event>) {
+test "every move starts from the newest marks, and Undo loses nobody's" (events: [Event; 8]) {
   set_time_limit(120s)
   tab = open_tab("/?court={id.slug()}")
   var model = Model { saved: Position(answer.court), seen: Position(answer.court) }
@@ -92,9 +92,12 @@ test "every move starts from the newest marks, and Undo loses nobody's" (events:
       :other_tab(play, is_heard) => {
         var progress = stored(tab)
         progress.store(id, play.position())
+
+        // A browser doesn't tell of a save that changes nothing.
+        is_news = tab.stored(:local, "progress") != json.encode(progress)
         tab.store(:local, "progress", json.encode(progress), is_heard: is_heard)
         model.saved = progress.restore(id, answer)
-        if is_heard { model.catch_up() }
+        if is_heard and is_news { model.catch_up() }
       }
     }
 
