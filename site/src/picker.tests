@@ -74,6 +74,16 @@ test "tabs on different courts don't lose each other's marks" {
   }
 }
 
+test "Start over can be undone after another tab has moved on to a different court" {
+  manor = open_tab("/?court=manor-1")
+  castle = open_tab("/?court=castle-1")
+  follow_hint(manor)
+  manor.click("Start over")
+  castle.click("Next court")
+  manor.press("ctrl+z")
+  expect arrows(manor) == "4v"
+}
+
 test "a tab that has missed another's save doesn't unsolve the court" {
   tab = open_tab("/")
   tab.store(:local, "progress", `{"solved":[{"rank":"manor","number":1}]}`, is_heard: false)
