@@ -11,10 +11,12 @@ with test_tabs
 
 const id = CourtId { rank: :manor }
 const answer = Puzzle(id.rank, id.number).answer
+const other_id = CourtId { rank: :manor, number: 2 }
+const other_answer = Puzzle(other_id.rank, other_id.number).answer
 
 type Play = scribble(seed: u32) | solve | start_over
 type Move = draw | clear | undo | redo | start_over
-type Event = this_tab(Move) | other_tab(play: Play, is_heard: Bool)
+type Event = this_tab(Move) | other_tab(play: Play, is_same_court: Bool, is_heard: Bool)
 
 type Model {
   saved: Position,
@@ -70,11 +72,11 @@ fn stored(tab: BrowserTab) -> Progress {
   json.try_decode<Progress>(tab.stored(:local, "progress") else "\{}") else panic("a bad save")
 }
 
-fn Play.position(self) -> Position {
+fn Play.position(self, solution: Position) -> Position {
   match self {
-    :scribble(seed) => scribbled(answer.court, seed)
-    :solve => answer
-    :start_over => Position(answer.court)
+    :scribble(seed) => scribbled(solution.court, seed)
+    :solve => solution
+    :start_over => Position(solution.court)
   }
 }
 
@@ -89,9 +91,13 @@ test "every move starts from the newest marks, and Undo loses nobody's" (events:
         move.make_in(tab)
         model.make(move)
       }
-      :other_tab(play, is_heard) => {
+      :other_tab(play, is_same_court, is_heard) => {
         var progress = stored(tab)
-        progress.store(id, play.position())
+        if is_same_court {
+          progress.store(id, play.position(answer))
+        } else {
+          progress.store(other_id, play.position(other_answer))
+        }
 
         // A browser doesn't tell of a save that changes nothing.
         is_news = tab.stored(:local, "progress") != json.encode(progress)
