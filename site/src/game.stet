@@ -10,7 +10,7 @@ import ./seats { seats_of }
 import ./strokes { Spot, Stroke, Tool }
 import ./verdict
 
-live saved = storage.slot("progress", Progress {}, on.outside_change: @history.clear())
+live saved = storage.slot("progress", Progress {}, on.outside_change: forget_stale_history())
 pub live progress = @saved.value
 
 // The address says which court this is, so that a link to it can be sent to a friend.
@@ -20,6 +20,7 @@ live answer = Puzzle(@id.rank, @id.number).answer
 pub live position = @progress.restore(@id, @answer)
 
 pub var history = History<Position>.new()
+var last_saved_here: Position? = none
 pub var tool = Tool.arrow
 pub var stroke: Stroke? = none
 
@@ -80,7 +81,13 @@ fn save(next: Position) {
     it.store(court_id, next)
   })
 
+  @last_saved_here = @position
   dismiss_hint()
+}
+
+// Undo mustn't erase another tab's marks, but a save that leaves this court alone is no matter.
+fn forget_stale_history() {
+  if @last_saved_here != @position { @history.clear() }
 }
 
 pub fn open(court_id: CourtId) {
