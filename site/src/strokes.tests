@@ -30,6 +30,10 @@ test "a quick drag back past its start leaves no arrow behind" {
   expect dragged([3, 0, 6]) == sketch(["Q . .", "v . .", "D . B"])
 }
 
+test "a drag that cuts a corner doesn't mark someone whom it went round" {
+  expect dragged([3, 7, 8, 5]).marks[4].arrow is none
+}
+
 type Cell = Int where 0 <= it < 9
 
 test "a quick drag draws the same as a slow one along the same lines" (
