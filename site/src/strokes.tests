@@ -58,6 +58,29 @@ test "a quick drag draws the same as a slow one along the same lines" (
   expect dragged(quick) == dragged(slow)
 }
 
+type Nudge = Int where -1 <= it <= 1
+
+// It may cut corners, and go round the outside of the floor.
+test "a slow drag only joins people whom the pointer has been over" (
+  start: Cell,
+  moves: List<(Nudge, Nudge)>,
+) {
+  court = blank().court
+  grid = court.grid
+  var stroke = stroke_through([start]), touched: List<Int?> = [start]
+  var row = grid.row(start), column = grid.column(start)
+  for (down, across) in moves {
+    row = (row + down).clamp(-1, grid.side)
+    column = (column + across).clamp(-1, grid.side)
+    under = grid.cell_at(row, column)
+    touched.push(under)
+    stroke.move_to(court, under.map(cell => Spot { cell, side: none }))
+    for cell, backed in stroke.applied_to(blank()).backs() {
+      expect backed is none or (touched.has(cell) and touched.has(backed))
+    }
+  }
+}
+
 test "a press that wanders off the floor is no longer a tap" {
   position = sketch(["Q . .", ". . .", "D . B"])
   var stroke = Stroke(0, :arrow, Spot { cell: 2, side: :down })
