@@ -48,6 +48,8 @@ pub type Stroke {
   path: List<Int>,
   // Where the pointer is, for as long as it has stayed in its first cell.
   tap: Spot?,
+  // The pointer has gone on where the path couldn't follow.
+  has_strayed: Bool = false,
 }
 
 pub fn Stroke.new(pointer: Int, tool: Tool, spot: Spot) -> Stroke {
@@ -59,6 +61,7 @@ pub fn Stroke.is_drag(self) -> Bool { @tap is none }
 pub fn Stroke.move_to(edit self, court: Court, to: Spot?) {
   spot = to else {
     @tap = none
+    @has_strayed = true
     return
   }
 
@@ -70,15 +73,19 @@ pub fn Stroke.move_to(edit self, court: Court, to: Spot?) {
   // A hand that wobbles over the edge of a cell doesn't mean to enter it.
   if spot.is_on_rim { return }
   @tap = none
-  @run_to(court, spot.cell)
+  is_beside_end = court.grid.direction_to(@last_cell(), spot.cell) is not none
+  if is_beside_end or not @has_strayed { @run_to(court, spot.cell) }
   if @path.find(spot.cell) is some(index) { @path.truncate(index + 1) }
+  @has_strayed = spot.cell != @last_cell()
 }
+
+fn Stroke.last_cell(self) -> Int { @path[@path.size - 1] }
 
 // A quick drag skips cells, so this fills in a straight line. It stops at a throne, and doesn't
 // guess at a diagonal.
 fn Stroke.run_to(edit self, court: Court, end: Int) {
   grid = court.grid
-  var at = @path[@path.size - 1]
+  var at = @last_cell()
   rows = (grid.row(end) - grid.row(at)).clamp(-1, 1)
   columns = (grid.column(end) - grid.column(at)).clamp(-1, 1)
   way = Direction.all.first_where(it => it.rows == rows and it.columns == columns) else return

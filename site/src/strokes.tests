@@ -34,6 +34,10 @@ test "a drag that cuts a corner doesn't mark someone whom it went round" {
   expect dragged([3, 7, 8, 5]).marks[4].arrow is none
 }
 
+test "a drag that has strayed goes on once it's back beside the chain" {
+  expect dragged([1, 5, 4, 5, 3]) == sketch(["Q v .", ". < .", "D . B"])
+}
+
 type Cell = Int where 0 <= it < 9
 
 test "a quick drag draws the same as a slow one along the same lines" (
