@@ -134,3 +134,11 @@ test "in a circle of two, each arrow lies across both cells, and neither hides t
     expect down.overlaps(tile) and up.overlaps(tile)
   }
 }
+
+test "in a circle of two, a click on an arrow's head takes that arrow away" {
+  tab = open_tab("/")
+  drag(tab, [3, 7])
+  drag(tab, [7, 3])
+  click_beside(tab, 7, dx: -0.19, dy: -0.42)
+  expect arrows(tab) == "7^"
+}
