@@ -1,4 +1,5 @@
 import test_tabs { css, open_blank_tab, open_tab }
+import ./grid { Direction }
 import ./playing { arrows, begin_drag, cells_with, click_beside, crosses, drag, point }
 
 with test_tabs
@@ -141,4 +142,21 @@ test "in a circle of two, a click on an arrow's head takes that arrow away" {
   drag(tab, [7, 3])
   click_beside(tab, 7, dx: -0.19, dy: -0.42)
   expect arrows(tab) == "7^"
+}
+
+test "a click on either end of an arrow, wherever it's drawn, takes away just that one" {
+  set_time_limit(120s)
+  tab = open_tab("/")
+  way = Direction.all[each(0..4)]
+  neighbor = 5 + way.rows * 4 + way.columns
+  arrow = css(".marks[data-cell='5'] .arrow")
+  for (has_twin, end) in [(false, -0.1), (false, 0.1), (true, -0.1), (true, 0.1)] {
+    if has_twin { drag(tab, [neighbor, 5]) }
+    drag(tab, [5, neighbor])
+    (box, tile) = (tab.bounding_box(arrow), tab.bounding_box(css("#seat-5 .tile")))
+    dx = (box.x + box.width / 2.0 - tile.x) / tile.width - 0.5
+    dy = (box.y + box.height / 2.0 - tile.y) / tile.height - 0.5
+    click_beside(tab, 5, dx + end * F64(way.columns), dy + end * F64(way.rows))
+    expect tab.count(arrow) == 0 and tab.count(css(".marks .arrow")) == Int(has_twin)
+  }
 }
