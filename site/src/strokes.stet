@@ -26,7 +26,13 @@ const side_starts = 0.24
 const rim_starts = 0.42
 
 // A place on the floor. `side` is none in the middle of the cell.
-pub data Spot { cell: Int, side: Direction?, is_on_rim: Bool = false }
+pub data Spot {
+  cell: Int,
+  side: Direction?,
+  is_on_rim: Bool = false,
+  // Which half of that side it's in, as seen from the middle.
+  is_on_left: Bool = false,
+}
 
 // `x` and `y` run from 0 to 1 across the floor.
 pub fn spot_at(grid: Grid, x: F64, y: F64) -> Spot? {
@@ -35,10 +41,12 @@ pub fn spot_at(grid: Grid, x: F64, y: F64) -> Spot? {
   (dx, dy) = (across - across.floor() - 0.5, down - down.floor() - 0.5)
   distance = max(dx.abs(), dy.abs())
   nearest = Direction.all.first_where(way => dx * F64(way.columns) + dy * F64(way.rows) >= distance)
+  side = if distance > side_starts { nearest } else { none }
   Spot {
     cell,
-    side: if distance > side_starts { nearest } else { none },
+    side,
     is_on_rim: distance > rim_starts,
+    is_on_left: side is some(way) and dx * F64(way.rows) > dy * F64(way.columns),
   }
 }
 
@@ -122,8 +130,10 @@ fn apply_tap(edit position: Position, tool: Tool, spot: Spot) {
   neighbor = position.court.grid.neighbor(spot.cell, way) else return
   change = tool.toggle(position, spot.cell, way)
 
-  // An arrow lies across two cells, and a tap on either half of it takes it away.
-  if change is :back(_) and position.backed_by(neighbor) == spot.cell {
+  // An arrow lies across two cells, and a tap on either half of it takes it away. Two that pass
+  // each keep to their right.
+  misses_own_arrow = change is :back(_) or (tool == :arrow and spot.is_on_left)
+  if misses_own_arrow and position.backed_by(neighbor) == spot.cell {
     position.apply(neighbor, :unmark(way.opposite()))
   } else {
     position.apply(spot.cell, change)
