@@ -92,6 +92,12 @@ test "the number that's named is the least overfilled, and not the nearest" {
   expect starred_names(tab) == [] and tab.texts(css(".name-tag")) == ["Wat", "Rohese", "Fulk"]
 }
 
+test "a long name doesn't hide a hint's cross" {
+  tab = open_at_hint("castle-2", 13)
+  tag = tab.bounding_box(css(".name-tag", text: "Rohese"))
+  expect not tag.overlaps(tab.bounding_box(css(".proposal .cross")))
+}
+
 // The Duke wears 4. Two of his followers are next to Ida, but the one in cell 13 isn't.
 test "the named number's followers stay lit, so that its space can be checked" {
   tab = open_at_hint("manor-35", 11)
