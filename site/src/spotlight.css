@@ -8,10 +8,11 @@
 .name-tag {
   fill: white;
   stroke: var(--ink);
-  stroke-width: 5;
+  stroke-width: 4;
   stroke-linejoin: round;
   paint-order: stroke;
-  font: 700 calc(7px + var(--side) * 1.4px) var(--font-sans);
+  font: 700 min(7px + var(--side) * 1.4px, 100px / var(--letters)) var(--font-sans);
+  text-anchor: middle;
 }
 
 @media (prefers-reduced-motion: no-preference) {

@@ -76,7 +76,9 @@ pub view TroubleTags() {
   </g>
 }
 
-// It sits in a corner, clear of the number.
+// It's worn as a headband, clear of the number and of the marks on all four sides.
 view NameTag(name: Str) {
-  <text class="name-tag" x="-46" y="45">{name.strip_prefix("The ") else name}</text>
+  label = name.strip_prefix("The ") else name
+
+  <text class="name-tag" y="-17" style.--letters={label.size}>{label}</text>
 }
