@@ -1,5 +1,5 @@
 import test_tabs { css, open_tab }
-import ./playing { arrows, begin_drag, crosses, solve_first_court }
+import ./playing { arrows, begin_drag, cells_with, crosses, solve_first_court }
 
 with test_tabs
 
@@ -35,6 +35,16 @@ test "every arrow key moves and draws its own way" {
     tab.press("shift+{key}")
     expect crosses(tab) == ""
   }
+}
+
+test "the keyboard's cursor names someone and outlines their following" {
+  tab = open_tab("/")
+  tab.focus(css("#board"))
+  for key in ["shift+right", "right"] { tab.press(key) }
+  expect tab.texts(css(".outline .name-tag")) == ["Maud"]
+  expect cells_with(tab, ".outline @") == [0, 1]
+  tab.focus("Hint")
+  expect tab.count(css(".outline")) == 0
 }
 
 test "keys redo, dismiss a hint and open the help" {
