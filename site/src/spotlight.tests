@@ -1,5 +1,5 @@
-import test_tabs { css }
-import ./playing { open_with_marks }
+import test_tabs { BrowserTab, css }
+import ./playing { open_with_marks, point }
 import ./position { Position }
 import ./progress { CourtId }
 import ./puzzles { Puzzle, Rank }
@@ -22,5 +22,27 @@ test "no name tag lies over a mark or a number" {
   things = tab.bounding_boxes(css(".arrow, .cross, .shield, .tally"))
   for tag in tab.bounding_boxes(css(".name-tag")) {
     expect things.filter(thing => thing.overlaps(tag)) == []
+  }
+}
+
+// All the words on the floor, and how many shapes there are.
+fn floor_of(tab: BrowserTab) -> (List<Text>, Int) {
+  (tab.texts(css("#board text")), tab.count(css("#board *")))
+}
+
+test "the cursor shows all that the pointer does, on every cell" {
+  set_time_limit(120s)
+  id = CourtId { rank: :manor }
+  position = scribbled(Puzzle(id.rank, id.number).answer.court, 1)
+  grid = position.court.grid
+  (mouse, keyboard) = (open_with_marks(id, position), open_with_marks(id, position))
+
+  var cell = 0
+  for next in [1, 2, 3, 7, 6, 5, 9, 10, 11, 15, 14, 13, 12, 8, 4, 0] {
+    way = grid.direction_to(cell, next) else panic("a gap in the tour")
+    keyboard.press_in(css("#board"), way.name)
+    point(mouse, next)
+    expect floor_of(keyboard) == floor_of(mouse)
+    cell = next
   }
 }
