@@ -12,7 +12,8 @@ const main_button = 0
 const right_button = 2
 
 pub view Board() {
-  var hovered: Spot? = none
+  // This follows the pointer or the cursor, whichever was used last.
+  var pointed_at: Spot? = none
   var cursor = 0
   var shows_cursor = false
   var listener = Listener()
@@ -24,6 +25,8 @@ pub view Board() {
       :draw(way) => game.mark(@cursor, game.tool.toggle(game.position, @cursor, way))
       :clear => game.mark(@cursor, :clear)
     }
+
+    @pointed_at = Spot { cell: @cursor, side: none }
   }
 
   fn press(event: PointerEvent) {
@@ -37,7 +40,7 @@ pub view Board() {
 
   fn move(event: PointerEvent) {
     spot = spot_under(event)
-    if not event.touch { @hovered = spot }
+    if not event.touch { @pointed_at = spot }
     game.continue_stroke(event.id, spot)
   }
 
@@ -57,7 +60,8 @@ pub view Board() {
       on.pointermove={move(event)}
       on.pointerup={game.finish_stroke(event.id)}
       on.pointercancel={game.drop_stroke()}
-      on.pointerleave={@hovered = none}
+      on.pointerleave={@pointed_at = none}
+      on.blur={@pointed_at = none}
       on.contextmenu={event.prevent_default()}
     >
       for seat in game.seats { <At cell={seat.cell}><Person seat={seat}/></At> }
@@ -72,10 +76,10 @@ pub view Board() {
           rx="10"
         />
       </At>
-      if @hovered is some(spot) and game.hint is none { <FollowingOutline leader={spot.cell}/> }
+      if @pointed_at is some(spot) and game.hint is none { <FollowingOutline leader={spot.cell}/> }
       for seat in game.seats { <At cell={seat.cell}><Marks seat={seat}/></At> }
       if game.hint is some(hint) { <Spotlight hint={hint}/> } else { <TroubleTags/> }
-      if @hovered is some(spot) and game.stroke is none { <Preview spot={spot}/> }
+      if @pointed_at is some(spot) and game.stroke is none { <Preview spot={spot}/> }
     </svg>
   </div>
 }

@@ -97,7 +97,8 @@ test "a spot is a cell's middle or its nearest side" {
   grid = Grid { side: 2 }
   expect spot_at(grid, 0.75, 0.25) == Spot { cell: 1, side: none }
   expect spot_at(grid, 0.3, 0.58) == Spot { cell: 2, side: :up }
-  expect spot_at(grid, 0.51, 0.8) == Spot { cell: 3, side: :left, is_on_rim: true, is_on_left: true }
+  expect spot_at(grid, 0.51, 0.8)
+    == Spot { cell: 3, side: :left, is_on_rim: true, is_on_left: true }
   expect spot_at(grid, -0.01, 0.5) is none and spot_at(grid, 0.5, 1.0) is none
 }
 

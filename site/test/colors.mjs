@@ -109,6 +109,20 @@ await withPage(process.env.SITE, async (page) => {
     assert.ok(brightness(await tile(12)) < brightness(wat) * 0.75);
   });
 
+  // The cursor is painted only while the board has the focus.
+  async function cursorShows() {
+    await page.focus("button.hint");
+    const without = await page.color(".cursor", 0, 0.85);
+    await page.focus("#board");
+    return differ(await page.color(".cursor", 0, 0.85), without, 60);
+  }
+
+  await test("the keyboard's cursor shows on the courtier whom a hint is about", async () => {
+    await page.focus("#board");
+    await page.press("ArrowRight");
+    assert.ok(await cursorShows());
+  });
+
   // The hint here stars Maud, as in the first of counsel.tests.
   await test("a reason's stars are gold", async () => {
     await page.open({ begun: { "manor-1": [down, left, {}, {}, down, down, ...Array(6).fill({}), up] } });

@@ -62,6 +62,14 @@ class Page {
     await this.run((it) => document.querySelector(it).click(), selector);
   }
 
+  async focus(selector) {
+    await this.run((it) => document.querySelector(it).focus(), selector);
+  }
+
+  async press(key) {
+    for (const type of ["keyDown", "keyUp"]) await this.call("Input.dispatchKeyEvent", { type, key });
+  }
+
   async open(progress) {
     const source = `localStorage.progress = ${JSON.stringify(JSON.stringify(progress))}`;
     await this.call("Page.enable");
