@@ -123,6 +123,17 @@ await withPage(process.env.SITE, async (page) => {
     assert.ok(await cursorShows());
   });
 
+  await test("the cursor shows on every cell, with a hint or without", async () => {
+    const ways = { u: "ArrowUp", r: "ArrowRight", d: "ArrowDown", l: "ArrowLeft" };
+    for (const key of ["h", "Escape"]) {
+      await page.press(key);
+      for (const [step, way] of [..."rrdlldrrdllluuur"].entries()) {
+        await page.press(ways[way]);
+        assert.ok(await cursorShows(), `step ${step} after ${key}`);
+      }
+    }
+  });
+
   // The hint here stars Maud, as in the first of counsel.tests.
   await test("a reason's stars are gold", async () => {
     await page.open({ begun: { "manor-1": [down, left, {}, {}, down, down, ...Array(6).fill({}), up] } });
