@@ -69,11 +69,11 @@ pub view Board() {
         <rect
           class="cursor"
           class.in-use={@shows_cursor}
-          x="-46"
-          y="-46"
-          width="92"
-          height="92"
-          rx="10"
+          x="-42"
+          y="-42"
+          width="84"
+          height="84"
+          rx="6"
         />
       </At>
       if @pointed_at is some(spot) and game.hint is none { <FollowingOutline leader={spot.cell}/> }
