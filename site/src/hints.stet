@@ -1,7 +1,7 @@
 // Picks the next thing to tell a player who is stuck.
 import ./grid { Direction, Grid }
 import ./objections { Inquiry, Objection, Reason }
-import ./position { Change, Position }
+import ./position { Change, Mark, Position, can_mark, carries_out }
 import ./promises { goes_on_from }
 import ./proofs/answers { finishes, is_settled, solution_finishes }
 import ./verdict { is_solved }
@@ -36,6 +36,16 @@ spec fn is_right(hint: Hint, position: Position, answer: Position) -> Bool {
     :must_back => is_open and is_true_way
     :cannot_back => is_open and not is_true_way
   }
+}
+
+// Following a hint changes the side that it's about, and leaves no mistake there.
+pub proof fn following_helps(hint: Hint, position: Position, answer: Position, after: Mark) {
+  require position.court == answer.court, is_right(hint, position, answer)
+  require carries_out(hint.change(), position.marks[hint.cell], after)
+
+  spec is_true_way = answer.marks[hint.cell].arrow == hint.way
+  claim can_mark(position.court, hint.cell, hint.change()) and after != position.marks[hint.cell]
+  claim if is_true_way { not after.crossed.has(hint.way) } else { after.arrow != hint.way }
 }
 
 // A mistake comes first, since any deduction could rest on it. Only that looks at the answer.

@@ -52,6 +52,9 @@ pub fn Progress.store(edit self, id: CourtId, position: Position) {
 
 // The marks are played again as moves, so a save that's been tampered with can't break a rule.
 pub fn Progress.restore(self, id: CourtId, answer: Position) -> Position {
+  // A hint is only proved right for marks on the answer's own court.
+  claim result.court == answer.court
+
   marks = if @solved.has(id) {
     answer.marks.map(mark => Mark { arrow: mark.arrow })
   } else {

@@ -7,6 +7,22 @@ import ./verdict {
   has_way_in, holds_up, is_solved, reaches_no_throne, standing, support, unsettled,
 }
 
+// The other claims share these helpers with the code, and would stay true if one of them were
+// wrong.
+pub proof fn marks_mean_what_they_show(position: Position, cell: Int) {
+  require 0 <= cell < position.marks.size
+
+  spec court = position.court
+  spec arrow = position.marks[cell].arrow
+  claim court.is_courtier(cell) == every rival: Rival { court.throne(rival) != cell }
+  claim position.is_undecided(cell) == (court.is_courtier(cell) and arrow is none)
+  claim match arrow {
+    some(way) => position.backed_by(cell) is some(next)
+      and next - cell == way.rows * court.grid.side + way.columns
+    none => position.backed_by(cell) is none
+  }
+}
+
 // Each courtier counts toward exactly one throne or is unsettled, so in a solved court the thrones'
 // followings add up to the number of courtiers.
 pub proof fn followings_add_up(position: Position) {
