@@ -37,12 +37,11 @@ pub proof fn heights_follow_support(before: Position, after: Position, one: Riva
   claim is_in_view(throne_height(after, other))
   claim is_in_view(rise(after.court, claimed_by(after.court, other)))
 
-  (largest, courtiers) = (largest_number(after.court), after.court.courtier_count())
+  // The scale has a step for every courtier, and no throne has more support than that.
   support_is_bounded(before, one)
   support_is_bounded(after, other)
+  (largest, courtiers) = (largest_number(after.court), after.court.courtier_count())
   more_is_higher(support(before, one), support(after, other), largest, courtiers)
-  stays_in_view(support(after, other), largest, courtiers)
-  stays_in_view(claimed_by(after.court, other), largest, courtiers)
 }
 
 // How high this many supporters lift any of the court's thrones.
@@ -72,9 +71,4 @@ proof fn more_is_higher(fewer: Int, more: Int, largest: Int, courtiers: Int) {
     gain = rise_to_fit(more, largest, courtiers) - rise_to_fit(fewer, largest, courtiers)
     gain >= if more <= largest { 3 } else { 1 }
   }
-}
-
-proof fn stays_in_view(supporters: Int, largest: Int, courtiers: Int) {
-  require 2 <= largest <= 45, 0 <= supporters <= max(largest, courtiers), courtiers <= 46
-  claim is_in_view(rise_to_fit(supporters, largest, courtiers))
 }

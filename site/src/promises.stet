@@ -41,11 +41,6 @@ pub proof fn support_is_bounded(position: Position, rival: Rival) {
   claim 0 <= support(position, rival) <= position.court.courtier_count()
 
   first_cells_add_up(position, position.marks.size)
-  cells = range_list(0, position.marks.size)
-  count_range(cells, cell => reaches_no_throne(position, cell))
-  count_range(cells, cell => holds_up(position, cell, :queen))
-  count_range(cells, cell => holds_up(position, cell, :duke))
-  count_range(cells, cell => holds_up(position, cell, :bishop))
   prove support(position, :queen) <= position.court.courtier_count()
   prove support(position, :duke) <= position.court.courtier_count()
   prove support(position, :bishop) <= position.court.courtier_count()
