@@ -7,7 +7,9 @@ on the courtiers whose support reaches it.
 
 - Drag from a courtier to a neighbor above, below, left or right, or tap beside them. One drag can
   draw a whole chain, and a drag out of a throne points everyone back at it.
-- Rule a loyalty out with **Cross out**, the right button or Shift.
+- Rule a loyalty out with **Cross out**. The right button or Shift makes the pointer use whichever
+  tool isn't chosen.
+- Point at someone, or move the keyboard's cursor to them, to see their name and their following.
 - **Hint** points out a mistake if there is one. Otherwise it gives an easy next step, with a reason
   against each other way. Choose a reason to see it on the board.
 - If no number beyond a way could take the support, the reason names and tags whoever would be
@@ -25,6 +27,20 @@ It's written in Stet, whose pages are experimental. It has only been tried in Ch
     stet test --scripts # needs Node 22.15 or later, and Chromium
     stet prove
     stet release        # writes the site to site/dist
+
+## Questions for the owner
+
+The spec doesn't settle these.
+
+- **Should Start over ask first?** It erases a court's marks, and its crown if it was solved. Undo
+  brings them back only until the page is reloaded or another court is opened.
+- **Should saves be harder to lose?** A browser that's killed can lose a minute of marks, and two
+  tabs that save in the same instant can lose one move. If a save can't be read, the page starts
+  afresh without saying so, and keeps the old text under `progress.unread`.
+- **Should a link count as the player's place?** It does only once a mark is made. Until then,
+  pressing its size's button goes back to the last court that they chose.
+- **Should "too small" look further ahead?** A following isn't called that while it has any way in,
+  even one that would close a circle or overfill a number.
 
 ## The rules it keeps
 
@@ -44,7 +60,8 @@ These are **proved**, for every court and every set of marks:
   that, since that would do the player's deducing.
 - **A hint's advice is right.** If any mark disagrees with the answer, the hint points one out, and
   it calls nothing else a mistake. An arrow that it advises is in the answer, and a way that it rules
-  out isn't. That there's always a next step to give is only tested, and so are a hint's words.
+  out isn't. Following it changes that mark, and never to a mistake. That there's always a next step
+  to give is only tested, and so are a hint's words.
 - **The mark that's asked for is made,** unless it's on a rival or toward a wall. It replaces the
   other kind of mark on that side, an arrow replaces the old arrow, and nothing else changes. Rivals
   back nobody, and no arrow goes through a wall or along a way that's crossed out. Turning a drag or
@@ -67,11 +84,15 @@ These are **only tested**:
   on random half-played ones. Each kind of advice and of reason is also read back from the page.
 - Making a court comes to an end. It's done in the browser, and the largest takes a moment.
 - All that's drawn or said, including what a screen reader hears, and that a circle lights up at
-  once, even in the middle of a drag. Scribbled boards of each size are read back from the page.
+  once, even in the middle of a drag. Scribbled boards of each size are read back from the page. No
+  name tag lies over a mark or a number.
 - The colors. A circle is red and orange, and pulses unless motion is reduced. Each house has its
-  own, and a shield turns gold or red. A script reads these from the built site's pixels.
+  own, and a shield turns gold or red. The keyboard's cursor shows through a hint. A script reads
+  these from the built site's pixels.
 - The pointer, the keys, Undo and saving, with one tab or two. A quick drag fills in the cells that
-  it skips. No drag or drawing key changes a solved court, though Undo and Start over do.
+  it skips, and a slow one marks only those that it has been over. No drag or drawing key changes a
+  solved court, though Undo and Start over do. A move starts from the newest marks that any tab has
+  saved, and another tab takes Undo away only by changing the same court.
 
 As a check on the proof that there's one answer, a search that shares no code with deduction looks
 for a second in 12 courts of each size.
