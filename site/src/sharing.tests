@@ -58,13 +58,14 @@ fn Model.make(edit self, move: Move) {
   @seen = next
 }
 
+// A click could move the test to Chromium, which is far slower.
 fn Move.make_in(self, tab: BrowserTab) {
   match self {
     :draw => tab.press_in(css("#board"), "shift+right")
     :clear => tab.press_in(css("#board"), "backspace")
     :undo => tab.press("ctrl+z")
     :redo => tab.press("ctrl+shift+z")
-    :start_over => tab.click("Start over")
+    :start_over => tab.press_in("Start over", "enter")
   }
 }
 
