@@ -1,0 +1,21 @@
+// Tests that a player's work is safe from slips.
+import test_tabs { css, open_tab }
+import ./playing { arrows, drag }
+
+with test_tabs
+
+test "Start over asks first, and agreeing is one step to undo" {
+  tab = open_tab("/")
+  drag(tab, [2, 0, 8])
+  tab.click("Start over")
+  expect arrows(tab) == "0v 1< 2< 4v"
+  expect tab.has_text(css("dialog"), "Start Manor No. 1 over?") and tab.is_focused("Cancel")
+  tab.press("escape")
+  tab.reload()
+  expect arrows(tab) == "0v 1< 2< 4v"
+  tab.click("Start over")
+  tab.click("Clear the board")
+  expect arrows(tab) == ""
+  tab.click("Undo")
+  expect arrows(tab) == "0v 1< 2< 4v" and tab.is_disabled("Undo")
+}
