@@ -1,4 +1,5 @@
 import icons { Icon }
+import widgets/dialog
 import widgets/shortcuts { Listener }
 import widgets/tooltips
 import ./board { Board }
@@ -6,9 +7,12 @@ import ./counsel { Counsel }
 import ./game
 import ./hall { Hall }
 import ./help { Help }
-import ./keys { PageKey, page_keys }
+import ./keys { PageKey }
 import ./picker { Picker }
 import ./toolbar { IconButton, Toolbar }
+
+// No button or key starts a court over until the player has agreed.
+claim before game.start_over() { dialog.confirm returned true }
 
 view Page() {
   var listener = Listener()
@@ -31,7 +35,7 @@ view Page() {
   <main
     class="dark"
     class.counsel-first={has_urgent_counsel}
-    on.keydown={if @listener.press(event, page_keys) is some(key) { run(key) }}
+    on.keydown={if @listener.press(event, keys.page_keys) is some(key) { run(key) }}
   >
     <header>
       <h1>"Who Holds Up the Throne"</h1>

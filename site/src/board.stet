@@ -2,7 +2,7 @@
 import widgets/shortcuts { Listener }
 import ./figures { Courtier, Monarch, Shield }
 import ./game
-import ./keys { BoardKey, board_keys }
+import ./keys { BoardKey }
 import ./marks { At, Marks, Preview, cell_size }
 import ./seats { Seat }
 import ./spotlight { FollowingOutline, Spotlight, TroubleTags }
@@ -55,7 +55,7 @@ pub view Board() {
       tabindex="0"
       aria-activedescendant="seat-{@cursor}"
       aria-label="The court"
-      on.keydown={if @listener.press(event, board_keys) is some(key) { run(key) }}
+      on.keydown={if @listener.press(event, keys.board_keys) is some(key) { run(key) }}
       on.pointerdown={press(event)}
       on.pointermove={move(event)}
       on.pointerup={game.finish_stroke(event.id)}

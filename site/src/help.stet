@@ -1,7 +1,7 @@
 import widgets/dialog { Dialog }
 import widgets/shortcuts
 import ./figures { Courtier, Monarch, Shield }
-import ./keys { board_keys, page_keys }
+import ./keys
 
 pub view Help(on.close) {
   <Dialog class="help" aria-label="How to play" on.close={on.close()}>
@@ -30,9 +30,9 @@ pub view Help(on.close) {
     <details>
       <summary>"Keys"</summary>
       <h3>"On the board"</h3>
-      <shortcuts.Sheet commands={board_keys}/>
+      <shortcuts.Sheet commands={keys.board_keys}/>
       <h3>"Anywhere"</h3>
-      <shortcuts.Sheet commands={page_keys}/>
+      <shortcuts.Sheet commands={keys.page_keys}/>
     </details>
     <button class="primary" on.click={on.close()}>"To court!"</button>
   </Dialog>

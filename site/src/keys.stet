@@ -1,4 +1,6 @@
 // The keyboard. The lists here feed both the listeners and the help sheet.
+// They are live values, since a claim about the whole page can't be proved past a constant's
+// `Keys`.
 import widgets/shortcuts { Command }
 import ./grid { Direction }
 
@@ -6,7 +8,7 @@ pub type BoardKey = move(Direction) | draw(Direction) | clear
 pub type PageKey = switch_tool | hint | undo | redo | cancel | help
 
 // These work only while the board has the focus, so that the arrows can still scroll the page.
-pub const board_keys: List<Command<BoardKey>> = [
+pub live board_keys: List<Command<BoardKey>> = [
   Command { id: :move(:up), label: "Move up", keys: "up" },
   Command { id: :draw(:up), label: "Draw up", keys: "shift+up" },
   Command { id: :move(:down), label: "Move down", keys: "down" },
@@ -18,7 +20,7 @@ pub const board_keys: List<Command<BoardKey>> = [
   Command { id: :clear, label: "Clear a courtier", keys: "backspace" },
 ]
 
-pub const page_keys: List<Command<PageKey>> = [
+pub live page_keys: List<Command<PageKey>> = [
   Command { id: :switch_tool, label: "Arrow or cross", keys: "x" },
   Command { id: :hint, label: "Hint", keys: "h" },
   Command { id: :undo, label: "Undo", keys: "mod+z" },
