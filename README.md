@@ -18,6 +18,8 @@ on the courtiers whose support reaches it.
   figure counts followers who are only promised, and if other numbers can't take the support either.
   Only the first number on each route counts, and no route may close a circle. If that leaves none,
   it says that the support could never reach a throne.
+- **Start over** asks first, naming the court, with the focus on Cancel. Agreeing clears the marks, as
+  one step for Undo.
 - There are four sizes, from 4 by 4 to 7 by 7, with as many courts as you like. Your marks are kept
   in the browser, and the address is a link to the court. Press `?` for the keys.
 

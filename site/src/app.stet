@@ -48,6 +48,7 @@ view Page() {
     <div class="advice"><Counsel/></div>
     <div class="thrones"><Hall/></div>
     if @shows_help { <Help on.close={@shows_help = false}/> }
+    <dialog.ConfirmDialog/>
     <tooltips.Tooltips/>
   </main>
 }

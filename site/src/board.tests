@@ -1,6 +1,6 @@
 import test_tabs { css, open_blank_tab, open_tab }
 import ./grid { Direction }
-import ./playing { arrows, begin_drag, cells_with, click_beside, crosses, drag, point }
+import ./playing { arrows, begin_drag, cells_with, click_beside, crosses, drag, point, start_over }
 
 with test_tabs
 
@@ -12,7 +12,7 @@ test "one drag draws a whole chain, and is one step to undo" {
   tab.click("Undo")
   expect arrows(tab) == "" and tab.is_disabled("Undo")
   tab.click("Redo")
-  tab.click("Start over")
+  start_over(tab)
   expect arrows(tab) == ""
   tab.click("Undo")
   expect arrows(tab) == "0v 1< 2< 4v"

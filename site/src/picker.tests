@@ -1,5 +1,5 @@
 import test_tabs { css, open_tab }
-import ./playing { arrows, begin_drag, drag, follow_hint, solve_first_court }
+import ./playing { arrows, begin_drag, drag, follow_hint, solve_first_court, start_over }
 
 with test_tabs
 
@@ -78,7 +78,7 @@ test "Start over can be undone after another tab has moved on to a different cou
   manor = open_tab("/?court=manor-1")
   castle = open_tab("/?court=castle-1")
   follow_hint(manor)
-  manor.click("Start over")
+  start_over(manor)
   castle.click("Next court")
   manor.press("ctrl+z")
   expect arrows(manor) == "4v"

@@ -74,6 +74,11 @@ pub fn follow_hint(tab: BrowserTab) {
   tab.click(css("#counsel .primary"))
 }
 
+pub fn start_over(tab: BrowserTab) {
+  tab.press_in("Start over", "enter")
+  tab.press_in("Clear the board", "enter")
+}
+
 pub fn solve_first_court(tab: BrowserTab) {
   drag(tab, [2, 0, 8])
   drag(tab, [12, 8])

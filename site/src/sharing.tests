@@ -1,6 +1,7 @@
 // Plays one tab against a plain model, while other tabs save.
 import json
 import test_tabs { BrowserTab, css, open_tab }
+import ./playing { start_over }
 import ./position { Position }
 import ./progress { CourtId, Progress }
 import ./puzzles { Puzzle }
@@ -65,7 +66,7 @@ fn Move.make_in(self, tab: BrowserTab) {
     :clear => tab.press_in(css("#board"), "backspace")
     :undo => tab.press("ctrl+z")
     :redo => tab.press("ctrl+shift+z")
-    :start_over => tab.press_in("Start over", "enter")
+    :start_over => start_over(tab)
   }
 }
 

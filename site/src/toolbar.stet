@@ -1,5 +1,18 @@
 import icons { Icon }
+import widgets/dialog
 import ./game
+
+action ask_to_start_over() {
+  skip if running
+
+  is_agreed = await dialog.confirm(
+    "Start {game.id.rank.title} No. {game.id.number} over?",
+    detail: "This clears every mark. Undo can bring them back until you reload or open another court.",
+    accept: "Clear the board",
+    is_destructive: true,
+  )
+  if is_agreed { game.start_over() }
+}
 
 pub view Toolbar() {
   <div class="toolbar">
@@ -17,7 +30,7 @@ pub view Toolbar() {
     <IconButton label="Redo" disabled={not game.history.can_redo()} on.click={game.redo()}>
       <Icon name={icons.redo_2}/>
     </IconButton>
-    <IconButton label="Start over" disabled={game.position.is_blank()} on.click={game.start_over()}>
+    <IconButton label="Start over" disabled={game.position.is_blank()} on.click={ask_to_start_over()}>
       <Icon name={icons.eraser}/>
     </IconButton>
     <button class="hint" disabled={game.is_solved} on.click={game.ask_for_hint()}>

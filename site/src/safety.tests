@@ -1,6 +1,6 @@
 // Tests that a player's work is safe from slips.
 import test_tabs { css, open_tab }
-import ./playing { arrows, drag }
+import ./playing { arrows, drag, follow_hint }
 
 with test_tabs
 
@@ -18,4 +18,17 @@ test "Start over asks first, and agreeing is one step to undo" {
   expect arrows(tab) == ""
   tab.click("Undo")
   expect arrows(tab) == "0v 1< 2< 4v" and tab.is_disabled("Undo")
+}
+
+test "declining to start over changes nothing, and keys don't reach the court meanwhile" {
+  tab = open_tab("/?court=castle-2")
+  follow_hint(tab)
+  tab.click("Hint")
+  (screen, saved) = (tab.screen(), tab.stored(:local, "progress"))
+  tab.click("Start over")
+  expect tab.has_text(css("dialog"), "Start Castle No. 2 over?")
+  tab.press("ctrl+z")
+  tab.press(each("escape", "enter"))
+  expect tab.screen() == screen and tab.stored(:local, "progress") == saved
+  expect tab.is_focused("Start over")
 }
