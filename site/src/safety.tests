@@ -1,6 +1,6 @@
 // Tests that a player's work is safe from slips.
-import test_tabs { css, open_tab }
-import ./playing { arrows, drag, follow_hint }
+import test_tabs { BrowserTab, css, open_tab }
+import ./playing { arrows, drag, follow_hint, solve_first_court, start_over }
 
 with test_tabs
 
@@ -31,4 +31,25 @@ test "declining to start over changes nothing, and keys don't reach the court me
   tab.press(each("escape", "enter"))
   expect tab.screen() == screen and tab.stored(:local, "progress") == saved
   expect tab.is_focused("Start over")
+}
+
+fn crowns(tab: BrowserTab) -> List<Text> { tab.texts(css("header small")) }
+
+test "a crown stays through Undo, Start over and a replay, and counts once" {
+  set_time_limit(120s)
+  tab = open_tab("/")
+  solve_first_court(tab)
+  tab.click("Undo")
+  expect crowns(tab) == ["1 solved"]
+  start_over(tab)
+  tab.reload()
+  expect arrows(tab) == "" and crowns(tab) == ["1 solved"]
+  drag(tab, [4, 8])
+  tab.reload()
+  expect arrows(tab) == "4v" and not tab.is_visible("The court is settled!")
+  follow_hint(tab)
+  expect arrows(tab) == "0v 4v"
+  solve_first_court(tab)
+  tab.reload()
+  expect tab.is_visible("The court is settled!") and crowns(tab) == ["1 solved"]
 }
