@@ -10,7 +10,7 @@ import ./seats { seats_of }
 import ./strokes { Spot, Stroke, Tool }
 import ./verdict
 
-live saved = storage.slot("progress", Progress {}, on.outside_change: forget_stale_history())
+live saved = storage.slot("progress", Progress(), on.outside_change: forget_stale_history())
 pub live progress = @saved.value
 
 // The address says which court this is, so that a link to it can be sent to a friend.

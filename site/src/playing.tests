@@ -11,7 +11,7 @@ import ./progress { CourtId, Progress }
 
 // Opens a court as if these marks had been made on an earlier visit.
 pub fn open_with_marks(id: CourtId, position: Position) -> BrowserTab {
-  var progress = Progress {}
+  var progress = Progress()
   progress.store(id, position)
   tab = open_blank_tab()
   tab.store(:local, "progress", json.encode(progress))

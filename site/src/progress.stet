@@ -19,15 +19,22 @@ pub fn CourtId.plus(self, offset: Int) -> CourtId? {
   CourtId { rank: @rank, number: try CourtNumber.of(try @number.checked_add(offset)) }
 }
 
-pub data Progress {
+pub type Progress {
   // The last court that was opened in each rank, with the latest of those at the end.
   opened: List<CourtId> = [],
-  solved: List<CourtId> = [],
+  // The courts that have a crown.
+  pub readonly solved: List<CourtId> = [],
   // The marks on each unfinished court, by its slug.
   begun: Map<Text, List<Mark>> = Map(),
 }
+  // Nothing takes a crown away.
+  claim every method {
+    every id in old @solved { @solved.has(id) }
+  }
 
-Progress is Json
+pub Progress is Json
+
+pub fn Progress.new() -> Progress { Progress {} }
 
 pub fn Progress.latest(self) -> CourtId { @opened.last() else CourtId { rank: :manor } }
 
@@ -41,6 +48,10 @@ pub fn Progress.note_opened(edit self, id: CourtId) {
 }
 
 pub fn Progress.store(edit self, id: CourtId, position: Position) {
+  // Only solving a court wins its crown, and only the first time.
+  spec wins = is_solved(position) and not old @solved.has(id)
+  claim @solved == if wins { old @solved + [id] } else { old @solved }
+
   @solved.retain(other => other != id)
   _ = @begun.swap_remove(id.slug())
   if is_solved(position) {

@@ -16,6 +16,7 @@ type Play = scribble(seed: u32) | solve | start_over
 
 test "every court comes back as it was left, through JSON" (visits: List<(Choice, Play)>) {
   var progress = Progress {}, left = answers.map(answer => Position(answer.court))
+  var crowned = List<Choice>()
   for (choice, play) in visits {
     answer = answers[Int(choice)]
     left[Int(choice)] = match play {
@@ -24,6 +25,7 @@ test "every court comes back as it was left, through JSON" (visits: List<(Choice
       :start_over => Position(answer.court)
     }
 
+    if is_solved(left[Int(choice)]) { crowned.push(choice) }
     progress.note_opened(choice.id())
     progress.store(choice.id(), left[Int(choice)])
   }
@@ -32,7 +34,7 @@ test "every court comes back as it was left, through JSON" (visits: List<(Choice
   for index, choice in Choice.all {
     restored = saved.restore(choice.id(), answers[index])
     expect restored.backs() == left[index].backs()
-    expect saved.solved.count(id => id == choice.id()) == Int(is_solved(left[index]))
+    expect saved.solved.count(id => id == choice.id()) == Int(crowned.has(choice))
 
     // A solved court sheds its crosses.
     if is_solved(left[index]) {

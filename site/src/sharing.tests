@@ -82,10 +82,11 @@ fn Play.position(self, solution: Position) -> Position {
   }
 }
 
-test "every move starts from the newest marks, and Undo loses nobody's" (events: [Event; 8]) {
+test "every move starts from the newest marks, and loses nobody's marks or crown" (events: [Event; 8]) {
   set_time_limit(120s)
   tab = open_tab("/?court={id.slug()}")
   var model = Model { saved: Position(answer.court), seen: Position(answer.court) }
+  var crowned = Set<CourtId>()
   for event in events {
     match event {
       :this_tab(:start_over) if model.seen.is_blank() => expect tab.is_disabled("Start over")
@@ -99,6 +100,7 @@ test "every move starts from the newest marks, and Undo loses nobody's" (events:
           progress.store(id, play.position(answer))
         } else {
           progress.store(other_id, play.position(other_answer))
+          if play == :solve { crowned.add(other_id) }
         }
 
         // A browser doesn't tell of a save that changes nothing.
@@ -109,7 +111,10 @@ test "every move starts from the newest marks, and Undo loses nobody's" (events:
       }
     }
 
-    expect stored(tab).restore(id, answer) == model.saved
+    if is_solved(model.saved) { crowned.add(id) }
+    kept = stored(tab)
+    expect kept.restore(id, answer) == model.saved
+    expect kept.solved.size == crowned.size and kept.solved.all(it => crowned.has(it))
     expect tab.is_disabled("Undo") == model.past.is_empty()
     expect tab.is_disabled("Redo") == model.future.is_empty()
   }
