@@ -20,6 +20,8 @@ on the courtiers whose support reaches it.
   it says that the support could never reach a throne.
 - **Start over** asks first, naming the court, with the focus on Cancel. Agreeing clears the marks, as
   one step for Undo.
+- Solving a court wins its crown, which stays through Undo, Start over or a replay, and counts once.
+  A crowned court reopens as it was left: solved, blank or half played.
 - There are four sizes, from 4 by 4 to 7 by 7, with as many courts as you like. Your marks are kept
   in the browser, and the address is a link to the court. Press `?` for the keys.
 

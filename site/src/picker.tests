@@ -22,7 +22,7 @@ test "a solved court is remembered and counted once, and leads on to the next" {
   tab = open_tab("/")
   solve_first_court(tab)
   tab.click("Undo")
-  expect tab.count(css("header small")) == 0
+  expect tab.texts(css("header small")) == ["1 solved"]
   tab.click("Redo")
   tab.reload()
   expect tab.texts(css("header small")) == ["1 solved"]
@@ -89,7 +89,7 @@ test "a tab that has missed another's save doesn't unsolve the court" {
   tab.store(:local, "progress", `{"solved":[{"rank":"manor","number":1}]}`, is_heard: false)
   if each(true, false) { drag(tab, [0, 1]) } else { follow_hint(tab) }
   tab.reload()
-  expect tab.texts(css("header small")) == ["1 solved"]
+  expect tab.texts(css("header small")) == ["1 solved"] and tab.is_visible("The court is settled!")
 }
 
 test "a court can be played though nothing can be saved" {

@@ -24,7 +24,8 @@ pub type Progress {
   opened: List<CourtId> = [],
   // The courts that have a crown.
   pub readonly solved: List<CourtId> = [],
-  // The marks on each unfinished court, by its slug.
+  // The marks on each unfinished court, by its slug. A crowned court is here even if it's blank,
+  // and is otherwise solved.
   begun: Map<Text, List<Mark>> = Map(),
 }
   // Nothing takes a crown away.
@@ -52,11 +53,10 @@ pub fn Progress.store(edit self, id: CourtId, position: Position) {
   spec wins = is_solved(position) and not old @solved.has(id)
   claim @solved == if wins { old @solved + [id] } else { old @solved }
 
-  @solved.retain(other => other != id)
   _ = @begun.swap_remove(id.slug())
   if is_solved(position) {
-    @solved.push(id)
-  } else if not position.is_blank() {
+    if not @solved.has(id) { @solved.push(id) }
+  } else if @solved.has(id) or not position.is_blank() {
     @begun[id.slug()] = position.marks
   }
 }
@@ -66,7 +66,7 @@ pub fn Progress.restore(self, id: CourtId, answer: Position) -> Position {
   // A hint is only proved right for marks on the answer's own court.
   claim result.court == answer.court
 
-  marks = if @solved.has(id) {
+  marks = if @solved.has(id) and not @begun.has(id.slug()) {
     answer.marks.map(mark => Mark { arrow: mark.arrow })
   } else {
     copy @begun.get(id.slug()) else []

@@ -53,3 +53,15 @@ test "a crown stays through Undo, Start over and a replay, and counts once" {
   tab.reload()
   expect tab.is_visible("The court is settled!") and crowns(tab) == ["1 solved"]
 }
+
+test "a tab that starts over keeps a crown that another has won while it was asking" {
+  first = open_tab("/")
+  second = open_tab("/")
+  follow_hint(first)
+  first.click("Start over")
+  while second.is_enabled("Hint") { follow_hint(second) }
+  first.click("Clear the board")
+  for tab in [first, second] { expect arrows(tab) == "" and crowns(tab) == ["1 solved"] }
+  first.click("Undo")
+  expect second.is_visible("The court is settled!")
+}

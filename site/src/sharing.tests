@@ -82,7 +82,9 @@ fn Play.position(self, solution: Position) -> Position {
   }
 }
 
-test "every move starts from the newest marks, and loses nobody's marks or crown" (events: [Event; 8]) {
+test "every move starts from the newest marks, and loses nobody's marks or crown" (
+  events: [Event; 8],
+) {
   set_time_limit(120s)
   tab = open_tab("/?court={id.slug()}")
   var model = Model { saved: Position(answer.court), seen: Position(answer.court) }
