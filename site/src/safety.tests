@@ -1,5 +1,5 @@
 // Tests that a player's work is safe from slips.
-import test_tabs { BrowserTab, css, open_tab }
+import test_tabs { BrowserTab, css, open_blank_tab, open_tab, wait }
 import ./playing { arrows, drag, follow_hint, solve_first_court, start_over }
 
 with test_tabs
@@ -64,4 +64,33 @@ test "a tab that starts over keeps a crown that another has won while it was ask
   for tab in [first, second] { expect arrows(tab) == "" and crowns(tab) == ["1 solved"] }
   first.click("Undo")
   expect second.is_visible("The court is settled!")
+}
+
+const notice =
+  "Your progress couldn't be read. The old save has been set aside, and you're starting afresh."
+
+fn open_with_save(text: Str) -> BrowserTab {
+  tab = open_blank_tab()
+  tab.store(:local, "progress", text)
+  tab.visit("/")
+  tab
+}
+
+test "an unreadable save is set aside with a notice, and play goes on" {
+  text = `{"begun":{"manor-3":[{"arrow":"sideways"}]}}`
+  tab = open_with_save(text)
+  expect tab.is_visible(notice) and arrows(tab) == ""
+  expect tab.stored(:local, "progress.unread") == text
+  follow_hint(tab)
+  wait(10m)
+  expect tab.is_visible(notice)
+  tab.reload()
+  expect not tab.is_visible(notice) and arrows(tab) == "4v"
+  expect tab.stored(:local, "progress.unread") == text
+}
+
+test "a first visit gives no notice, and nor does a save from before crowns were kept" {
+  expect not open_tab("/").is_visible(notice)
+  tab = open_with_save(`{"solved":[{"rank":"manor","number":1}]}`)
+  expect tab.is_visible("The court is settled!") and not tab.is_visible(notice)
 }
