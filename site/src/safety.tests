@@ -1,6 +1,8 @@
 // Tests that a player's work is safe from slips.
+import json
 import test_tabs { BrowserTab, css, open_blank_tab, open_tab, wait }
 import ./playing { arrows, drag, follow_hint, solve_first_court, start_over }
+import ./progress { Progress }
 
 with test_tabs
 
@@ -93,4 +95,35 @@ test "a first visit gives no notice, and nor does a save from before crowns were
   expect not open_tab("/").is_visible(notice)
   tab = open_with_save(`{"solved":[{"rank":"manor","number":1}]}`)
   expect tab.is_visible("The court is settled!") and not tab.is_visible(notice)
+}
+
+const whole_save = `{"solved":[{"rank":"manor","number":2}],"begun":{"manor-1":[{"arrow":"down"}]}}`
+
+type Arrival = before_opening | heard | missed
+type NextSave = draw | open_another
+
+test "however and whenever a save is damaged, the player is told once if it can't be read" (
+  place: u8,
+  patch: u8,
+  arrival: Arrival,
+  next: NextSave,
+) {
+  set_time_limit(120s)
+  at = place % whole_save.size
+  rest = whole_save[at + 1..]
+  text = whole_save[..at] + ["", rest, "0{rest}", " {whole_save[at..]}"][patch % 4]
+  tab = if arrival == :before_opening { open_with_save(text) } else { open_tab("/") }
+  if arrival != :before_opening {
+    tab.store(:local, "progress", text, is_heard: arrival == :heard)
+  }
+
+  is_lost = json.try_decode<Progress>(text) is none
+  expect tab.is_visible(notice) == (is_lost and arrival != :missed)
+  match next {
+    :draw => tab.press_in(css("#board"), "shift+right")
+    :open_another => tab.press_in("Next court", "enter")
+  }
+
+  expect tab.count(css(".toast", showing: notice)) == Int(is_lost)
+  expect tab.stored(:local, "progress.unread") == if is_lost { some(text) } else { none }
 }
