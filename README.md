@@ -24,6 +24,8 @@ on the courtiers whose support reaches it.
   A crowned court reopens as it was left: solved, blank or half played.
 - There are four sizes, from 4 by 4 to 7 by 7, with as many courts as you like. Your marks are kept
   in the browser, and the address is a link to the court. Press `?` for the keys.
+- If a save can't be read, the page starts afresh, and says so until the notice is dismissed. The old
+  text is set aside under `progress.unread`, and the next save replaces the original.
 
 It's written in Stet, whose pages are experimental. It has only been tried in Chromium.
 
@@ -118,6 +120,6 @@ Links and saves name a court by its size and number, so a change to deduction or
 made changes what they refer to. Tests pin ten courts of each size, and the steps that hints advise
 in them, to give warning of that.
 
-The page uses Stet's look, icons, dialog, tooltips, shortcuts and extra/undo. It leaves out tabs,
-since a size is one half of choosing a court and not a panel of its own, and toasts, since a hint or
-a warning has to stay for as long as it's true.
+The page uses Stet's look, icons, dialog, toasts, tooltips, shortcuts and extra/undo. It leaves out
+tabs, since a size is one half of choosing a court and not a panel of its own. A hint or a warning
+about the board isn't a toast, since it has to stay for just as long as it's true.

@@ -1,6 +1,7 @@
 import icons { Icon }
 import widgets/dialog
 import widgets/shortcuts { Listener }
+import widgets/toasts
 import widgets/tooltips
 import ./board { Board }
 import ./counsel { Counsel }
@@ -49,6 +50,7 @@ view Page() {
     <div class="thrones"><Hall/></div>
     if @shows_help { <Help on.close={@shows_help = false}/> }
     <dialog.ConfirmDialog/>
+    <toasts.ToastList dismiss_label="Dismiss the notice"/>
     <tooltips.Tooltips/>
   </main>
 }

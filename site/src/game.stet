@@ -2,6 +2,7 @@
 import router
 import storage
 import extra/undo { History }
+import widgets/toasts
 import ./hints { next_hint }
 import ./position { Change, Position }
 import ./progress { CourtId, Progress }
@@ -12,6 +13,7 @@ import ./verdict
 
 live saved = storage.slot("progress", Progress(), on.outside_change: forget_stale_history())
 pub live progress = @saved.value
+var last_set_aside: Text? = none
 
 // The address says which court this is, so that a link to it can be sent to a friend.
 pub var id = CourtId.parse(router.query("court") else "") else @progress.latest()
@@ -64,8 +66,11 @@ pub fn mark(cell: Int, change: Change) {
   move_to(next)
 }
 
-// A tab can miss another's save, so this comes before any move that would replace the marks.
-fn catch_up() { @saved.read_again() }
+// A tab can miss another's save, so this comes before anything that would replace it.
+fn catch_up() {
+  @saved.read_again()
+  if @saved.is_unreadable { set_aside_unreadable_save() }
+}
 
 // Every move comes through here, and is one step for Undo.
 fn move_to(take next: Position) {
@@ -90,8 +95,30 @@ fn forget_stale_history() {
   if @last_saved_here != @position { @history.clear() }
 }
 
+task watch_for_unreadable_save {
+  run while @saved.is_unreadable
+
+  set_aside_unreadable_save()
+}
+
+fn set_aside_unreadable_save() {
+  text = Storage.get(:local, "progress")
+  if text == @last_set_aside { return }
+  @last_set_aside = text
+
+  // The slot makes this copy too, but not until the next save. If there's no room for it, the slot
+  // leaves the text where it is.
+  _ = Storage.set(:local, "progress.unread", text)
+  toasts.show(
+    "Your progress couldn't be read. The old save has been set aside, and you're starting afresh.",
+    kind: :warning,
+    duration: 0s,
+  )
+}
+
 pub fn open(court_id: CourtId) {
   if court_id == @id { return }
+  catch_up()
   cancel()
   @history.clear()
   @id = court_id

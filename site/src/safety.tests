@@ -127,3 +127,16 @@ test "however and whenever a save is damaged, the player is told once if it can'
   expect tab.count(css(".toast", showing: notice)) == Int(is_lost)
   expect tab.stored(:local, "progress.unread") == if is_lost { some(text) } else { none }
 }
+
+test "the notice can be dismissed, and the old text outlasts a full store" {
+  tab = open_blank_tab()
+  tab.store(:local, "progress", "\{")
+  tab.set_storage_full(each(false, true))
+  tab.visit("/")
+  expect tab.is_visible(notice)
+  tab.click("Dismiss the notice")
+  for _ in 0..2 { follow_hint(tab) }
+  wait(1s)
+  expect not tab.is_visible(notice) and arrows(tab) == "0v 4v"
+  expect ["progress", "progress.unread"].any(key => tab.stored(:local, key) == "\{")
+}
