@@ -1,5 +1,5 @@
-import test_tabs { BrowserTab, css }
-import ./playing { open_with_marks, point }
+import test_tabs { BoundingBox, BrowserTab, css, open_tab }
+import ./playing { follow_hint, open_with_marks, point }
 import ./position { Position }
 import ./progress { CourtId }
 import ./puzzles { Puzzle, Rank }
@@ -45,4 +45,35 @@ test "the cursor shows all that the pointer does, on every cell" {
     expect floor_of(keyboard) == floor_of(mouse)
     cell = next
   }
+}
+
+// The box of the count that reads like this, which has to be the only one.
+fn count_reading(tab: BrowserTab, words: Str) -> BoundingBox {
+  tab.bounding_box(css(".tally", text: words))
+}
+
+test "in a circle of two, neither arrow lies over a count" {
+  id = CourtId { rank: :empire, number: 3 }
+  var position = Position(Puzzle(id.rank, id.number).answer.court)
+  position.apply(25, :back(:down))
+  position.apply(32, :back(:up))
+  tab = open_with_marks(id, position)
+  expect tab.name_of(css("#seat-25")).starts_with("Maud has 1 of 11")
+  arrows = tab.bounding_boxes(css(".marks .arrow"))
+  expect arrows.size == 2 and not arrows.any(it => it.overlaps(count_reading(tab, "1/11")))
+}
+
+// Whether a box is inside a frame, with this much to spare all round.
+fn is_within(box: BoundingBox, frame: BoundingBox, margin: F64) -> Bool {
+  frame.x + margin <= box.x
+    and box.x + box.width <= frame.x + frame.width - margin
+    and frame.y + margin <= box.y
+    and box.y + box.height <= frame.y + frame.height - margin
+}
+
+test "a hint's frame goes round a count" {
+  tab = open_tab("/?court=castle-2")
+  for _ in 0..6 { follow_hint(tab) }
+  tab.click("Hint")
+  expect is_within(count_reading(tab, "3/9"), tab.bounding_box(css(".subject")), 5.0)
 }
