@@ -1,4 +1,5 @@
 import test_tabs { BoundingBox, BrowserTab, css, open_tab }
+import ./court { Court }
 import ./playing { follow_hint, open_with_marks, point }
 import ./position { Position }
 import ./progress { CourtId }
@@ -76,4 +77,75 @@ test "a hint's frame goes round a count" {
   for _ in 0..6 { follow_hint(tab) }
   tab.click("Hint")
   expect is_within(count_reading(tab, "3/9"), tab.bounding_box(css(".subject")), 5.0)
+}
+
+// Everyone's support flows to the leader, who backs one of them and crosses out the rest. That
+// gives the widest arrows, side by side, and the longest counts.
+fn funneled(court: Court, leader: Int, way: Direction) -> Position {
+  var position = Position(court), joined: List<Int> = [leader], index = 0
+  while index < joined.size {
+    for side in Direction.all {
+      next = court.grid.neighbor(joined[index], side) else continue
+      if joined.has(next) or not court.is_courtier(next) { continue }
+      position.apply(next, :back(side.opposite()))
+      joined.push(next)
+    }
+
+    index += 1
+  }
+
+  for side in Direction.all {
+    position.apply(leader, if side == way { :back(side) } else { :cross(side) })
+  }
+
+  position
+}
+
+// A box leaves out the stroke, so everything has to keep half of the widest one away.
+fn expect_clear_counts(tab: BrowserTab) {
+  gap = tab.bounding_box(css("#seat-0 .tile")).width * 0.03
+  shapes = "#board :is(path, rect, circle, ellipse, text):not(.seat *, .veil, .cursor, .subject)"
+  things = tab.bounding_boxes(css(shapes))
+  frames = tab.bounding_boxes(css(".cursor, .subject"))
+  tiles = tab.bounding_boxes(css(".tile"))
+  for count in tab.bounding_boxes(css(".tally")) {
+    room = BoundingBox {
+      x: count.x - gap,
+      y: count.y - gap,
+      width: count.width + 2.0 * gap,
+      height: count.height + 2.0 * gap,
+    }
+
+    expect things.filter(thing => thing.overlaps(room)) == []
+    expect frames.all(frame => is_within(count, frame, gap) or not frame.overlaps(room))
+
+    // An outline runs along the edges of tiles.
+    expect tiles.any(tile => is_within(count, tile, gap))
+  }
+}
+
+test "nothing on the floor touches a count, and a count touches nothing" {
+  set_time_limit(120s)
+  id = CourtId { rank: Rank.all[each(0..4)] }
+  court = Puzzle(id.rank, id.number).answer.court
+  leader = court.courtiers().last_where(cell => {
+    court.numbers[cell] is not none
+      and Direction.all.all(way => court.grid.neighbor(cell, way) is not none)
+  }) else panic("nobody away from the walls wears a number")
+
+  positions = Direction.all.map(way => funneled(court, leader, way))
+    + [scribbled(court, 1), scribbled(court, 2)]
+  for position in positions {
+    tab = open_with_marks(id, position)
+    expect tab.count(css(".tally")) > 0
+
+    // This brings the cursor and an outline to the leader.
+    (x, y) = (court.grid.column(leader) * 100 + 50, court.grid.row(leader) * 100 + 50)
+    tab.point_at(css("#board"), F64(x), F64(y))
+    tab.click(css("#board"))
+    expect_clear_counts(tab)
+    tab.press("h")
+    expect_clear_counts(tab)
+    tab.close()
+  }
 }
