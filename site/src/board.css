@@ -12,16 +12,8 @@ svg { display: block; width: 100%; border-radius: 8px; user-select: none; touch-
 .seat:not(.unsettled) .tile { fill: color-mix(in oklab, var(--robe) 30%, var(--stone)) }
 .shadow { fill: #33233a26 }
 
-.tally {
-  fill: var(--ink);
-  stroke: #fffaf0;
-  stroke-width: 3;
-  stroke-linejoin: round;
-  paint-order: stroke;
-  font: 700 calc(7px + var(--side) * 1px) var(--font-sans);
-  text-anchor: end;
-}
-
+.tally { fill: var(--ink); font: 700 14px var(--font-sans); text-anchor: middle }
+.tally rect { fill: #fffaf0; stroke: var(--ink); stroke-width: 1 }
 .tally.wrong { fill: var(--alarm) }
 
 svg:focus { outline: none }

@@ -109,10 +109,18 @@ view Person(seat: Seat) {
     if seat.number is some(number) and seat.standing is some(standing) {
       <Shield number={number} standing={standing}/>
       if standing != :met and (seat.followers > 0 or standing == :too_small) {
-        <text class="tally" class.wrong={standing != :unfinished} x="47" y="47">
-          "{seat.followers}/{number}"
-        </text>
+        <Tally count="{seat.followers}/{number}" is_wrong={standing != :unfinished}/>
       }
     }
+  </g>
+}
+
+// It's worn on a ribbon across the top of the shield, since marks and frames have all of the rim.
+view Tally(count: Str, is_wrong: Bool) {
+  width = count.size * 9 + 5
+
+  <g class="tally" class.wrong={is_wrong}>
+    <rect x={-F64(width) / 2.0} y="-8" width={width} height="14" rx="4"/>
+    <text y="4">{count}</text>
   </g>
 }

@@ -108,6 +108,7 @@ fn expect_clear_counts(tab: BrowserTab) {
   things = tab.bounding_boxes(css(shapes))
   frames = tab.bounding_boxes(css(".cursor, .subject"))
   tiles = tab.bounding_boxes(css(".tile"))
+  numbers = tab.bounding_boxes(css("#board .shield text"))
   for count in tab.bounding_boxes(css(".tally")) {
     room = BoundingBox {
       x: count.x - gap,
@@ -118,6 +119,11 @@ fn expect_clear_counts(tab: BrowserTab) {
 
     expect things.filter(thing => thing.overlaps(room)) == []
     expect frames.all(frame => is_within(count, frame, gap) or not frame.overlaps(room))
+
+    // The top of a line of text is empty, above its figures.
+    expect numbers.all(
+      it => not it.overlaps(count) or count.y + count.height < it.y + it.height * 0.15
+    )
 
     // An outline runs along the edges of tiles.
     expect tiles.any(tile => is_within(count, tile, gap))

@@ -30,7 +30,11 @@ pub view Toolbar() {
     <IconButton label="Redo" disabled={not game.history.can_redo()} on.click={game.redo()}>
       <Icon name={icons.redo_2}/>
     </IconButton>
-    <IconButton label="Start over" disabled={game.position.is_blank()} on.click={ask_to_start_over()}>
+    <IconButton
+      label="Start over"
+      disabled={game.position.is_blank()}
+      on.click={ask_to_start_over()}
+    >
       <Icon name={icons.eraser}/>
     </IconButton>
     <button class="hint" disabled={game.is_solved} on.click={game.ask_for_hint()}>
