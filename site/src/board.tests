@@ -160,3 +160,15 @@ test "a click on either end of an arrow, wherever it's drawn, takes away just th
     expect tab.count(arrow) == 0 and tab.count(css(".marks .arrow")) == Int(has_twin)
   }
 }
+
+test "with Shift held, the preview shows the other tool's mark" {
+  tab = open_tab("/")
+  tab.key_down("shift")
+  point(tab, 1, dx: 0.4)
+  expect tab.count(css(".preview .cross")) == 1 and tab.count(css(".preview .arrow")) == 0
+  click_beside(tab, 1, dx: 0.4)
+  expect crosses(tab) == "1>"
+  tab.click("Cross out")
+  point(tab, 1, dx: -0.4)
+  expect tab.count(css(".preview .arrow")) == 1 and tab.count(css(".preview .cross")) == 0
+}
