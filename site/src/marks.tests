@@ -1,0 +1,68 @@
+import json
+import test_tabs { BoundingBox, BrowserTab, css, open_tab }
+import ./playing { open_with_marks, point }
+import ./progress { CourtId, Progress }
+import ./puzzles { Puzzle }
+import ./sketches { scribbled }
+
+with test_tabs
+
+const id = CourtId { rank: :manor }
+const answer = Puzzle(id.rank, id.number).answer
+
+// Every arrow and cross that has been saved, with its cell and its side.
+fn saved_marks(tab: BrowserTab) -> List<(Int, Direction, Text)> {
+  progress = json.try_decode<Progress>(tab.stored(:local, "progress") else "") else panic("no save")
+  var found = List<(Int, Direction, Text)>()
+  for cell, mark in progress.restore(id, answer).marks {
+    if mark.arrow is some(way) { found.push((cell, way, "arrow")) }
+    for way in mark.crossed { found.push((cell, way, "cross")) }
+  }
+
+  found
+}
+
+// The shape, the turn and the place of the one mark that matches.
+fn look_of(tab: BrowserTab, selector: Str) -> (Text?, Text?, BoundingBox) {
+  mark = css(selector)
+  (tab.attribute(mark, "d"), tab.attribute(mark, "transform"), tab.bounding_box(mark))
+}
+
+fn expect_true_preview(tab: BrowserTab, cell: Int, way: Direction) {
+  point(tab, cell, F64(way.columns) * 0.4, F64(way.rows) * 0.4)
+  previews = if tab.count(css(".preview")) > 0 {
+    [look_of(tab, ".preview path")].list()
+  } else {
+    []
+  }
+
+  before = saved_marks(tab)
+  tab.pointer_down()
+  tab.pointer_up()
+  made = saved_marks(tab).filter(mark => not before.has(mark))
+  expect previews == made.map(((at, side, kind)) => {
+    look_of(tab, ".marks[data-cell='{at}'] .{kind}[transform^='rotate({Int(side) * 90})']")
+  })
+}
+
+test "the preview is just the mark that a click makes, or nothing if it makes none" {
+  set_time_limit(120s)
+  tab = open_with_marks(id, each(scribbled(answer.court, 1), answer))
+  tab.click(each("Arrow", "Cross out"))
+  if each(false, true) { tab.key_down("shift") }
+
+  // These take in walls, a throne, and each other's new marks.
+  for cell in [4, 5, 8, 9] {
+    for way in Direction.all { expect_true_preview(tab, cell, way) }
+  }
+}
+
+test "the preview follows Shift while the pointer is still, wherever the focus is" {
+  tab = open_tab("/")
+  if each(false, true) { tab.focus(css("#board")) }
+  point(tab, 1, dx: 0.4)
+  tab.key_down("shift")
+  expect tab.count(css(".preview .cross")) == 1
+  tab.key_up("shift")
+  expect tab.count(css(".preview .arrow")) == 1
+}
