@@ -8,7 +8,7 @@ on the courtiers whose support reaches it.
 - Drag from a courtier to a neighbor above, below, left or right, or tap beside them. One drag can
   draw a whole chain, and a drag out of a throne points everyone back at it.
 - Rule a loyalty out with **Cross out**. The right button or Shift makes the pointer use whichever
-  tool isn't chosen.
+  tool isn't chosen. A faint preview shows the mark that a click would make, if any.
 - Point at someone, or move the keyboard's cursor to them, to see their name and their following.
 - **Hint** points out a mistake if there is one. Otherwise it gives an easy next step, with a reason
   against each other way. Choose a reason to see it on the board.

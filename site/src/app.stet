@@ -36,7 +36,11 @@ view Page() {
   <main
     class="dark"
     class.counsel-first={has_urgent_counsel}
-    on.keydown={if @listener.press(event, keys.page_keys) is some(key) { run(key) }}
+    on.keydown={
+      game.note_shift(event.shift)
+      if @listener.press(event, keys.page_keys) is some(key) { run(key) }
+    }
+    on.keyup={game.note_shift(event.shift)}
   >
     <header>
       <h1>"Who Holds Up the Throne"</h1>

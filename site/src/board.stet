@@ -32,7 +32,8 @@ pub view Board() {
   fn press(event: PointerEvent) {
     spot = spot_under(event) else return
     if event.button != main_button and event.button != right_button { return }
-    tool = if event.button == right_button or event.shift { game.tool.other() } else { game.tool }
+    game.note_shift(event.shift)
+    tool = if event.button == right_button { game.tool.other() } else { game.pointer_tool }
     @cursor = spot.cell
     @shows_cursor = false
     game.begin_stroke(Stroke(event.id, tool, spot))
@@ -40,6 +41,7 @@ pub view Board() {
 
   fn move(event: PointerEvent) {
     spot = spot_under(event)
+    game.note_shift(event.shift)
     if not event.touch { @pointed_at = spot }
     game.continue_stroke(event.id, spot)
   }

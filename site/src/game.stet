@@ -24,6 +24,8 @@ pub live position = @progress.restore(@id, @answer)
 pub var history = History<Position>.new()
 var last_saved_here: Position? = none
 pub var tool = Tool.arrow
+var is_shift_held = false
+pub live pointer_tool = if @is_shift_held { @tool.other() } else { @tool }
 pub var stroke: Stroke? = none
 
 pub live court = @answer.court
@@ -149,6 +151,8 @@ pub fn start_over() {
 }
 
 pub fn choose_tool(chosen: Tool) { @tool = chosen }
+
+pub fn note_shift(is_held: Bool) { @is_shift_held = is_held }
 
 pub fn begin_stroke(take begun: Stroke) {
   if not @is_solved { @stroke = begun }

@@ -2,7 +2,7 @@
 import ./game
 import ./grid { Direction }
 import ./seats { Seat }
-import ./strokes { Spot }
+import ./strokes { Spot, after_tap }
 
 pub const cell_size = 100
 
@@ -27,20 +27,25 @@ pub view Marks(seat: Seat) {
 pub view Preview(spot: Spot) {
   way = spot.side else return
 
-  if game.shown.choice(spot.cell, way) is none or is_backed_from(spot.cell, way) { return }
+  seat = game.seats[spot.cell]
+  after = after_tap(game.shown, game.pointer_tool, spot).marks[spot.cell]
+  adds_arrow = after.arrow == way and seat.mark.arrow != way
+  adds_cross = after.crossed.has(way) and not seat.mark.crossed.has(way)
+
+  if game.is_solved or not (adds_arrow or adds_cross) { return }
 
   <At cell={spot.cell}>
     <g class="preview">
-      match game.tool {
-        :arrow => <Arrow cell={spot.cell} way={way}/>
-        :cross => <Cross cell={spot.cell} way={way}/>
+      if adds_arrow {
+        <Arrow cell={spot.cell} way={way} followers={seat.followers}/>
       }
+      if adds_cross { <Cross cell={spot.cell} way={way}/> }
     </g>
   </At>
 }
 
 // An arrow widens with the support that it carries, as a river does.
-pub view Arrow(cell: Int, way: Direction, followers: Int = 0) {
+pub view Arrow(cell: Int, way: Direction, followers: Int) {
   shaft = 2.5 + F64(followers).sqrt() * 1.3
   head = shaft + 7.0
 

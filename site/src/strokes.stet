@@ -125,6 +125,11 @@ pub fn Stroke.applied_to(self, take position: Position) -> Position {
   position
 }
 
+pub fn after_tap(take position: Position, tool: Tool, spot: Spot) -> Position {
+  apply_tap(edit position, tool, spot)
+  position
+}
+
 fn apply_tap(edit position: Position, tool: Tool, spot: Spot) {
   way = spot.side else return
   neighbor = position.court.grid.neighbor(spot.cell, way) else return
