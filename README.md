@@ -24,6 +24,8 @@ on the courtiers whose support reaches it.
   A crowned court reopens as it was left: solved, blank or half played.
 - There are four sizes, from 4 by 4 to 7 by 7, with as many courts as you like. Your marks are kept
   in the browser, and the address is a link to the court. Press `?` for the keys.
+- In a window down to 360 high, the whole board and its tools are in view together. On a phone
+  that's on its side, the tools are beside the board, which stays put as the panels scroll.
 - If a save can't be read, the page starts afresh, and says so until the notice is dismissed. The old
   text is set aside under `progress.unread`, and the next save replaces the original.
 

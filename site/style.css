@@ -15,6 +15,9 @@
   /* These two follow a courtier's allegiance. */
   --house: #5f4f48;
   --robe: #a8998a;
+
+  /* The panels can run on past the body. */
+  background: var(--night);
 }
 
 .queen { --house: #9a2485; --robe: #cf55b6 }

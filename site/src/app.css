@@ -1,26 +1,56 @@
-/* The board is square, and as large as the window's height allows. */
+/* The grid is the first screen. The board shrinks to fit in it, and the panels may run on below. */
 main {
+  --edge: 1rem;
   display: grid;
   grid-template:
     "header header" auto
-    "floor thrones" auto
-    "floor counsel" 1fr
+    "floor panels" minmax(0, 1fr)
     / minmax(0, clamp(26rem, 100dvh - 9rem, 52rem)) clamp(21rem, 34vw, 29rem);
   justify-content: center;
+  align-content: start;
   gap: 0.9rem 1.5rem;
-  padding: 1rem;
+  height: 100dvh;
+  padding: var(--edge);
   background: none;
 }
 
 header { grid-area: header; display: flex; flex-wrap: wrap; align-items: center; gap: 0.5rem 1rem }
 h1 { margin: 0 auto 0 0; color: var(--gold); font-size: clamp(1.4rem, 2.4vw, 2rem); letter-spacing: 0 }
 .courts { display: flex; flex-wrap: wrap; gap: 0.25rem 0.5rem }
-.floor { grid-area: floor; display: grid; grid-template-columns: 100%; align-content: start; gap: 0.75rem }
-.thrones { grid-area: thrones }
-.advice { grid-area: counsel }
+.floor { grid-area: floor; display: flex; flex-direction: column; gap: 0.75rem }
+.board { width: 100%; min-height: 0; aspect-ratio: 1; container-type: size }
+.panels { grid-area: panels; align-self: start; display: grid; grid-template-columns: 100%; gap: 0.9rem; padding-bottom: var(--edge) }
+.thrones { order: -1 }
 
 @media (max-width: 48rem) {
-  main { grid-template: "header" "floor" "thrones" "counsel" / minmax(0, 34rem); padding: 0.6rem }
-  .counsel-first { grid-template-areas: "header" "floor" "counsel" "thrones" }
+  main {
+    --edge: 0.6rem;
+    grid-template: "header" auto "floor" minmax(0, max-content) "panels" 0 / minmax(0, 34rem);
+  }
+
+  .counsel-first .thrones { order: 0 }
   .courts { order: 1; width: 100% }
+}
+
+/* On a phone that's on its side, the board has the full height, and all the rest scrolls beside it. */
+@media (max-height: 35rem) and (min-width: 32rem) {
+  main {
+    --edge: 0.5rem;
+    grid-template:
+      "board header" auto
+      "board tools" auto
+      "board panels" 1fr
+      / min(100dvh - 1rem, 100vw - 18rem) minmax(0, 29rem);
+    gap: 0.5rem 0.75rem;
+    height: auto;
+  }
+
+  header { gap: 0.25rem }
+  h1 { font-size: 1.1rem }
+  .courts { order: 1; width: 100% }
+  .floor { display: contents }
+  .board { grid-area: board; align-self: start; position: sticky; top: var(--edge) }
+  .tools { grid-area: tools }
+  .panels { padding-bottom: 0 }
+  .counsel-first .thrones { order: 0 }
 }

@@ -49,9 +49,14 @@ view Page() {
         <Icon name={icons.circle_question_mark}/>
       </IconButton>
     </header>
-    <div class="floor"><Board key={game.id.slug()}/><Toolbar/></div>
-    <div class="advice"><Counsel/></div>
-    <div class="thrones"><Hall/></div>
+    <div class="floor">
+      <div class="board"><Board key={game.id.slug()}/></div>
+      <div class="tools"><Toolbar/></div>
+    </div>
+    <div class="panels">
+      <Counsel/>
+      <div class="thrones"><Hall/></div>
+    </div>
     if @shows_help { <Help on.close={@shows_help = false}/> }
     <dialog.ConfirmDialog/>
     <toasts.ToastList dismiss_label="Dismiss the notice"/>

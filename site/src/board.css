@@ -1,4 +1,6 @@
 .frame {
+  width: 100cqmin;
+  margin-inline: auto;
   padding: 7px;
   border-radius: 14px;
   background: linear-gradient(145deg, #f7dc8a, var(--old-gold) 45%, #e6b94d 70%, #8a5d12);
