@@ -122,6 +122,6 @@ Links and saves name a court by its size and number, so a change to deduction or
 made changes what they refer to. Tests pin ten courts of each size, and the steps that hints advise
 in them, to give warning of that.
 
-The page uses Stet's look, icons, dialog, toasts, tooltips, shortcuts and extra/undo. It leaves out
-tabs, since a size is one half of choosing a court and not a panel of its own. A hint or a warning
-about the board isn't a toast, since it has to stay for just as long as it's true.
+The page uses Stet's look, icons, dialog, tooltips, shortcuts and extra/undo. It leaves out tabs,
+since a size is one half of choosing a court and not a panel of its own, and toasts, since a hint or
+a warning has to stay for as long as it's true, and on a phone a toast covers the board or its tools.

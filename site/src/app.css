@@ -22,6 +22,19 @@ h1 { margin: 0 auto 0 0; color: var(--gold); font-size: clamp(1.4rem, 2.4vw, 2re
 .panels { grid-area: panels; align-self: start; display: grid; grid-template-columns: 100%; gap: 0.9rem; padding-bottom: var(--edge) }
 .thrones { order: -1 }
 
+.notice {
+  display: grid;
+  grid-template-columns: 1fr auto;
+  align-items: center;
+  margin-top: 0.4rem;
+  padding: 0.25rem 0.25rem 0.25rem 0.75rem;
+  border: 1px solid var(--gold);
+  border-radius: 10px;
+  background: var(--panel);
+}
+
+.notice p { margin: 0; color: white; font-size: 0.875rem; line-height: 1.3 }
+
 @media (max-width: 48rem) {
   main {
     --edge: 0.6rem;

@@ -1,7 +1,6 @@
 import icons { Icon }
 import widgets/dialog
 import widgets/shortcuts { Listener }
-import widgets/toasts
 import widgets/tooltips
 import ./board { Board }
 import ./counsel { Counsel }
@@ -51,7 +50,10 @@ view Page() {
     </header>
     <div class="floor">
       <div class="board"><Board key={game.id.slug()}/></div>
-      <div class="tools"><Toolbar/></div>
+      <div class="tools">
+        <Toolbar/>
+        if game.shows_unreadable_notice { <UnreadableNotice/> }
+      </div>
     </div>
     <div class="panels">
       <Counsel/>
@@ -59,7 +61,17 @@ view Page() {
     </div>
     if @shows_help { <Help on.close={@shows_help = false}/> }
     <dialog.ConfirmDialog/>
-    <toasts.ToastList dismiss_label="Dismiss the notice"/>
     <tooltips.Tooltips/>
   </main>
+}
+
+view UnreadableNotice() {
+  <div class="notice">
+    <p role="alert">
+      "Your progress couldn't be read. The old save has been set aside, and you're starting afresh."
+    </p>
+    <IconButton label="Dismiss the notice" on.click={game.dismiss_unreadable_notice()}>
+      <Icon name={icons.x}/>
+    </IconButton>
+  </div>
 }

@@ -2,7 +2,6 @@
 import router
 import storage
 import extra/undo { History }
-import widgets/toasts
 import ./hints { next_hint }
 import ./position { Change, Position }
 import ./progress { CourtId, Progress }
@@ -14,6 +13,7 @@ import ./verdict
 live saved = storage.slot("progress", Progress(), on.outside_change: forget_stale_history())
 pub live progress = @saved.value
 var last_set_aside: Text? = none
+pub var shows_unreadable_notice = false
 
 // The address says which court this is, so that a link to it can be sent to a friend.
 pub var id = CourtId.parse(router.query("court") else "") else @progress.latest()
@@ -111,12 +111,10 @@ fn set_aside_unreadable_save() {
   // The slot makes this copy too, but not until the next save. If there's no room for it, the slot
   // leaves the text where it is.
   _ = Storage.set(:local, "progress.unread", text)
-  toasts.show(
-    "Your progress couldn't be read. The old save has been set aside, and you're starting afresh.",
-    kind: :warning,
-    duration: 0s,
-  )
+  @shows_unreadable_notice = true
 }
+
+pub fn dismiss_unreadable_notice() { @shows_unreadable_notice = false }
 
 pub fn open(court_id: CourtId) {
   if court_id == @id { return }

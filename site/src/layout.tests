@@ -17,6 +17,9 @@ test "a phone on its side shows the whole board and its tools" {
   tab = open_tab("/?court={court}")
   expect_on_first_screen(tab, width, height)
   expect tab.bounding_box(css(".frame")).height > F64(height) * 0.9
+  tab.click("Hint")
+  tab.click("Draw the arrow")
+  expect tab.bounding_box(css(".frame")).y >= 0.0
 }
 
 // Crowns, a long number and a touch screen's large buttons all make the header or the tools wrap.
@@ -62,4 +65,17 @@ test "a laptop and an upright phone keep their layouts" {
   column = tab.bounding_boxes(parts)
   expect column.all(box => (box.x.round(), box.width.round()) == (10.0, 371.0))
   expect column == column.sorted_by(box => box.y)
+}
+
+test "the notice of an unreadable save is in view, and covers neither the board nor its tools" {
+  tab = open_blank_tab()
+  tab.add_touch_screen()
+  tab.store(:local, "progress", "damaged")
+  tab.visit("/")
+  for (width, height) in [(1280, 800), (390, 660), (640, 360)] {
+    expect_on_first_screen(tab, width, height)
+    notice = tab.bounding_box(css(".notice"))
+    expect notice.y + notice.height <= F64(height)
+    expect not tab.bounding_boxes(css(".frame, .toolbar")).any(it => it.overlaps(notice))
+  }
 }

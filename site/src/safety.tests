@@ -124,7 +124,7 @@ test "however and whenever a save is damaged, the player is told once if it can'
     :open_another => tab.press_in("Next court", "enter")
   }
 
-  expect tab.count(css(".toast", showing: notice)) == Int(is_lost)
+  expect tab.count(css("[role=alert]", text: notice)) == Int(is_lost)
   expect tab.stored(:local, "progress.unread") == if is_lost { some(text) } else { none }
 }
 
