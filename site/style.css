@@ -33,3 +33,4 @@ body {
 .segmented, button.hint { background: #342851 }
 button.primary, .segmented [aria-pressed="true"] { background: var(--gold); color: var(--ink) }
 button.primary:hover { background: #ffd975 }
+dialog.confirm { border: 1px solid var(--old-gold); background: var(--panel) }
