@@ -1,5 +1,5 @@
-import test_tabs { BrowserTab, css, open_tab, wait }
-import ./playing { drag }
+import test_tabs { BoundingBox, BrowserTab, css, open_tab, wait }
+import ./playing { begin_drag, drag }
 
 with test_tabs
 
@@ -88,4 +88,34 @@ test "those who stand under a throne are the ones who hold it up, with the humbl
   bearers = tab.bounding_boxes(css(".duke .bearer"))
   expect bearers.size == 4 and bearers[0].y > bearers[1].y > bearers[2].y > bearers[3].y
   expect bearers[3].overlaps(tab.bounding_box(css(".duke .litter")))
+}
+
+test "a throne rises in the middle of a drag, as its plaque does" {
+  tab = open_tab("/")
+  ground = top_of(tab, ".duke .litter")
+  begin_drag(tab, [0, 4, 8])
+  expect tab.texts(css(".duke .count")) == ["2 of 5"]
+  while_held = top_of(tab, ".duke .litter")
+  tab.pointer_up()
+  expect while_held < ground and while_held == top_of(tab, ".duke .litter")
+}
+
+// All that the hall says, and where everything in it stands.
+fn hall_of(tab: BrowserTab) -> (List<Text>, Int, List<BoundingBox>) {
+  wait(1s)
+  (tab.texts(css(".hall")), tab.count(css(".met.tower")), tab.bounding_boxes(css(".hall svg *")))
+}
+
+test "letting go of a drag changes nothing in the hall" {
+  set_time_limit(120s)
+  tab = open_tab("/")
+
+  // These raise each throne, meet a number, pass it, move support across and cut it off.
+  for cells in [[5, 9, 10], [7, 6, 10], [13, 14, 15], [8, 4, 0], [0, 1, 5], [14, 15, 11]] {
+    before = hall_of(tab)
+    begin_drag(tab, cells)
+    while_held = hall_of(tab)
+    tab.pointer_up()
+    expect while_held != before and while_held == hall_of(tab)
+  }
 }
