@@ -148,7 +148,8 @@ test "nothing on the floor touches a count, and a count touches nothing" {
     // This brings the cursor and an outline to the leader.
     (x, y) = (court.grid.column(leader) * 100 + 50, court.grid.row(leader) * 100 + 50)
     tab.point_at(css("#board"), F64(x), F64(y))
-    tab.click(css("#board"))
+    tab.pointer_down()
+    tab.pointer_up()
     expect_clear_counts(tab)
     tab.press("h")
     expect_clear_counts(tab)
