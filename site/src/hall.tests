@@ -1,5 +1,8 @@
 import test_tabs { BoundingBox, BrowserTab, css, open_tab, wait }
-import ./playing { begin_drag, drag }
+import ./playing { begin_drag, drag, open_with_marks }
+import ./progress { CourtId }
+import ./puzzles { Puzzle }
+import ./seats { seats_of }
 
 with test_tabs
 
@@ -117,5 +120,42 @@ test "letting go of a drag changes nothing in the hall" {
     while_held = hall_of(tab)
     tab.pointer_up()
     expect while_held != before and while_held == hall_of(tab)
+  }
+}
+
+// How far each throne is above the floor, in the units of the drawing.
+fn heights_in(tab: BrowserTab) -> List<F64> {
+  wait(1s)
+  unit = tab.bounding_box(css(".hall svg")).height / 300.0
+  ground = tab.bounding_box(css(".ground")).y
+  tab.bounding_boxes(css(".litter")).map(box => ((ground - box.y - box.height) / unit).round())
+}
+
+test "in a large court, a supporter past the largest number still raises a throne by 3" {
+  id = CourtId { rank: :empire, number: 3 }
+  var position = Puzzle(id.rank, id.number).answer
+  for seat in seats_of(position) {
+    if seat.allegiance != :duke { position.apply(seat.cell, :clear) }
+  }
+
+  tab = open_with_marks(id, position)
+  expect tab.texts(css(".duke .count")) == ["20 of 20"]
+  before = heights_in(tab)
+
+  // This is the courtier on the Duke's right.
+  tab.point_at(css("#board"), 610.0, 350.0)
+  tab.pointer_down()
+  tab.pointer_up()
+  expect tab.texts(css(".duke .count")) == ["21 of 20 too many"]
+  after = heights_in(tab)
+  expect after[1] >= before[1] + 3.0 and (after[0], after[2]) == (before[0], before[2])
+}
+
+test "courts with height to spare keep their lines" {
+  for (slug, lines) in [("manor-1", [175, 148, 67]), ("castle-2", [92, 170, 105])] {
+    tab = open_tab("/?court={slug}")
+    for rival in Rival.all {
+      expect tab.attribute(css(".{rival.name} .goal"), "d") == "M-56 {-lines[Int(rival)] - 3}H56"
+    }
   }
 }
