@@ -13,7 +13,7 @@ pub fn claimed_by(court: Court, rival: Rival) -> Int {
 }
 
 spec fn fits_the_hall(court: Court) -> Bool {
-  every rival: Rival { court.numbers[court.throne(rival)] is some(2..=45) }
+  every rival: Rival { court.numbers[court.throne(rival)] is some(2..=49) }
 }
 
 spec fn is_in_view(height: Int) -> Bool { 0 <= height < 216 }
@@ -22,18 +22,18 @@ pub fn throne_height(position: Position, rival: Rival) -> Int {
   rise(position.court, support(position, rival))
 }
 
-// However a court's marks change, a throne with more support stands higher, and one with the same
-// support stands level. That goes for one throne before and after a move, and for two side by side.
+// However a court's marks change, each supporter raises a throne by enough to see, and one with
+// the same support stands level. That goes for one throne before and after a move, and for two side
+// by side.
 pub proof fn heights_follow_support(before: Position, after: Position, one: Rival, other: Rival) {
   require before.court == after.court, fits_the_hall(after.court)
 
   spec gained = support(after, other) - support(before, one)
-  claim if gained > 0 { throne_height(after, other) > throne_height(before, one) }
-  claim if gained == 0 { throne_height(after, other) == throne_height(before, one) }
-  claim if gained > 0 and support(after, other) <= claimed_by(after.court, other) {
-    throne_height(after, other) >= throne_height(before, one) + 3
+  claim if gained > 0 {
+    throne_height(after, other) >= throne_height(before, one) + 3 * gained
   }
 
+  claim if gained == 0 { throne_height(after, other) == throne_height(before, one) }
   claim is_in_view(throne_height(after, other))
   claim is_in_view(rise(after.court, claimed_by(after.court, other)))
 
@@ -51,7 +51,7 @@ pub fn rise(court: Court, supporters: Int) -> Int {
 
 fn largest_number(court: Court) -> Int {
   claim every rival: Rival { claimed_by(court, rival) <= result }
-  claim if fits_the_hall(court) { 2 <= result <= 45 }
+  claim if fits_the_hall(court) { 2 <= result <= 49 }
 
   max(claimed_by(court, :queen), max(claimed_by(court, :duke), claimed_by(court, :bishop)))
 }
@@ -66,9 +66,9 @@ fn rise_to_fit(supporters: Int, largest: Int, courtiers: Int) -> Int {
 }
 
 proof fn more_is_higher(fewer: Int, more: Int, largest: Int, courtiers: Int) {
-  require 2 <= largest <= 45, 0 <= fewer, more <= courtiers <= 46
+  require 2 <= largest <= 49, 0 <= fewer, more <= courtiers <= 46
   claim if fewer < more {
     gain = rise_to_fit(more, largest, courtiers) - rise_to_fit(fewer, largest, courtiers)
-    gain >= if more <= largest { 3 } else { 1 }
+    gain >= 3 * (more - fewer)
   }
 }

@@ -58,7 +58,7 @@ test "the thrones' numbers add up to the courtiers, and only some courtiers wear
   court = Puzzle(rank, each(1..=3)).answer.court
   worn = Rival.all.filter_map(rival => court.numbers[court.throne(rival)])
   expect worn.size == 3 and worn.sum() == rank.side * rank.side - 3
-  expect worn.all(number => 2 <= number <= 45)  // The proof in heights.stet relies on this.
+  expect worn.all(number => 2 <= number <= 45)  // The proof in heights.stet needs 2 to 49.
   expect court.numbers.count(number => number is none) >= court.courtier_count() / 3
 }
 
