@@ -77,10 +77,10 @@ These are **proved**, for every court and every set of marks:
 - **The views are given the truth about each person:** their marks, number, following and verdict,
   which throne they hold up, and whether they're in a circle or have nobody left to back. The same
   goes for whose colors they wear, and who stands under each throne. Drawing it is only tested.
-- **Each supporter raises a throne,** and nothing else moves it. Past the court's largest number, the
-  steps may be tiny. No throne or line is placed above a fixed height. This supposes that the
-  thrones' numbers are from 2 to 45. That they are, and that a throne at that height is in the
-  picture, is only tested.
+- **Each supporter raises a throne** by at least 3 of the hall's 300 units, even past its number, and
+  nothing else moves it. No throne or line is placed above a fixed height. This supposes that the
+  thrones' numbers are from 2 to 49. That they are, that the highest thrones are in the picture, and
+  that the hall follows a drag before it's let go, is only tested.
 
 The proofs are about calls that come to an end, and don't show that a call ends or never panics.
 

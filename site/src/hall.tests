@@ -3,6 +3,7 @@ import ./playing { begin_drag, drag, open_with_marks }
 import ./progress { CourtId }
 import ./puzzles { Puzzle }
 import ./seats { seats_of }
+import ./sketches { funneled }
 
 with test_tabs
 
@@ -158,4 +159,14 @@ test "courts with height to spare keep their lines" {
       expect tab.attribute(css(".{rival.name} .goal"), "d") == "M-56 {-lines[Int(rival)] - 3}H56"
     }
   }
+}
+
+test "a throne that the whole of a large court holds up is in view" {
+  set_time_limit(120s)
+  id = CourtId { rank: :empire, number: 3 }
+  court = Puzzle(id.rank, id.number).answer.court
+  rival = Rival.all[each(0..3)]
+  tab = open_with_marks(id, funneled(court, court.throne(rival), :up))
+  expect tab.count(css(".{rival.name} .bearer")) == 46
+  expect top_of(tab, ".hall svg") <= top_of(tab, ".{rival.name} .throne")
 }

@@ -5,6 +5,8 @@ import ./promises { support_is_bounded }
 import ./verdict { support }
 
 pub const bearer_height = 40
+const least_step = 3
+const greatest_step = bearer_height - 3
 const highest_line = 175
 const highest_rise = 215
 
@@ -59,10 +61,24 @@ fn largest_number(court: Court) -> Int {
 // Those who pass the largest number share the height that's left above its line.
 fn rise_to_fit(supporters: Int, largest: Int, courtiers: Int) -> Int {
   if supporters == 0 { return 0 }
-  step = min((highest_line - bearer_height) / (largest - 1), bearer_height - 3)
+  step = step_to_fit(largest, courtiers)
   height = bearer_height + (min(supporters, largest) - 1) * step
   if supporters <= largest { return height }
   height + (supporters - largest) * ((highest_rise - height) / (courtiers - largest))
+}
+
+// What each supporter adds, from the second up to the largest number.
+fn step_to_fit(largest: Int, courtiers: Int) -> Int {
+  // The lines are no lower than they have to be, since a larger step would break a limit.
+  spec higher_line = bearer_height + (largest - 1) * (result + 1)
+  claim if 2 <= largest <= courtiers {
+    result == greatest_step
+      or higher_line > highest_line
+      or higher_line + (courtiers - largest) * least_step > highest_rise
+  }
+
+  line = min(highest_line, highest_rise - (courtiers - largest) * least_step)
+  ((line - bearer_height) / (largest - 1)).clamp(least_step, greatest_step)
 }
 
 proof fn more_is_higher(fewer: Int, more: Int, largest: Int, courtiers: Int) {

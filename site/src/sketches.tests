@@ -35,3 +35,25 @@ pub fn scribbled(court: Court, seed: u32) -> Position {
 
   position
 }
+
+// Everyone's support flows to the leader, who backs one of them and crosses out the rest. That
+// gives the widest arrows, side by side, and the longest counts.
+pub fn funneled(court: Court, leader: Int, way: Direction) -> Position {
+  var position = Position(court), joined: List<Int> = [leader], index = 0
+  while index < joined.size {
+    for side in Direction.all {
+      next = court.grid.neighbor(joined[index], side) else continue
+      if joined.has(next) or not court.is_courtier(next) { continue }
+      position.apply(next, :back(side.opposite()))
+      joined.push(next)
+    }
+
+    index += 1
+  }
+
+  for side in Direction.all {
+    position.apply(leader, if side == way { :back(side) } else { :cross(side) })
+  }
+
+  position
+}

@@ -1,10 +1,9 @@
 import test_tabs { BoundingBox, BrowserTab, css, open_tab }
-import ./court { Court }
 import ./playing { follow_hint, open_with_marks, point }
 import ./position { Position }
 import ./progress { CourtId }
 import ./puzzles { Puzzle, Rank }
-import ./sketches { scribbled }
+import ./sketches { funneled, scribbled }
 
 with test_tabs
 
@@ -77,28 +76,6 @@ test "a hint's frame goes round a count" {
   for _ in 0..6 { follow_hint(tab) }
   tab.click("Hint")
   expect is_within(count_reading(tab, "3/9"), tab.bounding_box(css(".subject")), 5.0)
-}
-
-// Everyone's support flows to the leader, who backs one of them and crosses out the rest. That
-// gives the widest arrows, side by side, and the longest counts.
-fn funneled(court: Court, leader: Int, way: Direction) -> Position {
-  var position = Position(court), joined: List<Int> = [leader], index = 0
-  while index < joined.size {
-    for side in Direction.all {
-      next = court.grid.neighbor(joined[index], side) else continue
-      if joined.has(next) or not court.is_courtier(next) { continue }
-      position.apply(next, :back(side.opposite()))
-      joined.push(next)
-    }
-
-    index += 1
-  }
-
-  for side in Direction.all {
-    position.apply(leader, if side == way { :back(side) } else { :cross(side) })
-  }
-
-  position
 }
 
 // A box leaves out the stroke, so everything has to keep half of the widest one away.
