@@ -24,6 +24,8 @@ on the courtiers whose support reaches it.
   A crowned court reopens as it was left: solved, blank or half played.
 - There are four sizes, from 4 by 4 to 7 by 7, with as many courts as you like. Your marks are kept
   in the browser, and the address is a link to the court. Press `?` for the keys.
+- A link becomes your place only once you make a mark there, so a friend's link doesn't lose your
+  place. Until then, its size's button goes back to the last court that you chose.
 - In a window down to 360 high, the whole board and its tools are in view together. On a phone
   that's on its side, the tools are beside the board, which stays put as the panels scroll.
 - If a save can't be read, the page starts afresh, and says so until the notice is dismissed. The old
@@ -36,19 +38,15 @@ It's written in Stet, whose pages are experimental. It has only been tried in Ch
     stet prove
     stet release        # writes the site to site/dist
 
-## Questions for the owner
+## Limits
 
-The spec doesn't settle these.
-
-- **Should Start over ask first?** It erases a court's marks, and its crown if it was solved. Undo
-  brings them back only until the page is reloaded or another court is opened.
-- **Should saves be harder to lose?** A browser that's killed can lose a minute of marks, and two
-  tabs that save in the same instant can lose one move. If a save can't be read, the page starts
-  afresh without saying so, and keeps the old text under `progress.unread`.
-- **Should a link count as the player's place?** It does only once a mark is made. Until then,
-  pressing its size's button goes back to the last court that they chose.
-- **Should "too small" look further ahead?** A following isn't called that while it has any way in,
+- Undo reaches back only until the page is reloaded or another court is opened.
+- A browser that's killed may lose a minute of play, and two tabs that save in the same instant may
+  lose a move.
+- "Too small" looks no further ahead than a way in. A following isn't called that while it has any,
   even one that would close a circle or overfill a number.
+- The page pauses for a moment while a large court is made, and a circle's pulse keeps the browser
+  a little busy.
 
 ## The rules it keeps
 
@@ -81,6 +79,11 @@ These are **proved**, for every court and every set of marks:
   nothing else moves it. No throne or line is placed above a fixed height. This supposes that the
   thrones' numbers are from 2 to 49. That they are, that the highest thrones are in the picture, and
   that the hall follows a drag before it's let go, is only tested.
+- **Saving marks or opening a court never takes a crown away.** Saving adds one exactly when the
+  court is solved and has none yet. That each tab makes its change to the newest save, and that a
+  court reopens as it was left, is only tested.
+- **Start over runs only after a yes** to a question, from anywhere on the page. What the question
+  says, and where the focus starts, is only tested.
 
 The proofs are about calls that come to an end, and don't show that a call ends or never panics.
 
@@ -93,14 +96,18 @@ These are **only tested**:
 - Making a court comes to an end. It's done in the browser, and the largest takes a moment.
 - All that's drawn or said, including what a screen reader hears, and that a circle lights up at
   once, even in the middle of a drag. Scribbled boards of each size are read back from the page. No
-  name tag lies over a mark or a number.
+  name tag lies over a mark or a number, and no mark, frame, outline or cursor touches a count.
+- The preview is the mark that a click then draws, with either tool, and with Shift or without.
+- The board and its tools are on the first screen, in 48 windows from 360 by 360 to 1280 by 800,
+  with a mouse or a touch screen.
+- A damaged save is reported and set aside, whether it's there at the start or arrives later.
 - The colors. A circle is red and orange, and pulses unless motion is reduced. Each house has its
   own, and a shield turns gold or red. The keyboard's cursor shows through a hint. A script reads
   these from the built site's pixels.
 - The pointer, the keys, Undo and saving, with one tab or two. A quick drag fills in the cells that
   it skips, and a slow one marks only those that it has been over. No drag or drawing key changes a
   solved court, though Undo and Start over do. A move starts from the newest marks that any tab has
-  saved, and another tab takes Undo away only by changing the same court.
+  saved, and loses no crown. Another tab takes Undo away only by changing the same court.
 
 As a check on the proof that there's one answer, a search that shares no code with deduction looks
 for a second in 12 courts of each size.

@@ -1,6 +1,5 @@
-// The keyboard. The lists here feed both the listeners and the help sheet.
-// They are live values, since a claim about the whole page can't be proved past a constant's
-// `Keys`.
+// The keyboard. The lists here feed both the listeners and the help sheet. They're live values,
+// since the claim in app.stet can't be proved if they're constants.
 import widgets/shortcuts { Command }
 import ./grid { Direction }
 

@@ -37,6 +37,16 @@ test "a link opens its court, and a bad one opens the first" {
   }
 }
 
+test "a link becomes the player's place only once they make a mark" {
+  tab = open_tab("/")
+  tab.click("Next court")
+  tab.visit("/?court=manor-12")
+  makes_mark = each(false, true)
+  if makes_mark { follow_hint(tab) }
+  tab.visit("/")
+  expect tab.is_visible(if makes_mark { "No. 12" } else { "No. 2" })
+}
+
 test "two tabs share their marks, and one can't undo over the other's" {
   first = open_tab("/")
   second = open_tab("/")
