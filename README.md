@@ -11,23 +11,26 @@ on the courtiers whose support reaches it.
   tool isn't chosen. A faint preview shows the mark that a click would make, if any.
 - Point at someone, or move the keyboard's cursor to them, to see their name and their following.
 - **Hint** points out a mistake if there is one. Otherwise it gives an easy next step, with a reason
-  against each other way. Choose a reason to see it on the board.
+  against each other way. Ways that have the same reason share it ("Why not Petra or Yolande?").
+  Choose a reason to see each of its ways on the board, with everyone whom it concerns.
 - If no number beyond a way could take the support, the reason names and tags whoever would be
   overfilled by the fewest, or the first in reading order on a tie. It gives their space and the
   fewest who would arrive, and stars those picked up on the way, with their followers. It says if a
   figure counts followers who are only promised, and if other numbers can't take the support either.
   Only the first number on each route counts, and no route may close a circle. If that leaves none,
   it says that the support could never reach a throne.
-- **Start over** asks first, naming the court, with the focus on Cancel. Agreeing clears the marks, as
-  one step for Undo.
+- **Start over** asks first, naming the court, with the focus on Cancel. Agreeing clears the marks and
+  any supposition, as one step for Undo.
 - Solving a court wins its crown, which stays through Undo, Start over or a replay, and counts once.
   A crowned court reopens as it was left: solved, blank or half played.
 - There are four sizes, from 4 by 4 to 7 by 7, with as many courts as you like. Your marks are kept
   in the browser, and the address is a link to the court. Press `?` for the keys.
-- A link becomes your place only once you make a mark there, so a friend's link doesn't lose your
-  place. Until then, its size's button goes back to the last court that you chose.
+- A link becomes your place only once you make a mark or suppose there, so a friend's link doesn't
+  lose your place. Until then, its size's button goes back to the last court that you chose.
 - In a window down to 360 high, the whole board and its tools are in view together. On a phone
   that's on its side, the tools are beside the board, which stays put as the panels scroll.
+- At 1280 by 800, 390 by 800 and 844 by 390, the first screen also has a supposition's sentence and
+  endings, and a hint's headline and buttons. The board doesn't move as they come and go.
 - If a save can't be read, the page starts afresh, and says so until the notice is dismissed. The old
   text is set aside under `progress.unread`, and the next save replaces the original.
 
@@ -37,6 +40,24 @@ It's written in Stet, whose pages are experimental. It has only been tried in Ch
     stet test --scripts # needs Node 22.15 or later, and Chromium
     stet prove
     stet release        # writes the site to site/dist
+
+## Supposing
+
+- **Suppose** (S) opens a supposition on an unsolved court, one at a time. The marks then standing
+  are *firm*. Draw as usual, even over those. Any other mark is *supposed*, and is drawn hollow. A
+  firm mark that's rubbed out and drawn again is still firm. Counts, thrones, circles and warnings
+  judge the board as shown.
+- While there's no *premise*, the next supposed arrow that's drawn becomes it, until it's rubbed out
+  or replaced. A drag draws its arrows in the order that the pointer goes, and going over an arrow
+  that's there already doesn't draw it.
+- **Keep** (K) makes the board firm as it's shown. **Take back** (T) restores the firm marks, and no
+  others. **Rule out** (R) takes back, and then crosses out the premise, right or wrong. An ending
+  also ends a drag that's under way, whose marks count as part of the supposition.
+- Opening and each ending are one step for Undo. A move that solves the court keeps the supposition
+  in the same step. A supposition is saved with its court, even if it's empty.
+- **Hint** judges the marks on the board, so not a firm one that's been rubbed out. Among mistakes,
+  it names a firm mark first, and following it takes the supposition back and rubs that mark out.
+  Next is the premise, which it rules out. Last is any other supposed mark, which it rubs out.
 
 ## Limits
 
