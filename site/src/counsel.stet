@@ -2,8 +2,7 @@
 import ./game
 import ./herald { proclamation, troubles }
 import ./hints { Hint }
-import ./names { name }
-import ./wording { explanation, headline }
+import ./wording { headline }
 
 pub view Counsel() {
   problems = troubles(game.seats)
@@ -40,14 +39,14 @@ view Rules() {
 
 view Advice(hint: Hint) {
   <h2>{headline(game.court, hint)}</h2>
-  for index, objection in hint.objections key index {
+  for index, rebuttal in game.rebuttals key index {
     <button
       class="plain objection"
-      aria-pressed={index == game.chosen_objection}
-      on.click={game.choose_objection(index)}
+      aria-pressed={index == game.chosen_rebuttal}
+      on.click={game.choose_rebuttal(index)}
     >
-      if hint.advice == :must_back { <b>"Why not {name(game.court, objection.target)}? "</b> }
-      {explanation(game.shown, hint.cell, objection)}
+      if hint.advice == :must_back { <b>"{rebuttal.question} "</b> }
+      {rebuttal.words}
     </button>
   }
   <div class="row">

@@ -92,6 +92,34 @@ test "the number that's named is the least overfilled, and not the nearest" {
   expect starred_names(tab) == [] and tab.texts(css(".name-tag")) == ["Wat", "Rohese", "Fulk"]
 }
 
+test "ways with the same reason share it, and choosing it shows them all" {
+  set_time_limit(120s)
+  tab = open_at_hint("empire-3", 23)
+  expect tab.is_visible("Simeon must back the Duke.")
+  expect tab.texts(css(".objection")) == [
+    "Why not Petra or Yolande? The Duke needs 20 followers and has no room to grow elsewhere. That would leave only 12: whoever is starred, plus the numbers they wear.",
+    "Why not Verity? Rohese wears 4, but would end up with at least 5 followers.",
+  ]
+  expect tab.texts(css(".name-tag")) == ["Petra", "Yolande", "Simeon", "Duke"]
+  expect lit_cells(tab) == [12, 18, 19, 25, 26] and proposed_crosses(tab) == [0, 270]
+
+  tab.click(css(".objection[aria-pressed=false]"))
+  expect tab.texts(css(".name-tag")) == ["Simeon", "Verity", "Duke", "Rohese"]
+  expect proposed_crosses(tab) == [90]
+}
+
+// How far each of a hint's crosses is turned.
+fn proposed_crosses(tab: BrowserTab) -> List<Int> {
+  [0, 90, 180, 270].filter(it => tab.count(css(".proposal .cross[transform^='rotate({it})']")) > 0)
+}
+
+test "a shared reason says when its ways have different stars" {
+  tab = open_at_hint("palace-10", 10)
+  words = tab.texts(css(".objection[aria-pressed=true]"))[0]
+  expect words.contains("plus 2 picked up on the way (starred)")
+  expect words.ends_with(" These ways' stars are shown together.") and starred_names(tab).size == 3
+}
+
 test "a long name doesn't hide a hint's cross" {
   tab = open_at_hint("castle-2", 13)
   tag = tab.bounding_box(css(".name-tag", text: "Rohese"))

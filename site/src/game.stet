@@ -6,6 +6,7 @@ import ./hints { next_hint }
 import ./position { Change, Position }
 import ./progress { CourtId, Progress }
 import ./puzzles { Puzzle }
+import ./rebuttals { Rebuttal, rebuttals_of }
 import ./seats { seats_of }
 import ./strokes { Spot, Stroke, Tool }
 import ./verdict
@@ -44,15 +45,16 @@ pub live seats = seats_of(@shown)
 
 // A hint is about one position, and goes away as soon as another is shown.
 var hint_asked_at: Position? = none
-pub var chosen_objection = 0
+pub var chosen_rebuttal = 0
 pub live hint = if @hint_asked_at == @shown { next_hint(@shown, @answer) } else { none }
+pub live rebuttals: List<Rebuttal> = if @hint is some(it) { rebuttals_of(@shown, it) } else { [] }
 
 pub fn ask_for_hint() {
   @hint_asked_at = @position
-  @chosen_objection = 0
+  @chosen_rebuttal = 0
 }
 
-pub fn choose_objection(index: Int) { @chosen_objection = index }
+pub fn choose_rebuttal(index: Int) { @chosen_rebuttal = index }
 
 pub fn dismiss_hint() { @hint_asked_at = none }
 

@@ -1,12 +1,12 @@
 // Announces what's wrong with a position, and who has won a solved one.
-import ./names { capitalized }
+import ./names { capitalized, listed }
 import ./seats { Seat }
 
 pub fn troubles(seats: [Seat]) -> List<Text> {
   var found = List<Text>()
   circle = seats.filter(seat => seat.is_circling).map(seat => seat.name)
   if not circle.is_empty() {
-    found.push("{listed(circle)} are going round in circles, and hold up no throne.")
+    found.push("{listed(circle, "and")} are going round in circles, and hold up no throne.")
   }
 
   for seat in seats {
@@ -22,15 +22,10 @@ pub fn proclamation(seats: [Seat]) -> Text {
   most = thrones.map(seat => seat.followers).max() else panic("there are three thrones")
   highest =
     thrones.filter(seat => seat.followers == most).map(seat => seat.name.replace("The", "the"))
-  who = capitalized(listed(highest))
+  who = capitalized(listed(highest, "and"))
   if highest.size == 1 {
     "{who} sits highest, held up by {most} courtiers."
   } else {
     "{who} sit level, held up by {most} courtiers each."
   }
-}
-
-fn listed(names: [Text]) -> Text {
-  last = names.size - 1
-  if last == 0 { names[0] } else { "{names[..last].join(", ")} and {names[last]}" }
 }

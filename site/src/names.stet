@@ -21,3 +21,8 @@ pub fn name(court: Court, cell: Int) -> Text {
 }
 
 pub fn capitalized(words: Str) -> Text { words[..1].upper_ascii() + words[1..] }
+
+pub fn listed(people: [Text], conjunction: Str) -> Text {
+  last = people.size - 1
+  if last == 0 { people[0] } else { "{people[..last].join(", ")} {conjunction} {people[last]}" }
+}

@@ -1,21 +1,16 @@
 // Picks people out on the floor: those in a hint, those in trouble, or those in one following.
-import ./evidence { Evidence, evidence_for }
+import ./evidence { Evidence }
 import ./game
 import ./grid { Direction }
 import ./hints { Hint }
 import ./marks { Arrow, At, Cross }
-import ./objections { Objection }
+import ./rebuttals { Rebuttal }
 import ./verdict { followers_of }
 
 // Dims everyone that the hint doesn't concern.
 pub view Spotlight(hint: Hint) {
-  objection: read Objection? = hint.objections.get(game.chosen_objection)
-  evidence = if objection is some(it) {
-    evidence_for(game.shown, hint.cell, it)
-  } else {
-    Evidence {}
-  }
-
+  rebuttal: read Rebuttal? = game.rebuttals.get(game.chosen_rebuttal)
+  evidence = rebuttal?.evidence else Evidence {}
   named = evidence.named + [hint.cell, hint.target(game.grid)]
   concerned = named + evidence.starred + evidence.others
 
@@ -37,7 +32,9 @@ pub view Spotlight(hint: Hint) {
     <At cell={hint.cell}>
       <rect class="subject" x="-47" y="-47" width="94" height="94" rx="10"/>
       <g class="proposal {hint.advice.name}">
-        if objection is some(it) { <Cross cell={hint.cell} way={it.way}/> }
+        if rebuttal is some(it) {
+          for way in it.ways { <Cross cell={hint.cell} way={way}/> }
+        }
         if hint.advice == :wrong_cross { <Cross cell={hint.cell} way={hint.way}/> }
         if hint.advice is :must_back | :wrong_arrow {
           <Arrow cell={hint.cell} way={hint.way} followers={game.seats[hint.cell].followers}/>
