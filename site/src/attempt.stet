@@ -38,6 +38,14 @@ fn can_be_premise(premise: Premise, position: Position, firm: Position?) -> Bool
 
 pub fn Attempt.new(take position: Position) -> Attempt { Attempt { position } }
 
+// Picks up a saved supposition. A premise that isn't a supposed arrow is left out.
+pub fn Attempt.resumed(take firm: Position, take position: Position, premise: Premise?) -> Attempt {
+  require firm.court == position.court
+
+  is_sound = premise is some(it) and can_be_premise(it, position, firm)
+  Attempt { position, firm, premise: if is_sound { premise } else { none } }
+}
+
 pub fn Attempt.is_supposing(self) -> Bool { @firm is not none }
 
 pub fn Attempt.is_blank(self) -> Bool { @position.is_blank() and not @is_supposing() }

@@ -2,6 +2,7 @@
 import router
 import storage
 import extra/undo { History }
+import ./attempt { Attempt }
 import ./hints { next_hint }
 import ./position { Change, Position }
 import ./progress { CourtId, Progress }
@@ -20,10 +21,11 @@ pub var shows_unreadable_notice = false
 pub var id = CourtId.parse(router.query("court") else "") else @progress.latest()
 
 live answer = Puzzle(@id.rank, @id.number).answer
-pub live position = @progress.restore(@id, @answer)
+pub live attempt = @progress.restore(@id, @answer)
+pub live position = @attempt.position
 
-pub var history = History<Position>.new()
-var last_saved_here: Position? = none
+pub var history = History<Attempt>.new()
+var last_saved_here: Attempt? = none
 pub var tool = Tool.arrow
 var is_shift_held = false
 pub live pointer_tool = if @is_shift_held { @tool.other() } else { @tool }
@@ -35,22 +37,23 @@ pub live is_solved = verdict.is_solved(@position)
 
 // The page shows a drag's marks, and judges them, before the pointer is let go. A key or another
 // tab may solve the court meanwhile, and then the drag counts for nothing.
-pub live shown = if @stroke is some(it) and it.is_drag() and not @is_solved {
-  it.applied_to(@position)
+pub live shown_attempt = if @stroke is some(it) and it.is_drag() and not @is_solved {
+  it.applied_to(@attempt)
 } else {
-  @position
+  @attempt
 }
 
+pub live shown = @shown_attempt.position
 pub live seats = seats_of(@shown)
 
 // A hint is about one position, and goes away as soon as another is shown.
-var hint_asked_at: Position? = none
+var hint_asked_at: Attempt? = none
 pub var chosen_rebuttal = 0
-pub live hint = if @hint_asked_at == @shown { next_hint(@shown, @answer) } else { none }
+pub live hint = if @hint_asked_at == @shown_attempt { next_hint(@shown, @answer) } else { none }
 pub live rebuttals: List<Rebuttal> = if @hint is some(it) { rebuttals_of(@shown, it) } else { [] }
 
 pub fn ask_for_hint() {
-  @hint_asked_at = @position
+  @hint_asked_at = @attempt
   @chosen_rebuttal = 0
 }
 
@@ -65,7 +68,7 @@ pub fn follow_hint() {
 pub fn mark(cell: Int, change: Change) {
   catch_up()
   if @is_solved { return }
-  var next = @position
+  var next = @attempt
   next.apply(cell, change)
   move_to(next)
 }
@@ -77,26 +80,26 @@ fn catch_up() {
 }
 
 // Every move comes through here, and is one step for Undo.
-fn move_to(take next: Position) {
-  if next == @position { return }
-  @history.record(@position)
+fn move_to(take next: Attempt) {
+  if next == @attempt { return }
+  @history.record(@attempt)
   save(next)
 }
 
-fn save(next: Position) {
+fn save(next: Attempt) {
   court_id = @id
   @saved.change(it => {
     it.note_opened(court_id)
     it.store(court_id, next)
   })
 
-  @last_saved_here = @position
+  @last_saved_here = @attempt
   dismiss_hint()
 }
 
 // Undo mustn't erase another tab's marks, but a save that leaves this court alone is no matter.
 fn forget_stale_history() {
-  if @last_saved_here != @position { @history.clear() }
+  if @last_saved_here != @attempt { @history.clear() }
 }
 
 task watch_for_unreadable_save {
@@ -135,19 +138,19 @@ task show_address {
 
 pub fn undo() {
   catch_up()
-  var earlier = copy @position
+  var earlier = copy @attempt
   if @history.undo(edit earlier) { save(earlier) }
 }
 
 pub fn redo() {
   catch_up()
-  var later = copy @position
+  var later = copy @attempt
   if @history.redo(edit later) { save(later) }
 }
 
 pub fn start_over() {
   catch_up()
-  move_to(Position(@court))
+  move_to(Attempt(Position(@court)))
 }
 
 pub fn choose_tool(chosen: Tool) { @tool = chosen }
@@ -169,7 +172,7 @@ pub fn finish_stroke(pointer: Int) {
   finished = @stroke else return
   if finished.pointer != pointer { return }
   catch_up()
-  if not @is_solved { move_to(finished.applied_to(@position)) }
+  if not @is_solved { move_to(finished.applied_to(@attempt)) }
   @stroke = none
 }
 

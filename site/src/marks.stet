@@ -28,7 +28,7 @@ pub view Preview(spot: Spot) {
   way = spot.side else return
 
   seat = game.seats[spot.cell]
-  after = after_tap(game.shown, game.pointer_tool, spot).marks[spot.cell]
+  after = after_tap(game.shown_attempt, game.pointer_tool, spot).position.marks[spot.cell]
   adds_arrow = after.arrow == way and seat.mark.arrow != way
   adds_cross = after.crossed.has(way) and not seat.mark.crossed.has(way)
 

@@ -14,7 +14,7 @@ const answer = Puzzle(id.rank, id.number).answer
 fn saved_marks(tab: BrowserTab) -> List<(Int, Direction, Text)> {
   progress = json.try_decode<Progress>(tab.stored(:local, "progress") else "") else panic("no save")
   var found = List<(Int, Direction, Text)>()
-  for cell, mark in progress.restore(id, answer).marks {
+  for cell, mark in progress.restore(id, answer).position.marks {
     if mark.arrow is some(way) { found.push((cell, way, "arrow")) }
     for way in mark.crossed { found.push((cell, way, "cross")) }
   }

@@ -6,13 +6,18 @@
 //   12 Wat ^      13 Queen 6     14 Drogo <    15 Hilda 4 <
 import json
 import test_tabs { BrowserTab, css, open_blank_tab }
+import ./attempt { Attempt }
 import ./position { Position }
 import ./progress { CourtId, Progress }
 
 // Opens a court as if these marks had been made on an earlier visit.
 pub fn open_with_marks(id: CourtId, position: Position) -> BrowserTab {
+  open_with_attempt(id, Attempt(position))
+}
+
+pub fn open_with_attempt(id: CourtId, attempt: Attempt) -> BrowserTab {
   var progress = Progress()
-  progress.store(id, position)
+  progress.store(id, attempt)
   tab = open_blank_tab()
   tab.store(:local, "progress", json.encode(progress))
   tab.visit("/?court={id.slug()}")

@@ -1,6 +1,7 @@
 // Plays one tab against a plain model, while other tabs save.
 import json
 import test_tabs { BrowserTab, css, open_tab }
+import ./attempt { Attempt }
 import ./playing { start_over }
 import ./position { Position }
 import ./progress { CourtId, Progress }
@@ -99,23 +100,23 @@ test "every move starts from the newest marks, and loses nobody's marks or crown
       :other_tab(play, is_same_court, is_heard) => {
         var progress = stored(tab)
         if is_same_court {
-          progress.store(id, play.position(answer))
+          progress.store(id, Attempt(play.position(answer)))
         } else {
-          progress.store(other_id, play.position(other_answer))
+          progress.store(other_id, Attempt(play.position(other_answer)))
           if play == :solve { crowned.add(other_id) }
         }
 
         // A browser doesn't tell of a save that changes nothing.
         is_news = tab.stored(:local, "progress") != json.encode(progress)
         tab.store(:local, "progress", json.encode(progress), is_heard: is_heard)
-        model.saved = progress.restore(id, answer)
+        model.saved = progress.restore(id, answer).position
         if is_heard and is_news { model.catch_up() }
       }
     }
 
     if is_solved(model.saved) { crowned.add(id) }
     kept = stored(tab)
-    expect kept.restore(id, answer) == model.saved
+    expect kept.restore(id, answer).position == model.saved
     expect kept.solved.size == crowned.size and kept.solved.all(it => crowned.has(it))
     expect tab.is_disabled("Undo") == model.past.is_empty()
     expect tab.is_disabled("Redo") == model.future.is_empty()

@@ -1,8 +1,9 @@
 // Lets a test draw a position in text, or at random.
 import random
+import ./attempt { Attempt }
 import ./court { Court }
 import ./grid { Direction, Grid }
-import ./position { Position }
+import ./position { Change, Position }
 
 // Each cell is a word, in which Q, D or B is a rival's throne, digits are a number, and one of
 // ^ > v < is an arrow. A cell with none of those is a dot.
@@ -34,6 +35,19 @@ pub fn scribbled(court: Court, seed: u32) -> Position {
   }
 
   position
+}
+
+// Scribbles, and then an open supposition with more of them, which replace and rub out some.
+pub fn supposed(court: Court, seed: u32) -> Attempt {
+  var attempt = Attempt(scribbled(court, seed)), rng = random.new(seed +% 1)
+  attempt.suppose()
+  for _ in 0..rng.below(court.grid.size() * 2) {
+    way = Direction.all[rng.below(4)]
+    changes: List<Change> = [:back(way), :back(way), :cross(way), :unmark(way), :clear]
+    attempt.apply(rng.below(court.grid.size()), changes[rng.below(changes.size)])
+  }
+
+  attempt
 }
 
 // Everyone's support flows to the leader, who backs one of them and crosses out the rest. That

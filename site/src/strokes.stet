@@ -1,5 +1,6 @@
 // Turns the pointer's movements into marks. Nothing changes until a stroke is applied, so one
 // that's interrupted can simply be dropped.
+import ./attempt { Attempt }
 import ./court { Court }
 import ./grid { Direction, Grid }
 import ./position { Change, Position }
@@ -111,36 +112,38 @@ fn Stroke.run_to(edit self, court: Court, end: Int) {
   }
 }
 
-pub fn Stroke.applied_to(self, take position: Position) -> Position {
-  if @tap is some(spot) { apply_tap(edit position, @tool, spot) }
+// The marks are made in the order that the pointer went, since the first may become the premise.
+pub fn Stroke.applied_to(self, take attempt: Attempt) -> Attempt {
+  if @tap is some(spot) { apply_tap(edit attempt, @tool, spot) }
 
   // Dragging out of a throne recruits, so those arrows point back the way that they came.
-  path = if position.court.is_courtier(@path[0]) { @path } else { @path.reversed() }
-  for index in 1..path.size {
-    way = position.court.grid.direction_to(path[index - 1], path[index])
-      else panic("a path has no gaps")
-    position.apply(path[index - 1], @tool.mark(way))
+  is_recruiting = not attempt.position.court.is_courtier(@path[0])
+  for index in 1..@path.size {
+    (from, to) = (@path[index - 1], @path[index])
+    (backer, backed) = if is_recruiting { (to, from) } else { (from, to) }
+    way = attempt.position.court.grid.direction_to(backer, backed) else panic("a path has no gaps")
+    attempt.apply(backer, @tool.mark(way))
   }
 
-  position
+  attempt
 }
 
-pub fn after_tap(take position: Position, tool: Tool, spot: Spot) -> Position {
-  apply_tap(edit position, tool, spot)
-  position
+pub fn after_tap(take attempt: Attempt, tool: Tool, spot: Spot) -> Attempt {
+  apply_tap(edit attempt, tool, spot)
+  attempt
 }
 
-fn apply_tap(edit position: Position, tool: Tool, spot: Spot) {
+fn apply_tap(edit attempt: Attempt, tool: Tool, spot: Spot) {
   way = spot.side else return
-  neighbor = position.court.grid.neighbor(spot.cell, way) else return
-  change = tool.toggle(position, spot.cell, way)
+  neighbor = attempt.position.court.grid.neighbor(spot.cell, way) else return
+  change = tool.toggle(attempt.position, spot.cell, way)
 
   // An arrow lies across two cells, and a tap on either half of it takes it away. Two that pass
   // each keep to their right.
   misses_own_arrow = change is :back(_) or (tool == :arrow and spot.is_on_left)
-  if misses_own_arrow and position.backed_by(neighbor) == spot.cell {
-    position.apply(neighbor, :unmark(way.opposite()))
+  if misses_own_arrow and attempt.position.backed_by(neighbor) == spot.cell {
+    attempt.apply(neighbor, :unmark(way.opposite()))
   } else {
-    position.apply(spot.cell, change)
+    attempt.apply(spot.cell, change)
   }
 }

@@ -10,7 +10,21 @@ fn stroke_through(cells: [Int]) -> Stroke {
   stroke
 }
 
-fn dragged(cells: [Int]) -> Position { stroke_through(cells).applied_to(blank()) }
+fn dragged(cells: [Int]) -> Position { stroke_through(cells).applied_to(Attempt(blank())).position }
+
+// The premise's courtier, after these drags in a supposition. Cell 2 firmly backs cell 1.
+fn premise_after(drags: [List<Int>]) -> Int? {
+  var attempt = Attempt(dragged([2, 1]))
+  attempt.suppose()
+  for cells in drags { attempt = stroke_through(cells).applied_to(attempt) }
+  attempt.premise?.cell
+}
+
+test "the premise is a drag's first supposed arrow, or the one that replaces the old premise" {
+  expect premise_after([[5, 4, 3]]) == 5 and premise_after([[0, 3, 4, 5]]) == 3
+  expect premise_after([[2, 1, 4, 7]]) == 1 and premise_after([[2, 1]]) is none
+  expect premise_after([[4, 1], [7, 4, 3, 0]]) == 4
+}
 
 test "a quick drag fills in a straight line, and ends at a throne" {
   expect dragged([5, 3, 0, 1]) == sketch(["Q . .", "^ < <", "D . B"])
@@ -79,7 +93,7 @@ test "a slow drag only joins people whom the pointer has been over" (
     under = grid.cell_at(row, column)
     touched.push(under)
     stroke.move_to(court, under.map(cell => Spot { cell, side: none }))
-    for cell, backed in stroke.applied_to(blank()).backs() {
+    for cell, backed in stroke.applied_to(Attempt(blank())).position.backs() {
       expect backed is none or (touched.has(cell) and touched.has(backed))
     }
   }
@@ -88,9 +102,9 @@ test "a slow drag only joins people whom the pointer has been over" (
 test "a press that wanders off the floor is no longer a tap" {
   position = sketch(["Q . .", ". . .", "D . B"])
   var stroke = Stroke(0, :arrow, Spot { cell: 2, side: :down })
-  expect stroke.applied_to(position) == sketch(["Q . v", ". . .", "D . B"])
+  expect stroke.applied_to(Attempt(position)).position == sketch(["Q . v", ". . .", "D . B"])
   stroke.move_to(position.court, none)
-  expect stroke.applied_to(position).is_blank()
+  expect stroke.applied_to(Attempt(position)).position.is_blank()
 }
 
 test "a spot is a cell's middle or its nearest side" {
@@ -107,5 +121,5 @@ test "a drag that only brushes a cell's rim doesn't enter it" {
   var stroke = Stroke(0, :arrow, Spot { cell: 2, side: none })
   stroke.move_to(position.court, Spot { cell: 1, side: none })
   stroke.move_to(position.court, Spot { cell: 4, side: :up, is_on_rim: true })
-  expect stroke.applied_to(position) == sketch(["Q . <", ". . .", "D . B"])
+  expect stroke.applied_to(Attempt(position)).position == sketch(["Q . <", ". . .", "D . B"])
 }
