@@ -11,6 +11,7 @@
   --gold: #f0c24f;
   --old-gold: #a8761c;
   --alarm: #d92d0f;
+  --supposed: #5fe3e8;
 
   /* These two follow a courtier's allegiance. */
   --house: #5f4f48;
@@ -30,7 +31,7 @@ body {
   background: radial-gradient(ellipse at 50% 0, #35244f, var(--night) 75%);
 }
 
-.segmented, button.hint { background: #342851 }
+.segmented, button.suppose, button.hint { background: #342851 }
 button.primary, .segmented [aria-pressed="true"] { background: var(--gold); color: var(--ink) }
 button.primary:hover { background: #ffd975 }
 dialog.confirm { border: 1px solid var(--old-gold); background: var(--panel) }

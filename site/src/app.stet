@@ -9,6 +9,7 @@ import ./hall { Hall }
 import ./help { Help }
 import ./keys { PageKey }
 import ./picker { Picker }
+import ./supposing { Supposing }
 import ./toolbar { IconButton, Toolbar }
 
 // No button or key starts a court over until the player has agreed.
@@ -22,6 +23,8 @@ view Page() {
     match key {
       :switch_tool => game.choose_tool(game.tool.other())
       :hint => game.ask_for_hint()
+      :suppose => game.suppose()
+      :end(ending) => game.end_supposition(ending)
       :undo => game.undo()
       :redo => game.redo()
       :cancel => game.cancel()
@@ -56,6 +59,7 @@ view Page() {
       </div>
     </div>
     <div class="panels">
+      <Supposing/>
       <Counsel/>
       <div class="thrones"><Hall/></div>
     </div>

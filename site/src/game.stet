@@ -2,7 +2,7 @@
 import router
 import storage
 import extra/undo { History }
-import ./attempt { Attempt }
+import ./attempt { Attempt, Ending }
 import ./hints { next_hint }
 import ./position { Change, Position }
 import ./progress { CourtId, Progress }
@@ -70,6 +70,24 @@ pub fn mark(cell: Int, change: Change) {
   if @is_solved { return }
   var next = @attempt
   next.apply(cell, change)
+  move_to(next)
+}
+
+pub fn suppose() {
+  catch_up()
+  if @is_solved { return }
+  var next = @attempt
+  next.suppose()
+  move_to(next)
+}
+
+// A key can do this during a drag, whose marks then share the fate of the other supposed ones.
+pub fn end_supposition(ending: Ending) {
+  catch_up()
+  var next = @shown_attempt
+  if not next.can_end(ending) { return }
+  next.end(ending)
+  drop_stroke()
   move_to(next)
 }
 

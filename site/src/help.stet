@@ -23,6 +23,10 @@ pub view Help(on.close) {
         " do the same with Cross out chosen, or with the right button or Shift."
       </li>
       <li>
+        <b>"To try an idea,"</b>
+        " press Suppose and draw as usual. The marks that you had are firm. New ones are only supposed, and are hollow, and the first arrow is your premise. Then Keep makes them firm, Take back restores the firm marks, and Rule out takes back and crosses out the premise."
+      </li>
+      <li>
         <b>"A shield turns gold"</b>
         " when its number is met, and red when its following is too large, or too small with no way left to grow."
       </li>

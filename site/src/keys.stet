@@ -1,10 +1,11 @@
 // The keyboard. The lists here feed both the listeners and the help sheet. They're live values,
 // since the claim in app.stet can't be proved if they're constants.
 import widgets/shortcuts { Command }
+import ./attempt { Ending }
 import ./grid { Direction }
 
 pub type BoardKey = move(Direction) | draw(Direction) | clear
-pub type PageKey = switch_tool | hint | undo | redo | cancel | help
+pub type PageKey = switch_tool | hint | suppose | end(Ending) | undo | redo | cancel | help
 
 // These work only while the board has the focus, so that the arrows can still scroll the page.
 pub live board_keys: List<Command<BoardKey>> = [
@@ -22,6 +23,10 @@ pub live board_keys: List<Command<BoardKey>> = [
 pub live page_keys: List<Command<PageKey>> = [
   Command { id: :switch_tool, label: "Arrow or cross", keys: "x" },
   Command { id: :hint, label: "Hint", keys: "h" },
+  Command { id: :suppose, label: "Suppose", keys: "s" },
+  Command { id: :end(:keep), label: "Keep", keys: "k" },
+  Command { id: :end(:take_back), label: "Take back", keys: "t" },
+  Command { id: :end(:rule_out), label: "Rule out", keys: "r" },
   Command { id: :undo, label: "Undo", keys: "mod+z" },
   Command { id: :redo, label: "Redo", keys: "mod+shift+z" },
   Command { id: :cancel, label: "Cancel a drag or hint", keys: "escape" },

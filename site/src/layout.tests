@@ -6,7 +6,7 @@ with test_tabs
 fn expect_on_first_screen(tab: BrowserTab, width: Int, height: Int) {
   tab.resize(width, height)
   boxes = tab.bounding_boxes(css(".frame, .toolbar button"))
-  expect boxes.size == 7
+  expect boxes.size == 8
   expect boxes.all(box => 0.0 <= box.x and box.x + box.width <= F64(width))
   expect boxes.all(box => 0.0 <= box.y and box.y + box.height <= F64(height))
 }

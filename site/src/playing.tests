@@ -44,6 +44,12 @@ pub fn drag(tab: BrowserTab, cells: [Int]) {
   tab.pointer_up()
 }
 
+pub fn cross_out(tab: BrowserTab, cells: [Int]) {
+  tab.click("Cross out")
+  drag(tab, cells)
+  tab.click("Arrow")
+}
+
 pub fn click_beside(tab: BrowserTab, cell: Int, dx: F64 = 0.0, dy: F64 = 0.0) {
   point(tab, cell, dx, dy)
   tab.pointer_down()
@@ -73,6 +79,9 @@ fn drawn(tab: BrowserTab, kind: Str) -> Text {
 
   found.join(" ")
 }
+
+// What the page says is being supposed, or none if no supposition is open.
+pub fn premise(tab: BrowserTab) -> Text? { tab.texts(css("#supposition p")).first() }
 
 pub fn follow_hint(tab: BrowserTab) {
   tab.click("Hint")

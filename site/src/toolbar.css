@@ -3,5 +3,5 @@
 
 @media (max-width: 26rem), (max-height: 35rem) {
   .toolbar { gap: 0.25rem 0 }
-  .segmented button, .hint { gap: 0.25rem; padding-inline: 0.45rem }
+  .segmented button, .suppose, .hint { gap: 0.25rem; padding-inline: 0.45rem }
 }

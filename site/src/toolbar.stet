@@ -5,9 +5,10 @@ import ./game
 action ask_to_start_over() {
   skip if running
 
+  cleared = if game.attempt.is_supposing() { "the supposition and every mark" } else { "every mark" }
   is_agreed = await dialog.confirm(
     "Start {game.id.rank.title} No. {game.id.number} over?",
-    detail: "This clears every mark. Undo can bring them back until you reload or open another court.",
+    detail: "This clears {cleared}. Undo can bring them back until you reload or open another court.",
     accept: "Clear the board",
     is_destructive: true,
   )
@@ -32,11 +33,18 @@ pub view Toolbar() {
     </IconButton>
     <IconButton
       label="Start over"
-      disabled={game.position.is_blank()}
+      disabled={game.attempt.is_blank()}
       on.click={ask_to_start_over()}
     >
       <Icon name={icons.eraser}/>
     </IconButton>
+    <button
+      class="suppose"
+      disabled={game.is_solved or game.attempt.is_supposing()}
+      on.click={game.suppose()}
+    >
+      <Icon name={icons.circle_dashed}/>"Suppose"
+    </button>
     <button class="hint" disabled={game.is_solved} on.click={game.ask_for_hint()}>
       <Icon name={icons.lightbulb}/>"Hint"
     </button>

@@ -1,4 +1,5 @@
-// Puts hints into words.
+// Puts hints and premises into words.
+import ./attempt { Premise }
 import ./chains { following }
 import ./court { Court }
 import ./hints { Hint }
@@ -7,6 +8,12 @@ import ./objections { Objection }
 import ./overflows { Overflow, overflows }
 import ./position { Position }
 import ./room { Room }
+
+pub fn supposing(court: Court, premise: Premise?) -> Text {
+  arrow = premise else return "Supposing… Draw an arrow as your premise."
+  backed = court.grid.neighbor(arrow.cell, arrow.way) else panic("no arrow faces a wall")
+  "Supposing that {name(court, arrow.cell)} backs {name(court, backed)}."
+}
 
 pub fn headline(court: Court, hint: Hint) -> Text {
   who = name(court, hint.cell)

@@ -1,0 +1,145 @@
+// The cells of the first court are drawn at the top of playing.tests.
+import test_tabs { BrowserTab, css, open_tab }
+import ./playing {
+  arrows, begin_drag, click_beside, cross_out, crosses, drag, premise, solve_first_court,
+  start_over,
+}
+
+with test_tabs
+
+const no_premise = "Supposing… Draw an arrow as your premise."
+
+fn throne(tab: BrowserTab, rival: Str) -> Text { tab.texts(css(".plaques .{rival} .count"))[0] }
+
+test "a supposition is taken back, brought back by Undo, and kept" {
+  tab = open_tab("/")
+  drag(tab, [4, 8])
+  tab.click("Suppose")
+  expect premise(tab) == no_premise and tab.is_disabled("Suppose")
+  drag(tab, [12, 13])
+  drag(tab, [14, 13])
+  expect premise(tab) == "Supposing that Wat backs the Queen." and throne(tab, "queen") == "2 of 6"
+  tab.click("Take back")
+  expect arrows(tab) == "4v" and throne(tab, "queen") == "0 of 6" and premise(tab) is none
+  tab.click("Undo")
+  expect arrows(tab) == "4v 12> 14<" and premise(tab) == "Supposing that Wat backs the Queen."
+  tab.click("Keep")
+  expect arrows(tab) == "4v 12> 14<" and premise(tab) is none and tab.is_enabled("Suppose")
+}
+
+test "firm marks that were replaced come back, after a reload, another court and another tab" {
+  set_time_limit(120s)
+  first = open_tab("/")
+  drag(first, [0, 4, 8])
+  cross_out(first, [1, 2])
+  first.click("Suppose")
+  drag(first, [1, 2])
+  drag(first, [0, 1])
+  click_beside(first, 4, dy: 0.4)
+  expect arrows(first) == "0> 1>" and crosses(first) == "" and throne(first, "duke") == "0 of 5"
+  first.reload()
+  first.click("Next court")
+  expect premise(first) is none
+  first.click("Previous court")
+  expect premise(first) == "Supposing that Maud backs Piers."
+  second = open_tab("/")
+  second.click("Take back")
+  for tab in [first, second] {
+    expect arrows(tab) == "0v 4v" and crosses(tab) == "1>" and throne(tab, "duke") == "2 of 5"
+    expect premise(tab) is none
+  }
+}
+
+test "Rule out needs a premise, and crosses out the latest one, even if it's right" {
+  tab = open_tab("/")
+  tab.click("Suppose")
+  tab.reload()
+  cross_out(tab, [11, 10])
+  tab.press("r")
+  expect premise(tab) == no_premise and tab.is_disabled("Rule out") and crosses(tab) == "11<"
+  drag(tab, [2, 3, 7])
+  expect premise(tab) == "Supposing that Piers backs Edith."
+  drag(tab, [2, 1])
+  expect premise(tab) == "Supposing that Piers backs Maud."
+  tab.click("Rule out")
+  expect arrows(tab) == "" and crosses(tab) == "2<" and premise(tab) is none
+  expect tab.is_visible("Who backs whom?")
+  tab.click("Hint")
+  expect tab.is_visible("Don't rule out Piers backing Maud. That cross is a mistake.")
+}
+
+test "solving a court keeps the supposition, and the crown outlasts taking it back" {
+  set_time_limit(120s)
+  tab = open_tab("/")
+  drag(tab, [4, 8])
+  tab.click("Suppose")
+  solve_first_court(tab)
+  tab.press("s")
+  expect tab.is_visible("The court is settled!") and premise(tab) is none
+  expect tab.is_disabled("Suppose") and tab.texts(css("header small")) == ["1 solved"]
+  tab.click("Undo")
+  expect arrows(tab) == "0v 1< 2< 4v 5v 6> 9> 12^"
+  expect premise(tab) == "Supposing that Piers backs Maud."
+  tab.click("Take back")
+  tab.reload()
+  expect arrows(tab) == "4v" and tab.texts(css("header small")) == ["1 solved"]
+}
+
+test "keys open and end a supposition, each as one step, and Escape doesn't" {
+  (key, arrows_left, crosses_left) = each(("k", "0>", ""), ("t", "", ""), ("r", "", "0>"))
+  tab = open_tab("/")
+  tab.press(key)
+  expect tab.is_disabled("Undo")
+  tab.press("s")
+  tab.press_in(css("#board"), "shift+right")
+  for other in ["escape", "s"] { tab.press(other) }
+  tab.press(key)
+  expect (arrows(tab), crosses(tab)) == (arrows_left, crosses_left) and premise(tab) is none
+
+  for sentence in ["Supposing that Odo backs Maud.", no_premise] {
+    tab.press("ctrl+z")
+    expect premise(tab) == sentence
+  }
+
+  tab.press("ctrl+z")
+  expect premise(tab) is none and tab.is_disabled("Undo")
+  for _ in 0..2 { tab.press("ctrl+shift+z") }
+  expect premise(tab) == "Supposing that Odo backs Maud."
+}
+
+test "an ending in the middle of a drag goes by the board as shown, and ends the drag" {
+  (key, arrows_left, crosses_left) = each(("k", "1< 2<", ""), ("t", "", ""), ("r", "", "2<"))
+  tab = open_tab("/")
+  tab.click("Suppose")
+  begin_drag(tab, [2, 0])
+  expect premise(tab) == "Supposing that Piers backs Maud."
+  tab.press(key)
+  tab.pointer_up()
+  expect (arrows(tab), crosses(tab)) == (arrows_left, crosses_left) and premise(tab) is none
+}
+
+test "Start over clears a supposition, even on a blank board" {
+  tab = open_tab("/")
+  tab.click("Suppose")
+  start_over(tab)
+  expect premise(tab) is none and tab.is_disabled("Start over")
+  tab.click("Undo")
+  expect premise(tab) == no_premise
+}
+
+test "supposing makes a linked court the player's place" {
+  tab = open_tab("/?court=manor-12")
+  tab.click("Suppose")
+  tab.visit("/")
+  expect tab.is_visible("No. 12") and premise(tab) == no_premise
+}
+
+test "the help explains supposing, and lists its keys" {
+  tab = open_tab("/")
+  tab.click("How to play")
+  expect tab.has_text(css("dialog"), "To try an idea,")
+  tab.click(css("summary"))
+  for label in ["Suppose", "Keep", "Take back", "Rule out"] {
+    expect tab.texts(css("dialog dt")).has(label)
+  }
+}
