@@ -3,7 +3,7 @@ import widgets/shortcuts { Listener }
 import ./figures { Courtier, Monarch, Shield }
 import ./game
 import ./keys { BoardKey }
-import ./marks { At, Marks, Preview, cell_size }
+import ./marks { At, Halo, Marks, Preview, cell_size }
 import ./seats { Seat }
 import ./spotlight { FollowingOutline, Spotlight, TroubleTags }
 import ./strokes { Spot, Stroke, spot_at }
@@ -47,8 +47,9 @@ pub view Board() {
   }
 
   width = game.grid.side * cell_size
+  is_supposing = game.attempt.is_supposing()
 
-  <div class="frame" class.solved={game.is_solved}>
+  <div class="frame" class.solved={game.is_solved} class.supposing={is_supposing}>
     <svg
       id="board"
       viewBox="0 0 {width} {width}"
@@ -56,7 +57,7 @@ pub view Board() {
       role="application"
       tabindex="0"
       aria-activedescendant="seat-{@cursor}"
-      aria-label="The court"
+      aria-label={if is_supposing { "The court, with a supposition open" } else { "The court" }}
       on.keydown={if @listener.press(event, keys.board_keys) is some(key) { run(key) }}
       on.pointerdown={press(event)}
       on.pointermove={move(event)}
@@ -79,6 +80,7 @@ pub view Board() {
         />
       </At>
       if @pointed_at is some(spot) and game.hint is none { <FollowingOutline leader={spot.cell}/> }
+      if game.shown_attempt.premise is some(premise) { <Halo premise={premise}/> }
       for seat in game.seats { <At cell={seat.cell}><Marks seat={seat}/></At> }
       if game.hint is some(hint) { <Spotlight hint={hint}/> } else { <TroubleTags/> }
       if @pointed_at is some(spot) and game.stroke is none { <Preview spot={spot}/> }
@@ -99,7 +101,7 @@ view Person(seat: Seat) {
     data-cell={seat.cell}
     style.--diagonal={diagonal}
     role="img"
-    aria-label={seat.description()}
+    aria-label={seat.description(game.shown_attempt)}
   >
     <rect class="tile" class.shaded={diagonal % 2 == 1} x="-50" y="-50" width="100" height="100"/>
     <ellipse class="shadow" cy="33" rx="26" ry="6"/>

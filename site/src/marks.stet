@@ -1,4 +1,5 @@
 // Draws arrows and crosses on the floor.
+import ./attempt { Footing, Premise }
 import ./game
 import ./grid { Direction }
 import ./seats { Seat }
@@ -15,12 +16,30 @@ pub view At(cell: Int, children: view()) {
 }
 
 pub view Marks(seat: Seat) {
-  <g class="marks {seat.colors()}" data-cell={seat.cell}>
-    for way in seat.mark.crossed { <Cross cell={seat.cell} way={way}/> }
+  cell = seat.cell
+  attempt = game.shown_attempt
+
+  <g class="marks {seat.colors()}" data-cell={cell}>
+    for way in seat.mark.crossed {
+      <Cross cell={cell} way={way} footing={attempt.footing(cell, way)}/>
+    }
     if seat.mark.arrow is some(way) {
-      <Arrow cell={seat.cell} way={way} followers={seat.followers}/>
+      <Arrow cell={cell} way={way} followers={seat.followers} footing={attempt.footing(cell, way)}/>
     }
   </g>
+}
+
+// This is drawn before the marks, so that it hides none of them.
+pub view Halo(premise: Premise) {
+  <At cell={premise.cell}>
+    <circle
+      class="halo"
+      data-cell={premise.cell}
+      transform={placement(premise.cell, premise.way)}
+      cy="-50"
+      r="19"
+    />
+  </At>
 }
 
 // A faint copy of the mark that a click would make.
@@ -28,7 +47,9 @@ pub view Preview(spot: Spot) {
   way = spot.side else return
 
   seat = game.seats[spot.cell]
-  after = after_tap(game.shown_attempt, game.pointer_tool, spot).position.marks[spot.cell]
+  tried = after_tap(game.shown_attempt, game.pointer_tool, spot)
+  after = tried.position.marks[spot.cell]
+  footing = tried.footing(spot.cell, way)
   adds_arrow = after.arrow == way and seat.mark.arrow != way
   adds_cross = after.crossed.has(way) and not seat.mark.crossed.has(way)
 
@@ -37,28 +58,30 @@ pub view Preview(spot: Spot) {
   <At cell={spot.cell}>
     <g class="preview">
       if adds_arrow {
-        <Arrow cell={spot.cell} way={way} followers={seat.followers}/>
+        <Arrow cell={spot.cell} way={way} followers={seat.followers} footing={footing}/>
       }
-      if adds_cross { <Cross cell={spot.cell} way={way}/> }
+      if adds_cross { <Cross cell={spot.cell} way={way} footing={footing}/> }
     </g>
   </At>
 }
 
 // An arrow widens with the support that it carries, as a river does.
-pub view Arrow(cell: Int, way: Direction, followers: Int) {
+pub view Arrow(cell: Int, way: Direction, followers: Int, footing: Footing) {
   shaft = 2.5 + F64(followers).sqrt() * 1.3
   head = shaft + 7.0
 
   <path
     class="arrow"
+    class.supposed={footing != :firm}
     transform={placement(cell, way)}
     d="M{-shaft} -35V-52H{-head}L0 -67L{head} -52H{shaft}V-35Z"
   />
 }
 
-pub view Cross(cell: Int, way: Direction) {
+pub view Cross(cell: Int, way: Direction, footing: Footing) {
   <path
     class="cross"
+    class.supposed={footing != :firm}
     transform={placement(cell, way)}
     d="M0-44l4-4 3 3-4 4 4 4-3 3-4-4-4 4-3-3 4-4-4-4 3-3Z"
   />

@@ -66,3 +66,13 @@ test "the preview follows Shift while the pointer is still, wherever the focus i
   tab.key_up("shift")
   expect tab.count(css(".preview .arrow")) == 1
 }
+
+test "in a supposition, the preview is hollow unless it would bring a firm mark back" {
+  tab = open_tab("/")
+  tab.press_in(css("#board"), "shift+down")
+  for key in ["s", "backspace"] { tab.press(key) }
+  point(tab, 0, dx: 0.4)
+  expect tab.count(css(".preview .arrow.supposed")) == 1
+  point(tab, 0, dy: 0.4)
+  expect tab.count(css(".preview .arrow")) == 1 and tab.count(css(".supposed")) == 0
+}

@@ -68,6 +68,8 @@ pub fn arrows(tab: BrowserTab) -> Text { drawn(tab, "arrow") }
 
 pub fn crosses(tab: BrowserTab) -> Text { drawn(tab, "cross") }
 
+pub fn supposed_arrows(tab: BrowserTab) -> Text { drawn(tab, "arrow.supposed") }
+
 fn drawn(tab: BrowserTab, kind: Str) -> Text {
   var found = List<Text>()
   for cell in cells_with(tab, ".marks@ .{kind}") {

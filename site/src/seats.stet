@@ -1,4 +1,5 @@
 // All that the page shows about each person on the floor.
+import ./attempt { Attempt, Footing }
 import ./chain_facts { first_step }
 import ./chains { following, size_of, supports }
 import ./court { Rival }
@@ -112,11 +113,23 @@ pub fn Seat.summary(self) -> Text {
 }
 
 // What a screen reader says in place of the drawing.
-pub fn Seat.description(self) -> Text {
+pub fn Seat.description(self, attempt: Attempt) -> Text {
   var text = @summary()
-  if @mark.arrow is some(way) { text += " Points {way.name}." }
-  for way in @mark.crossed { text += " Not {way.name}." }
+  if @mark.arrow is some(way) {
+    text += " Points {way.name}{aside(attempt.footing(@cell, way))}."
+  }
+
+  for way in @mark.crossed {
+    text += " Not {way.name}{aside(attempt.footing(@cell, way))}."
+  }
+
   if @allegiance is some(rival) { text += " Holds up {rival.title}." }
   if @is_circling { text += " In a circle." }
   text
+}
+
+table aside(footing: Footing) -> Str {
+  :firm     => ""
+  :premise  => ", supposed, as the premise"
+  :supposed => ", supposed"
 }

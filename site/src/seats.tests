@@ -1,8 +1,8 @@
 import test_tabs { BrowserTab, css, open_tab }
-import ./playing { drag, open_with_marks }
+import ./playing { cross_out, drag, open_with_attempt, open_with_marks }
 import ./progress { CourtId }
 import ./puzzles { Puzzle, Rank }
-import ./sketches { scribbled }
+import ./sketches { scribbled, supposed }
 
 with test_tabs
 
@@ -35,7 +35,52 @@ test "a screen reader hears who is in a circle, and not of someone who only back
   expect heard(tab, 3) == "Edith has 2 followers. Points down. In a circle."
   expect heard(tab, 7) == "Isolde has 2 followers. Points up. In a circle."
   expect heard(tab, 2) == "Piers has 0 followers. Points right."
-  expect tab.has_text(css("[aria-live=polite]"), "Edith and Isolde are going round in circles")
+  expect tab.has_text(
+    css("#counsel[aria-live=polite]"),
+    "Edith and Isolde are going round in circles",
+  )
+}
+
+test "a screen reader hears which marks are supposed, and which is the premise" {
+  tab = open_tab("/")
+  cross_out(tab, [1, 5])
+  drag(tab, [4, 8])
+  tab.click("Suppose")
+  expect tab.name_of(css("#board")) == "The court, with a supposition open"
+  drag(tab, [2, 0])
+  cross_out(tab, [1, 2])
+  expect heard(tab, 2) == "Piers has 0 followers. Points left, supposed, as the premise."
+  expect heard(tab, 1)
+    == "Maud has 1 follower. Points left, supposed. Not right, supposed. Not down."
+  expect heard(tab, 4) == "Hugh has 0 of 3 followers so far. Points down. Holds up the Duke."
+  expect tab.has_text(css("[aria-live=polite] #supposition"), "Supposing that Piers backs Maud.")
+  tab.click("Keep")
+  expect not heard(tab, 1).contains("supposed") and tab.name_of(css("#board")) == "The court"
+}
+
+test "the same marks are judged alike, whether firm or supposed, and only new ones are hollow" {
+  set_time_limit(120s)
+  id = CourtId { rank: Rank.all[each(0..4)] }
+  attempt = supposed(Puzzle(id.rank, id.number).answer.court, each(1, 2))
+  firm = attempt.firm else panic("no supposition")
+  tab = open_with_attempt(id, attempt)
+  for seat in seats_of(attempt.position) {
+    expect_on_floor(tab, seat, attempt)
+    before = firm.marks[seat.cell]
+    marks = ".marks[data-cell='{seat.cell}']"
+    expect tab.count(css("{marks} .arrow.supposed"))
+      == Int(seat.mark.arrow is not none and seat.mark.arrow != before.arrow)
+    expect tab.count(css("{marks} .cross.supposed"))
+      == seat.mark.crossed.count(way => not before.crossed.has(way))
+    expect tab.count(css(".halo[data-cell='{seat.cell}']"))
+      == Int(attempt.premise?.cell == seat.cell)
+  }
+
+  verdicts = css("#board text, .troubles li, .plaques, .ledger")
+  (supposed_verdicts, bearers) = (tab.texts(verdicts), tab.count(css(".bearer")))
+  tab.press("k")
+  expect tab.count(css(".supposed, .halo, .supposing")) == 0
+  expect tab.texts(verdicts) == supposed_verdicts and tab.count(css(".bearer")) == bearers
 }
 
 test "a screen reader follows the keyboard's cursor" {
@@ -53,7 +98,7 @@ test "the floor and the hall show what the seats say, whatever has been marked" 
   position = scribbled(Puzzle(id.rank, id.number).answer.court, each(1, 2, 3))
   tab = open_with_marks(id, position)
   seats = seats_of(position)
-  for seat in seats { expect_on_floor(tab, seat) }
+  for seat in seats { expect_on_floor(tab, seat, Attempt(position)) }
   for rival in Rival.all {
     expect_in_hall(tab, seats[position.court.throne(rival)], rival)
   }
@@ -64,9 +109,9 @@ test "the floor and the hall show what the seats say, whatever has been marked" 
   expect tab.texts(css(".name-tag")) == troubled.map(seat => seat.name.replace("The ", ""))
 }
 
-fn expect_on_floor(tab: BrowserTab, seat: Seat) {
+fn expect_on_floor(tab: BrowserTab, seat: Seat, attempt: Attempt) {
   person = ".seat.{seat.colors()}[data-cell='{seat.cell}']"
-  expect tab.name_of(css(person)) == seat.description()
+  expect tab.name_of(css(person)) == seat.description(attempt)
   if seat.number is some(number) and seat.standing is some(verdict) {
     expect tab.texts(css("{person} .shield.{verdict.name}")) == ["{number}"]
     if verdict is :too_large | :too_small {

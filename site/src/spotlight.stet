@@ -14,6 +14,9 @@ pub view Spotlight(hint: Hint) {
   named = evidence.named + [hint.cell, hint.target(game.grid)]
   concerned = named + evidence.starred + evidence.others
 
+  // A mistake keeps its own look under the hint's, and a mark that's only proposed is solid.
+  footing = game.shown_attempt.footing(hint.cell, hint.way)
+
   <g class="spotlight" aria-hidden="true">
     for cell in game.grid.cells() {
       <At cell={cell}>
@@ -33,11 +36,18 @@ pub view Spotlight(hint: Hint) {
       <rect class="subject" x="-47" y="-47" width="94" height="94" rx="10"/>
       <g class="proposal {hint.advice.name}">
         if rebuttal is some(it) {
-          for way in it.ways { <Cross cell={hint.cell} way={way}/> }
+          for way in it.ways { <Cross cell={hint.cell} way={way} footing={:firm}/> }
         }
-        if hint.advice == :wrong_cross { <Cross cell={hint.cell} way={hint.way}/> }
+        if hint.advice == :wrong_cross {
+          <Cross cell={hint.cell} way={hint.way} footing={footing}/>
+        }
         if hint.advice is :must_back | :wrong_arrow {
-          <Arrow cell={hint.cell} way={hint.way} followers={game.seats[hint.cell].followers}/>
+          <Arrow
+            cell={hint.cell}
+            way={hint.way}
+            followers={game.seats[hint.cell].followers}
+            footing={footing}
+          />
         }
       </g>
     </At>

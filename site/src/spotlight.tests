@@ -1,5 +1,7 @@
 import test_tabs { BoundingBox, BrowserTab, css, open_tab }
-import ./playing { follow_hint, open_with_marks, point }
+import ./attempt { Attempt, Premise }
+import ./court { Court }
+import ./playing { follow_hint, open_with_attempt, open_with_marks, point }
 import ./position { Position }
 import ./progress { CourtId }
 import ./puzzles { Puzzle, Rank }
@@ -107,15 +109,18 @@ fn expect_clear_counts(tab: BrowserTab) {
   }
 }
 
+fn inner_wearer(court: Court) -> Int {
+  court.courtiers().last_where(cell => {
+    court.numbers[cell] is not none
+      and Direction.all.all(way => court.grid.neighbor(cell, way) is not none)
+  }) else panic("nobody away from the walls wears a number")
+}
+
 test "nothing on the floor touches a count, and a count touches nothing" {
   set_time_limit(120s)
   id = CourtId { rank: Rank.all[each(0..4)] }
   court = Puzzle(id.rank, id.number).answer.court
-  leader = court.courtiers().last_where(cell => {
-    court.numbers[cell] is not none
-      and Direction.all.all(way => court.grid.neighbor(cell, way) is not none)
-  }) else panic("nobody away from the walls wears a number")
-
+  leader = inner_wearer(court)
   positions = Direction.all.map(way => funneled(court, leader, way))
     + [scribbled(court, 1), scribbled(court, 2)]
   for position in positions {
@@ -130,6 +135,21 @@ test "nothing on the floor touches a count, and a count touches nothing" {
     expect_clear_counts(tab)
     tab.press("h")
     expect_clear_counts(tab)
+    tab.close()
+  }
+}
+
+test "the premise's disc touches no count, whichever way it points" {
+  set_time_limit(120s)
+  id = CourtId { rank: :castle, number: 2 }
+  court = Puzzle(id.rank, id.number).answer.court
+  leader = inner_wearer(court)
+  for way in Direction.all {
+    attempt =
+      Attempt.resumed(Position(court), funneled(court, leader, way), Premise { cell: leader, way })
+    tab = open_with_attempt(id, attempt)
+    expect_clear_counts(tab)
+    expect tab.count(css(".halo")) == 1
     tab.close()
   }
 }

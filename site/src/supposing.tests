@@ -2,7 +2,7 @@
 import test_tabs { BrowserTab, css, open_tab }
 import ./playing {
   arrows, begin_drag, click_beside, cross_out, crosses, drag, premise, solve_first_court,
-  start_over,
+  start_over, supposed_arrows,
 }
 
 with test_tabs
@@ -19,11 +19,14 @@ test "a supposition is taken back, brought back by Undo, and kept" {
   drag(tab, [12, 13])
   drag(tab, [14, 13])
   expect premise(tab) == "Supposing that Wat backs the Queen." and throne(tab, "queen") == "2 of 6"
+  expect supposed_arrows(tab) == "12> 14<" and tab.count(css(".frame.supposing")) == 1
   tab.click("Take back")
   expect arrows(tab) == "4v" and throne(tab, "queen") == "0 of 6" and premise(tab) is none
   tab.click("Undo")
   expect arrows(tab) == "4v 12> 14<" and premise(tab) == "Supposing that Wat backs the Queen."
+  expect supposed_arrows(tab) == "12> 14<"
   tab.click("Keep")
+  expect tab.count(css(".supposed, .supposing")) == 0
   expect arrows(tab) == "4v 12> 14<" and premise(tab) is none and tab.is_enabled("Suppose")
 }
 
@@ -46,7 +49,7 @@ test "firm marks that were replaced come back, after a reload, another court and
   second.click("Take back")
   for tab in [first, second] {
     expect arrows(tab) == "0v 4v" and crosses(tab) == "1>" and throne(tab, "duke") == "2 of 5"
-    expect premise(tab) is none
+    expect premise(tab) is none and tab.count(css(".supposed")) == 0
   }
 }
 
@@ -76,6 +79,7 @@ test "solving a court keeps the supposition, and the crown outlasts taking it ba
   solve_first_court(tab)
   tab.press("s")
   expect tab.is_visible("The court is settled!") and premise(tab) is none
+  expect tab.count(css(".supposed")) == 0
   expect tab.is_disabled("Suppose") and tab.texts(css("header small")) == ["1 solved"]
   tab.click("Undo")
   expect arrows(tab) == "0v 1< 2< 4v 5v 6> 9> 12^"

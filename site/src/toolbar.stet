@@ -5,7 +5,12 @@ import ./game
 action ask_to_start_over() {
   skip if running
 
-  cleared = if game.attempt.is_supposing() { "the supposition and every mark" } else { "every mark" }
+  cleared = if game.attempt.is_supposing() {
+    "the supposition and every mark"
+  } else {
+    "every mark"
+  }
+
   is_agreed = await dialog.confirm(
     "Start {game.id.rank.title} No. {game.id.number} over?",
     detail: "This clears {cleared}. Undo can bring them back until you reload or open another court.",

@@ -134,6 +134,22 @@ await withPage(process.env.SITE, async (page) => {
     }
   });
 
+  // Hugh's arrow and Maud's cross are firm. Wat's arrow is the premise, and Edith and Isolde circle.
+  await test("supposed marks are hollow, and the premise and the frame stand out", async () => {
+    const firm = Object.assign(Array(16).fill({}), { 1: { crossed: ["left"] }, 4: down });
+    const shown = Object.assign([...firm], { 2: { crossed: ["left"] }, 3: down, 7: up, 12: up });
+    const suppositions = { "manor-1": { marks: shown, premise: { cell: 12, way: "up" } } };
+    await page.open({ begun: { "manor-1": firm }, suppositions });
+    await page.setReducedMotion(false);
+
+    const cross = (cell) => page.color(`.marks[data-cell='${cell}'] .cross`);
+    for (const middle of [await arrow(12), await arrow(3), await cross(2)]) assert.ok(brightness(middle) > 720);
+    for (const middle of [await arrow(4), await cross(1)]) assert.ok(brightness(middle) < 400);
+    assert.ok(!(await pulses(3)), "a circle's pulse fills a hollow arrow");
+    assert.ok(differ(await page.color(".halo", 0.15, 0.7), await tile(12), 80));
+    assert.ok(!isGold(await page.color(".frame", 0.1, 0.004)));
+  });
+
   // The hint here stars Maud, as in the first of counsel.tests.
   await test("a reason's stars are gold", async () => {
     await page.open({ begun: { "manor-1": [down, left, {}, {}, down, down, ...Array(6).fill({}), up] } });
