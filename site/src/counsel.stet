@@ -52,6 +52,8 @@ view Advice(hint: Hint) {
   <div class="row">
     <button class="primary" on.click={game.follow_hint()}>
       match hint.advice {
+        _ if hint.blames == :firm => "Take back and rub it out"
+        _ if hint.blames == :premise => "Rule it out"
         :wrong_arrow | :wrong_cross => "Rub it out"
         :must_back => "Draw the arrow"
         :cannot_back => "Draw the cross"

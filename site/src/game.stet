@@ -3,7 +3,7 @@ import router
 import storage
 import extra/undo { History }
 import ./attempt { Attempt, Ending }
-import ./hints { next_hint }
+import ./hints { hint_for }
 import ./position { Change, Position }
 import ./progress { CourtId, Progress }
 import ./puzzles { Puzzle }
@@ -49,7 +49,7 @@ pub live seats = seats_of(@shown)
 // A hint is about one position, and goes away as soon as another is shown.
 var hint_asked_at: Attempt? = none
 pub var chosen_rebuttal = 0
-pub live hint = if @hint_asked_at == @shown_attempt { next_hint(@shown, @answer) } else { none }
+pub live hint = if @hint_asked_at == @shown_attempt { hint_for(@shown_attempt, @answer) } else { none }
 pub live rebuttals: List<Rebuttal> = if @hint is some(it) { rebuttals_of(@shown, it) } else { [] }
 
 pub fn ask_for_hint() {
@@ -62,7 +62,12 @@ pub fn choose_rebuttal(index: Int) { @chosen_rebuttal = index }
 pub fn dismiss_hint() { @hint_asked_at = none }
 
 pub fn follow_hint() {
-  if @hint is some(it) { mark(it.cell, it.change()) }
+  advised = @hint else return
+  catch_up()
+
+  // If the hint has just gone, the supposition may not be the one that it was about.
+  if @is_solved or (advised.ends_supposition() and @hint is none) { return }
+  move_to(advised.followed(@attempt))
 }
 
 pub fn mark(cell: Int, change: Change) {

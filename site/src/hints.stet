@@ -1,4 +1,5 @@
 // Picks the next thing to tell a player who is stuck.
+import ./attempt { Attempt, Footing }
 import ./grid { Direction, Grid }
 import ./objections { Inquiry, Objection, Reason }
 import ./position { Change, Mark, Position, can_mark, carries_out }
@@ -8,7 +9,14 @@ import ./verdict { is_solved }
 
 pub type Advice = wrong_arrow | wrong_cross | must_back | cannot_back
 
-pub data Hint { advice: Advice, cell: Int, way: Direction, objections: List<Objection> = [] }
+pub data Hint {
+  advice: Advice,
+  cell: Int,
+  way: Direction,
+  objections: List<Objection> = [],
+  // Which kind of mark a mistake is, if a supposition is open.
+  blames: Footing? = none,
+}
 
 pub fn Hint.target(self, grid: Grid) -> Int {
   grid.neighbor(@cell, @way) else panic("no hint faces a wall")
@@ -20,6 +28,19 @@ pub fn Hint.change(self) -> Change {
     :must_back => :back(@way)
     :cannot_back => :cross(@way)
   }
+}
+
+pub fn Hint.ends_supposition(self) -> Bool { @blames is some(:firm | :premise) }
+
+pub fn Hint.followed(self, take attempt: Attempt) -> Attempt {
+  if @blames == :premise {
+    attempt.end(:rule_out)
+    return attempt
+  }
+
+  if @blames == :firm { attempt.end(:take_back) }
+  attempt.apply(@cell, @change())
+  attempt
 }
 
 // What each headline says, of the player's mark and of the answer.
@@ -46,6 +67,30 @@ pub proof fn following_helps(hint: Hint, position: Position, answer: Position, a
   spec is_true_way = answer.marks[hint.cell].arrow == hint.way
   claim can_mark(position.court, hint.cell, hint.change()) and after != position.marks[hint.cell]
   claim if is_true_way { not after.crossed.has(hint.way) } else { after.arrow != hint.way }
+}
+
+// A supposition rests on the firm marks and then on its premise, so their mistakes come first.
+pub fn hint_for(attempt: Attempt, answer: Position) -> Hint? {
+  if not attempt.is_supposing() { return next_hint(attempt.position, answer) }
+  mistake_among(attempt, answer, :firm)
+    else mistake_among(attempt, answer, :premise)
+    else mistake_among(attempt, answer, :supposed)
+    else next_hint(attempt.position, answer)
+}
+
+fn mistake_among(attempt: Attempt, answer: Position, footing: Footing) -> Hint? {
+  for cell, mark in attempt.position.marks {
+    truth = answer.marks[cell].arrow else continue
+    if mark.arrow is some(way) and way != truth and attempt.footing(cell, way) == footing {
+      return Hint { advice: :wrong_arrow, cell, way, blames: footing }
+    }
+
+    if mark.crossed.has(truth) and attempt.footing(cell, truth) == footing {
+      return Hint { advice: :wrong_cross, cell, way: truth, blames: footing }
+    }
+  }
+
+  none
 }
 
 // A mistake comes first, since any deduction could rest on it. Only that looks at the answer.

@@ -1,7 +1,7 @@
 import crc { crc32 }
 import random
 import ./puzzles { Puzzle, Rank }
-import ./sketches { sketch }
+import ./sketches { sketch, supposed }
 import ./verdict { is_solved }
 
 test "a mistake is pointed out before any deduction" {
@@ -34,6 +34,49 @@ test "hints alone solve a court, from blank or from scribbles, and never advise 
   }
 
   expect is_solved(position)
+}
+
+// Every mistake on the board, firm ones first, then the premise, and then the rest.
+fn mistakes_in_turn(attempt: Attempt, answer: Position) -> List<(Footing, Int, Direction)> {
+  firm = attempt.firm else panic("no supposition")
+  var found = List<(Footing, Int, Direction)>()
+  for cell in answer.court.courtiers() {
+    (now, before) = (attempt.position.marks[cell], firm.marks[cell])
+    for way in Direction.all.filter(it => now.arrow == it and answer.marks[cell].arrow != it) {
+      kind: Footing = if attempt.premise?.cell == cell { :premise } else { :supposed }
+      found.push((if before.arrow == way { :firm } else { kind }, cell, way))
+    }
+
+    for way in now.crossed.filter(it => answer.marks[cell].arrow == it) {
+      found.push((if before.crossed.has(way) { :firm } else { :supposed }, cell, way))
+    }
+  }
+
+  [Footing.firm, :premise, :supposed].flat_map(kind => found.filter(it => it.0 == kind))
+}
+
+const first_answer = Puzzle(:manor, 1).answer
+
+test "in a supposition, hints name mistakes in turn, and still solve the court" (
+  seed: u32,
+  has_sound_start: Bool,
+) {
+  var attempt = supposed(first_answer.court, seed)
+  if has_sound_start {
+    attempt = Attempt.resumed(Position(first_answer.court), attempt.position, attempt.premise)
+  }
+
+  while hint_for(attempt, first_answer) is some(hint) {
+    if attempt.is_supposing() and mistakes_in_turn(attempt, first_answer) is [first, ..] {
+      expect (hint.blames, hint.cell, hint.way) == (some(first.0), first.1, first.2)
+    } else {
+      expect hint == next_hint(attempt.position, first_answer)
+    }
+
+    attempt = hint.followed(attempt)
+  }
+
+  expect is_solved(attempt.position)
 }
 
 // A checksum of a rank's first ten courts, and of every step that hints advise in them.

@@ -1,8 +1,8 @@
 // The cells of the first court are drawn at the top of playing.tests.
 import test_tabs { BrowserTab, css, open_tab }
 import ./playing {
-  arrows, begin_drag, click_beside, cross_out, crosses, drag, premise, solve_first_court,
-  start_over, supposed_arrows,
+  arrows, begin_drag, cells_with, click_beside, cross_out, crosses, drag, premise,
+  solve_first_court, start_over, supposed_arrows,
 }
 
 with test_tabs
@@ -69,6 +69,72 @@ test "Rule out needs a premise, and crosses out the latest one, even if it's rig
   expect tab.is_visible("Who backs whom?")
   tab.click("Hint")
   expect tab.is_visible("Don't rule out Piers backing Maud. That cross is a mistake.")
+}
+
+fn ask(tab: BrowserTab) -> Text {
+  tab.click("Hint")
+  tab.texts(css("#counsel h2"))[0]
+}
+
+// Joan's arrow is the premise, and is wrong. So is Maud's, which comes first on the floor.
+fn suppose_a_circle(tab: BrowserTab) {
+  tab.click("Suppose")
+  drag(tab, [11, 10])
+  drag(tab, [1, 2])
+  begin_drag(tab, [2, 1])
+  expect cells_with(tab, ".seat.circling@") == [1, 2]
+  tab.pointer_up()
+}
+
+test "a hint names a firm mistake first, and takes the supposition back to rub it out" {
+  tab = open_tab("/")
+  drag(tab, [12, 13])
+  suppose_a_circle(tab)
+  expect ask(tab)
+    == "Wat doesn't back the Queen. That firm arrow is a mistake from before the supposition."
+  tab.click("Take back and rub it out")
+  expect arrows(tab) == "" and crosses(tab) == "" and premise(tab) is none
+  tab.click("Undo")
+  expect arrows(tab) == "1> 2< 11< 12>" and premise(tab) == "Supposing that Joan backs the Bishop."
+}
+
+test "a hint names a wrong premise before other supposed marks, and rules it out" {
+  tab = open_tab("/")
+  suppose_a_circle(tab)
+  expect ask(tab) == "Joan doesn't back the Bishop. Your premise is a mistake."
+  tab.click("Rule it out")
+  expect arrows(tab) == "" and crosses(tab) == "11<" and premise(tab) is none
+  expect tab.count(css(".supposed")) == 0
+}
+
+test "a hint's step is supposed, and rubbing out a supposed mistake leaves the supposition open" {
+  set_time_limit(120s)
+  tab = open_tab("/")
+  tab.click("Suppose")
+  drag(tab, [8, 4, 0])
+  expect premise(tab) == "Supposing that Hugh backs the Duke." and ask(tab) == "Maud must back Odo."
+  tab.click("Draw the arrow")
+  drag(tab, [12, 13])
+  expect ask(tab) == "Wat doesn't back the Queen. That supposed arrow is a mistake."
+  tab.click("Rub it out")
+  expect arrows(tab) == "0v 1< 4v" and supposed_arrows(tab) == "0v 1< 4v"
+  start_over(tab)
+  expect arrows(tab) == "" and premise(tab) is none
+  tab.click("Undo")
+  expect supposed_arrows(tab) == "0v 1< 4v"
+    and premise(tab) == "Supposing that Hugh backs the Duke."
+}
+
+test "a hint doesn't end a supposition that another tab has changed unheard" {
+  tab = open_tab("/")
+  tab.click("Suppose")
+  tab.press_in(css("#board"), "shift+down")
+  newer = tab.stored(:local, "progress")
+  tab.press("shift+right")
+  expect ask(tab) == "Odo doesn't back Maud. Your premise is a mistake."
+  tab.store(:local, "progress", newer, is_heard: false)
+  tab.click("Rule it out")
+  expect premise(tab) == "Supposing that Odo backs Hugh." and crosses(tab) == ""
 }
 
 test "solving a court keeps the supposition, and the crown outlasts taking it back" {

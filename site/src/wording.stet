@@ -1,5 +1,5 @@
 // Puts hints and premises into words.
-import ./attempt { Premise }
+import ./attempt { Footing, Premise }
 import ./chains { following }
 import ./court { Court }
 import ./hints { Hint }
@@ -19,12 +19,21 @@ pub fn headline(court: Court, hint: Hint) -> Text {
   who = name(court, hint.cell)
   whom = name(court, hint.target(court.grid))
   match hint.advice {
-    :wrong_arrow => "{who} doesn't back {whom}. That arrow is a mistake."
-    :wrong_cross => "Don't rule out {who} backing {whom}. That cross is a mistake."
+    :wrong_arrow => "{who} doesn't back {whom}. {blame(hint.blames, "arrow")}"
+    :wrong_cross => "Don't rule out {who} backing {whom}. {blame(hint.blames, "cross")}"
     :must_back if hint.objections.is_empty() =>
       "{who} must back {whom}. Every other way is crossed out."
     :must_back => "{who} must back {whom}."
     :cannot_back => "{who} can't back {whom}."
+  }
+}
+
+fn blame(footing: Footing?, mark: Str) -> Text {
+  match footing {
+    none => "That {mark} is a mistake."
+    some(:firm) => "That firm {mark} is a mistake from before the supposition."
+    some(:premise) => "Your premise is a mistake."
+    some(:supposed) => "That supposed {mark} is a mistake."
   }
 }
 

@@ -25,6 +25,15 @@ test "every headline names the backer first, and then whom they would back" {
     == "Don't rule out Giles backing the Queen. That cross is a mistake."
 }
 
+test "in a supposition, a headline says which kind of mark a wrong cross is" {
+  court = sketch(["Q4 . .", ". . .", "D1 . B1"]).court
+  wrong = Hint { advice: :wrong_cross, cell: 1, way: :left }
+  expect headline(court, Hint { ..wrong, blames: :firm })
+    == "Don't rule out Giles backing the Queen. That firm cross is a mistake from before the supposition."
+  expect headline(court, Hint { ..wrong, blames: :supposed })
+    == "Don't rule out Giles backing the Queen. That supposed cross is a mistake."
+}
+
 test "plain reasons name the people and the numbers" {
   expect why_not(["Q4 . <", ". > ^", "D1 . B1"], 1, :down)
     == "Cecily already follows Giles, so it would close a circle."
