@@ -35,14 +35,26 @@ h1 { margin: 0 auto 0 0; color: var(--gold); font-size: clamp(1.4rem, 2.4vw, 2re
 
 .notice p { margin: 0; color: white; font-size: 0.875rem; line-height: 1.3 }
 
+/* If the panels bring a scroll bar, it takes the place of the padding, so the board doesn't move. */
+@media (width > 48rem) and (height > 35rem) {
+  main { padding-inline-end: max(0px, var(--edge) - (100vw - 100%)) }
+}
+
 @media (max-width: 48rem) {
   main {
     --edge: 0.6rem;
     grid-template: "header" auto "floor" minmax(0, max-content) "panels" 0 / minmax(0, 34rem);
   }
 
+  .panels { gap: 0.5rem }
   .counsel-first .thrones { order: 0 }
   .courts { order: 1; width: 100% }
+}
+
+/* A tall phone always keeps room for a supposition and the top of a hint, so the board needn't move. */
+@media (max-width: 26rem) and (min-height: 48rem) {
+  main { grid-template-rows: auto minmax(0, max-content) 11.25rem }
+  .panels { margin-top: -0.5rem }
 }
 
 /* On a phone that's on its side, the board has the full height, and all the rest scrolls beside it. */
@@ -64,6 +76,6 @@ h1 { margin: 0 auto 0 0; color: var(--gold); font-size: clamp(1.4rem, 2.4vw, 2re
   .floor { display: contents }
   .board { grid-area: board; align-self: start; position: sticky; top: var(--edge) }
   .tools { grid-area: tools }
-  .panels { padding-bottom: 0 }
+  .panels { gap: 0.5rem; padding-bottom: 0 }
   .counsel-first .thrones { order: 0 }
 }

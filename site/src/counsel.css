@@ -29,3 +29,8 @@ li { margin: 0 }
 
 .objection:hover { background: #ffffff0a }
 .objection[aria-pressed="true"] { border-color: var(--gold); background: #ffffff12 }
+
+@media (max-width: 48rem), (max-height: 35rem) {
+  section { gap: 0.35rem; padding: 0.5rem 0.75rem }
+  h2 { font-size: 1.1rem; line-height: 1.2 }
+}

@@ -37,18 +37,9 @@ view Rules() {
   </ul>
 }
 
+// The buttons come before the reasons, which may run on below a phone's screen.
 view Advice(hint: Hint) {
   <h2>{headline(game.court, hint)}</h2>
-  for index, rebuttal in game.rebuttals key index {
-    <button
-      class="plain objection"
-      aria-pressed={index == game.chosen_rebuttal}
-      on.click={game.choose_rebuttal(index)}
-    >
-      if hint.advice == :must_back { <b>"{rebuttal.question} "</b> }
-      {rebuttal.words}
-    </button>
-  }
   <div class="row">
     <button class="primary" on.click={game.follow_hint()}>
       match hint.advice {
@@ -61,6 +52,16 @@ view Advice(hint: Hint) {
     </button>
     <button class="ghost" on.click={game.dismiss_hint()}>"Dismiss"</button>
   </div>
+  for index, rebuttal in game.rebuttals key index {
+    <button
+      class="plain objection"
+      aria-pressed={index == game.chosen_rebuttal}
+      on.click={game.choose_rebuttal(index)}
+    >
+      if hint.advice == :must_back { <b>"{rebuttal.question} "</b> }
+      {rebuttal.words}
+    </button>
+  }
 }
 
 view Victory() {

@@ -49,7 +49,13 @@ pub live seats = seats_of(@shown)
 // A hint is about one position, and goes away as soon as another is shown.
 var hint_asked_at: Attempt? = none
 pub var chosen_rebuttal = 0
-pub live hint = if @hint_asked_at == @shown_attempt { hint_for(@shown_attempt, @answer) } else { none }
+
+pub live hint = if @hint_asked_at == @shown_attempt {
+  hint_for(@shown_attempt, @answer)
+} else {
+  none
+}
+
 pub live rebuttals: List<Rebuttal> = if @hint is some(it) { rebuttals_of(@shown, it) } else { [] }
 
 pub fn ask_for_hint() {

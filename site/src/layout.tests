@@ -1,12 +1,17 @@
-import test_tabs { BrowserTab, css, open_blank_tab, open_tab }
+import test_tabs { BoundingBox, BrowserTab, css, open_blank_tab, open_tab }
+import ./playing { arrows, follow_hint }
 import ./puzzles { Rank }
 
 with test_tabs
 
 fn expect_on_first_screen(tab: BrowserTab, width: Int, height: Int) {
   tab.resize(width, height)
-  boxes = tab.bounding_boxes(css(".frame, .toolbar button"))
-  expect boxes.size == 8
+  expect_in_view(tab, ".frame, .toolbar button", 8, width, height)
+}
+
+fn expect_in_view(tab: BrowserTab, selector: Str, count: Int, width: Int, height: Int) {
+  boxes = tab.bounding_boxes(css(selector))
+  expect boxes.size == count
   expect boxes.all(box => 0.0 <= box.x and box.x + box.width <= F64(width))
   expect boxes.all(box => 0.0 <= box.y and box.y + box.height <= F64(height))
 }
@@ -51,6 +56,59 @@ test "a window of any width, down to 360 high, shows the whole board and its too
       expect parts.all(part => parts.count(other => other.overlaps(part)) == 1)
     }
   }
+}
+
+const windows = [(1280, 800), (390, 800), (844, 390)]
+
+// The board's box in each of those windows, once it's seen that this many other parts are in view.
+fn boards_with(tab: BrowserTab, parts: Str, count: Int) -> List<BoundingBox> {
+  var boards = List<BoundingBox>()
+  for (width, height) in windows {
+    expect_on_first_screen(tab, width, height)
+    expect_in_view(tab, parts, count, width, height)
+    expect not tab.overflows_horizontally(css("html"))
+    boxes = tab.bounding_boxes(css(".frame, .toolbar, {parts}"))
+    expect boxes.all(box => boxes.count(other => other.overlaps(box)) == 1)
+    boards.push(tab.bounding_box(css(".frame")))
+  }
+
+  boards
+}
+
+const supposition_parts = "#supposition p, #supposition button"
+const hint_parts = "#counsel h2, #counsel .row button"
+
+test "a supposition and a long hint's buttons are on the first screen, and the board stays put" {
+  set_time_limit(240s)
+  tab = open_blank_tab()
+  if each(false, true) { tab.add_touch_screen() }
+  tab.visit("/?court=empire-3")
+  boards = boards_with(tab, "h1", 1)
+  tab.click("Suppose")
+  expect boards_with(tab, supposition_parts, 4) == boards
+  for _ in 0..22 { follow_hint(tab) }
+  expect boards_with(tab, supposition_parts, 4) == boards
+  tab.click("Hint")
+  expect tab.is_visible("Simeon must back the Duke.") and tab.count(css(".objection")) == 2
+  expect boards_with(tab, "{supposition_parts}, {hint_parts}", 7) == boards
+  tab.click("Take back")
+  expect arrows(tab) == "" and boards_with(tab, "h1", 1) == boards
+}
+
+test "the longest kind of headline fits too, under a crowded header" {
+  set_time_limit(120s)
+  tab = open_crowded()
+  tab.focus(css("#board"))
+
+  // Wat has every way crossed out, so one of those crosses is wrong.
+  for key in [
+    "right", "x", "shift+left", "shift+down", "shift+right", "s", "x", "down", "shift+down", "h",
+  ] {
+    tab.press(key)
+  }
+
+  expect tab.has_text(css("#counsel h2"), "That firm cross is a mistake from before")
+  _ = boards_with(tab, "{supposition_parts}, {hint_parts}", 7)
 }
 
 test "a laptop and an upright phone keep their layouts" {

@@ -157,4 +157,19 @@ await withPage(process.env.SITE, async (page) => {
     await page.waitFor(".star");
     assert.ok(isGold(await page.color(".star")));
   });
+
+  // A page test has no scroll bars. In this window, a supposition pushes a hint past the bottom.
+  await test("the board stays put when the panels bring a scroll bar", async () => {
+    await page.resize(1280, 620);
+    await page.open({});
+    const board = () => page.run(() => document.querySelector(".frame").getBoundingClientRect().toJSON());
+    const scrolls = () => page.run(() => document.documentElement.scrollHeight > innerHeight);
+    const before = await board();
+    assert.ok(!(await scrolls()));
+    await page.click("button.suppose");
+    await page.click("button.hint");
+    await page.waitFor(".objection");
+    assert.ok(await scrolls());
+    assert.deepEqual(await board(), before);
+  });
 });

@@ -78,6 +78,10 @@ class Page {
     await this.waitFor(".seat");
   }
 
+  async resize(width, height) {
+    await this.call("Emulation.setDeviceMetricsOverride", { width, height, deviceScaleFactor: 1, mobile: false });
+  }
+
   async setReducedMotion(isReduced) {
     const value = isReduced ? "reduce" : "no-preference";
     await this.call("Emulation.setEmulatedMedia", { features: [{ name: "prefers-reduced-motion", value }] });
