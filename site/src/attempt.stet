@@ -1,6 +1,6 @@
 // A player's work on one court: the marks on the board, and any supposition that's open.
 import ./grid { Direction }
-import ./position { Change, Position, carries_out }
+import ./position { Change, Position, can_mark, carries_out }
 
 pub data Premise { cell: Int, way: Direction }
 
@@ -63,6 +63,14 @@ pub fn Attempt.suppose(edit self) {
 
 pub fn Attempt.apply(edit self, cell: Int, change: Change) {
   claim @position.court == old @position.court and identical(@firm, old @firm)
+
+  // The mark is made as it would be with no supposition.
+  claim every other, mark in old @position.marks { other == cell or @position.marks[other] == mark }
+  claim if can_mark(@position.court, cell, change) {
+    carries_out(change, (old @position).marks[cell], @position.marks[cell])
+  } else {
+    @position.marks == old @position.marks
+  }
 
   // The premise stays for as long as its arrow does. Otherwise a new supposed arrow takes over.
   claim if old @premise is some(it) and @position.marks[it.cell].arrow == it.way {

@@ -32,15 +32,21 @@ pub fn Hint.change(self) -> Change {
 
 pub fn Hint.ends_supposition(self) -> Bool { @blames is some(:firm | :premise) }
 
-pub fn Hint.followed(self, take attempt: Attempt) -> Attempt {
-  if @blames == :premise {
-    attempt.end(:rule_out)
-    return attempt
+pub fn Hint.followed(self, attempt: Attempt) -> Attempt {
+  claim if not @ends_supposition() and can_mark(attempt.position.court, @cell, @change()) {
+    result.firm == attempt.firm
+      and carries_out(@change(), attempt.position.marks[@cell], result.position.marks[@cell])
   }
 
-  if @blames == :firm { attempt.end(:take_back) }
-  attempt.apply(@cell, @change())
-  attempt
+  var next = attempt
+  if @blames == :premise {
+    next.end(:rule_out)
+    return next
+  }
+
+  if @blames == :firm { next.end(:take_back) }
+  next.apply(@cell, @change())
+  next
 }
 
 // What each headline says, of the player's mark and of the answer.
@@ -69,8 +75,77 @@ pub proof fn following_helps(hint: Hint, position: Position, answer: Position, a
   claim if is_true_way { not after.crossed.has(hint.way) } else { after.arrow != hint.way }
 }
 
+spec fn has_mark(position: Position, cell: Int, way: Direction) -> Bool {
+  position.marks[cell].arrow == way or position.marks[cell].crossed.has(way)
+}
+
+spec fn has_mistake(position: Position, answer: Position, cell: Int, way: Direction) -> Bool {
+  truth = answer.marks[cell].arrow else return false
+  if way == truth {
+    position.marks[cell].crossed.has(way)
+  } else {
+    position.marks[cell].arrow == way
+  }
+}
+
+spec fn has_mistake_among(attempt: Attempt, answer: Position, footing: Footing) -> Bool {
+  any cell in 0..attempt.position.marks.size {
+    any way: Direction {
+      has_mistake(attempt.position, answer, cell, way) and attempt.footing(cell, way) == footing
+    }
+  }
+}
+
+// A hint that ends a supposition rubs out the firm mistake, or crosses out the wrong premise. It
+// makes no mistake firm, and costs no firm mark that's right.
+pub proof fn ending_does_no_harm(hint: Hint, attempt: Attempt, firm: Position, answer: Position) {
+  require attempt.firm == firm, attempt.position.court == answer.court, hint.ends_supposition()
+  require is_right(hint, attempt.position, answer), hint.advice is :wrong_arrow | :wrong_cross
+  require hint.blames == attempt.footing(hint.cell, hint.way), is_solved(answer)
+
+  spec after = hint.followed(attempt)
+  claim after.firm is none and not has_mistake(after.position, answer, hint.cell, hint.way)
+  claim has_mark(after.position, hint.cell, hint.way) == (hint.blames == :premise)
+  claim every cell in 0..firm.marks.size {
+    every way: Direction {
+      if not has_mistake(firm, answer, cell, way) {
+        not has_mistake(after.position, answer, cell, way)
+          and (not has_mark(firm, cell, way) or has_mark(after.position, cell, way))
+      }
+    }
+  }
+
+  is_settled(answer, hint.cell)
+}
+
 // A supposition rests on the firm marks and then on its premise, so their mistakes come first.
 pub fn hint_for(attempt: Attempt, answer: Position) -> Hint? {
+  spec position = attempt.position
+  spec is_its_answer =
+    answer.court == position.court and answer.court.has_numbered_thrones() and is_solved(answer)
+  claim if not attempt.is_supposing() { result == next_hint(position, answer) }
+  claim if is_its_answer and result is some(hint) { is_right(hint, position, answer) }
+  claim if is_its_answer and not goes_on_from(answer, position) {
+    result?.advice is some(:wrong_arrow | :wrong_cross)
+  }
+
+  // It says truly which kind of mark a mistake is, and passes over none of an earlier kind.
+  claim if is_its_answer and attempt.is_supposing() and result is some(hint) {
+    if hint.advice is :wrong_arrow | :wrong_cross {
+      hint.blames == attempt.footing(hint.cell, hint.way)
+        and (hint.blames == :firm or not has_mistake_among(attempt, answer, :firm))
+        and (hint.blames != :supposed or not has_mistake_among(attempt, answer, :premise))
+    } else {
+      hint.blames is none
+    }
+  }
+
+  prove every cell in 0..answer.marks.size {
+    if is_solved(answer) { not answer.is_undecided(cell) }
+  } by {
+    is_settled(answer, cell)
+  }
+
   if not attempt.is_supposing() { return next_hint(attempt.position, answer) }
   mistake_among(attempt, answer, :firm)
     else mistake_among(attempt, answer, :premise)
@@ -79,6 +154,16 @@ pub fn hint_for(attempt: Attempt, answer: Position) -> Hint? {
 }
 
 fn mistake_among(attempt: Attempt, answer: Position, footing: Footing) -> Hint? {
+  claim if answer.court == attempt.position.court {
+    match result {
+      some(hint) => hint.advice is :wrong_arrow | :wrong_cross
+        and is_right(hint, attempt.position, answer)
+        and hint.blames == footing
+        and attempt.footing(hint.cell, hint.way) == footing
+      none => not has_mistake_among(attempt, answer, footing)
+    }
+  }
+
   for cell, mark in attempt.position.marks {
     truth = answer.marks[cell].arrow else continue
     if mark.arrow is some(way) and way != truth and attempt.footing(cell, way) == footing {
@@ -101,6 +186,8 @@ pub fn next_hint(position: Position, answer: Position) -> Hint? {
   claim if is_its_answer and not goes_on_from(answer, position) {
     result?.advice is some(:wrong_arrow | :wrong_cross)
   }
+
+  claim result?.blames is none
 
   proof if is_its_answer and goes_on_from(answer, position) { solution_finishes(answer, position) }
   mistake(position, answer) else easiest_deduction(position)
@@ -140,12 +227,12 @@ spec fn is_forced(hint: Hint, position: Position) -> Bool {
 }
 
 fn easiest_deduction(position: Position) -> Hint? {
-  claim if result is some(hint) { is_forced(hint, position) }
+  claim if result is some(hint) { is_forced(hint, position) and hint.blames is none }
 
   inquiry = Inquiry(position)
   var hints = List<Hint>()
   for cell in position.court.courtiers() {
-    invariant every hint in hints { is_forced(hint, position) }
+    invariant every hint in hints { is_forced(hint, position) and hint.blames is none }
 
     objections = inquiry.objections(cell)
     left = position.open_ways(cell).filter(way => objections.all(it => it.way != way))
@@ -166,7 +253,7 @@ fn easiest_deduction(position: Position) -> Hint? {
 
     // Plain objections are taken for granted by the others, so they aren't worth a cross.
     for objection in objections {
-      invariant every hint in hints { is_forced(hint, position) }
+      invariant every hint in hints { is_forced(hint, position) and hint.blames is none }
 
       if objection.reason is :circle(_) | :too_many(_, _) { continue }
       hints.push(Hint { advice: :cannot_back, cell, way: objection.way, objections: [objection] })
