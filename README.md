@@ -12,7 +12,8 @@ on the courtiers whose support reaches it.
 - Point at someone, or move the keyboard's cursor to them, to see their name and their following.
 - **Hint** points out a mistake if there is one. Otherwise it gives an easy next step, with a reason
   against each other way. Ways that have the same reason share it ("Why not Petra or Yolande?").
-  Choose a reason to see each of its ways on the board, with everyone whom it concerns.
+  Choose a reason to see each of its ways on the board, with everyone whom it concerns. In the rare
+  case that those ways have different stars, it shows them all, and says so.
 - If no number beyond a way could take the support, the reason names and tags whoever would be
   overfilled by the fewest, or the first in reading order on a tie. It gives their space and the
   fewest who would arrive, and stars those picked up on the way, with their followers. It says if a
@@ -46,10 +47,10 @@ It's written in Stet, whose pages are experimental. It has only been tried in Ch
 - **Suppose** (S) opens a supposition on an unsolved court, one at a time. The marks then standing
   are *firm*. Draw as usual, even over those. Any other mark is *supposed*, and is drawn hollow. A
   firm mark that's rubbed out and drawn again is still firm. Counts, thrones, circles and warnings
-  judge the board as shown.
+  judge the board as shown. Its frame is striped while a supposition is open.
 - While there's no *premise*, the next supposed arrow that's drawn becomes it, until it's rubbed out
-  or replaced. A drag draws its arrows in the order that the pointer goes, and going over an arrow
-  that's there already doesn't draw it.
+  or replaced. It lies on a bright disc. A drag draws its arrows in the order that the pointer goes,
+  and going over an arrow that's there already doesn't draw it.
 - **Keep** (K) makes the board firm as it's shown. **Take back** (T) restores the firm marks, and no
   others. **Rule out** (R) takes back, and then crosses out the premise, right or wrong. An ending
   also ends a drag that's under way, whose marks count as part of the supposition.
@@ -64,6 +65,8 @@ It's written in Stet, whose pages are experimental. It has only been tried in Ch
 - Undo reaches back only until the page is reloaded or another court is opened.
 - A browser that's killed may lose a minute of play, and two tabs that save in the same instant may
   lose a move.
+- A tab that still runs the page from before suppositions sees only firm marks, and takes back every
+  open supposition when it saves.
 - "Too small" looks no further ahead than a way in. A following isn't called that while it has any,
   even one that would close a circle or overfill a number.
 - The page pauses for a moment while a large court is made, and a circle's pulse keeps the browser
@@ -89,13 +92,26 @@ These are **proved**, for every court and every set of marks:
   it calls nothing else a mistake. An arrow that it advises is in the answer, and a way that it rules
   out isn't. Following it changes that mark, and never to a mistake. That there's always a next step
   to give is only tested, and so are a hint's words.
+- **In a supposition, a hint knows which kind of mark is wrong.** It passes over no firm mistake on
+  the board for the premise, nor either for another supposed mark. If following it ends the
+  supposition, no mistake becomes firm, and no firm mark that's right is lost. With no supposition,
+  it's the plain hint. The order among mistakes of one kind is only tested.
+- **Take back restores the marks that stood when the supposition opened,** whatever was drawn or
+  rubbed out since. Keep changes no mark. Rule out gives the firm marks with the premise crossed
+  out, and costs no firm arrow. That a supposition comes back whole through Undo, a reload or
+  another tab is only tested.
+- **A mark counts as supposed exactly when it isn't among the firm ones.** The premise is always a
+  supposed arrow on the board. It lasts as long as that arrow, and otherwise the next new supposed
+  arrow becomes it. A solved court is never saved or opened with a supposition. The order of a drag's
+  arrows is only tested.
 - **The mark that's asked for is made,** unless it's on a rival or toward a wall. It replaces the
   other kind of mark on that side, an arrow replaces the old arrow, and nothing else changes. Rivals
   back nobody, and no arrow goes through a wall or along a way that's crossed out. Turning a drag or
   a key into that request is only tested.
 - **The views are given the truth about each person:** their marks, number, following and verdict,
   which throne they hold up, and whether they're in a circle or have nobody left to back. The same
-  goes for whose colors they wear, and who stands under each throne. Drawing it is only tested.
+  goes for whose colors they wear, and who stands under each throne. All of it depends on the marks
+  alone, and not on which are supposed. Drawing it is only tested.
 - **Each supporter raises a throne** by at least 3 of the hall's 300 units, even past its number, and
   nothing else moves it. No throne or line is placed above a fixed height. This supposes that the
   thrones' numbers are from 2 to 49. That they are, that the highest thrones are in the picture, and
@@ -110,25 +126,29 @@ The proofs are about calls that come to an end, and don't show that a call ends 
 
 These are **only tested**:
 
-- Hints are enough to finish a court, from blank or from scribbles.
+- Hints are enough to finish a court, from blank, from scribbles or from a supposition.
 - Every figure and statement in a hint's reason is true of the board, and it tags those whom it names
   and lights those whom it counts. A slow model checks each sentence, as hints solve 20 courts, and
   on random half-played ones. Each kind of advice and of reason is also read back from the page.
+  No hint gives a reason twice, and a shared one shows all that each of its ways would.
 - Making a court comes to an end. It's done in the browser, and the largest takes a moment.
 - All that's drawn or said, including what a screen reader hears, and that a circle lights up at
   once, even in the middle of a drag. Scribbled boards of each size are read back from the page. No
   name tag lies over a mark or a number, and no mark, frame, outline or cursor touches a count.
 - The preview is the mark that a click then draws, with either tool, and with Shift or without.
 - The board and its tools are on the first screen, in 48 windows from 360 by 360 to 1280 by 800,
-  with a mouse or a touch screen.
+  with a mouse or a touch screen. So are a supposition and the top of a hint, in the three windows
+  above, and the board stays put as they come and go.
 - A damaged save is reported and set aside, whether it's there at the start or arrives later.
 - The colors. A circle is red and orange, and pulses unless motion is reduced. Each house has its
-  own, and a shield turns gold or red. The keyboard's cursor shows through a hint. A script reads
-  these from the built site's pixels.
+  own, and a shield turns gold or red. The keyboard's cursor shows through a hint. Supposed marks
+  are hollow, and the premise stands out. A script reads these from the built site's pixels.
 - The pointer, the keys, Undo and saving, with one tab or two. A quick drag fills in the cells that
   it skips, and a slow one marks only those that it has been over. No drag or drawing key changes a
   solved court, though Undo and Start over do. A move starts from the newest marks that any tab has
   saved, and loses no crown. Another tab takes Undo away only by changing the same court.
+- Supposing in two tabs by turns, with hints, Undo, reloads and changes of court, matches a plain
+  model. The page judges the same marks alike before and after Keep.
 
 As a check on the proof that there's one answer, a search that shares no code with deduction looks
 for a second in 12 courts of each size.
@@ -139,17 +159,18 @@ It's all in site/src, apart from the script in site/test.
 
 | For | Files |
 |-|-|
-| The rules and their proofs | grid, chains, chain_facts, court, position, verdict, promises |
+| The rules and their proofs | grid, chains, chain_facts, court, position, attempt, verdict, promises |
 | Deduction, and making courts | survey, room, objections, hints, puzzles |
 | The proof that deduction loses no answer, in reading order | proofs/tallies, answers, surveys, rooms, inquiries |
-| Words, and their figures | names, wording, overflows, evidence, seats, heights, herald |
+| Words, and their figures | names, wording, overflows, evidence, rebuttals, seats, heights, herald |
 | Input and state | strokes, keys, progress, game |
-| Views | app, board, marks, spotlight, figures, hall, counsel, toolbar, picker, help |
+| Views | app, board, marks, spotlight, figures, hall, counsel, supposing, toolbar, picker, help |
 
 Links and saves name a court by its size and number, so a change to deduction or to how courts are
 made changes what they refer to. Tests pin ten courts of each size, and the steps that hints advise
 in them, to give warning of that.
 
 The page uses Stet's look, icons, dialog, tooltips, shortcuts and extra/undo. It leaves out tabs,
-since a size is one half of choosing a court and not a panel of its own, and toasts, since a hint or
-a warning has to stay for as long as it's true, and on a phone a toast covers the board or its tools.
+since a size is one half of choosing a court and not a panel of its own, and toasts, since a hint, a
+warning or a supposition has to stay for as long as it's true, and on a phone a toast covers the
+board or its tools.
