@@ -1,5 +1,5 @@
 import test_tabs { BoundingBox, BrowserTab, css, open_blank_tab, open_tab }
-import ./playing { arrows, follow_hint }
+import ./playing { arrows, follow_hint, start_over }
 import ./puzzles { Rank }
 
 with test_tabs
@@ -95,19 +95,20 @@ test "a supposition and a long hint's buttons are on the first screen, and the b
   expect arrows(tab) == "" and boards_with(tab, "h1", 1) == boards
 }
 
-test "the longest kind of headline fits too, under a crowded header" {
+test "the longest headline and sentence fit too, under a crowded header" {
   set_time_limit(120s)
   tab = open_crowded()
+  tab.visit("/?court=manor-7")
+  start_over(tab)
   tab.focus(css("#board"))
-
-  // Wat has every way crossed out, so one of those crosses is wrong.
-  for key in [
-    "right", "x", "shift+left", "shift+down", "shift+right", "s", "x", "down", "shift+down", "h",
-  ] {
+  for key in ["down", "right", "right", "x", "shift+right", "s", "x", "shift+down", "h"] {
     tab.press(key)
   }
 
-  expect tab.has_text(css("#counsel h2"), "That firm cross is a mistake from before")
+  expect tab.texts(css("#counsel h2")) == [
+    "Don't rule out Winifred backing the Bishop. That firm cross is a mistake from before the supposition.",
+  ]
+  expect tab.has_text(css("#supposition"), "Supposing that Winifred backs ")
   _ = boards_with(tab, "{supposition_parts}, {hint_parts}", 7)
 }
 
