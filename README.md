@@ -60,6 +60,20 @@ It's written in Stet, whose pages are experimental. It has only been tried in Ch
   it names a firm mark first, and following it takes the supposition back and rubs that mark out.
   Next is the premise, which it rules out. Last is any other supposed mark, which it rubs out.
 
+## Promises
+
+- A courtier *brings* themselves, plus the larger of the number that they wear (0 if none) and all
+  that their direct backers bring. A throne's *promise* is all that its direct backers bring, less
+  its present following. It depends only on the arrows shown and the numbers worn.
+- Under a throne's count, the hall says "10 more promised", or nothing if the promise is 0. A screen
+  reader hears it with the count. It counts supposed arrows, and follows a drag before it's let go.
+- While anything is promised, the line under the thrones splits the unsettled courtiers, as in
+  "3 + 2 + 7 + 25 promised + 9 free = 46 courtiers". It leaves "free" out when there are none.
+- Wrong arrows can promise more courtiers than are unsettled. The line still adds up, by counting
+  only as many as there are: "2 + 2 + 3 + 6 of 8 promised = 13 courtiers".
+- A promise raises no throne, and changes no count, shield, warning or hint. Nothing moves as these
+  words come and go, and none is cut off in a window 360 wide.
+
 ## Limits
 
 - Undo reaches back only until the page is reloaded or another court is opened.
