@@ -1,5 +1,5 @@
 .hall {
-  --height: max(13rem, 100dvh - 30rem);
+  --height: max(13rem, 100dvh - 31rem);
   padding: 0.75rem 0.75rem 0.6rem;
   border: 1px solid var(--panel-edge);
   border-radius: 14px;
@@ -16,11 +16,16 @@ svg { display: block }
 .ground, .stool { fill: #5b4a86 }
 .litter { fill: var(--old-gold); stroke: var(--ink) }
 
-.plaques { display: grid; grid-template-columns: repeat(3, 1fr); margin-block: 0.4rem 0; padding: 0; text-align: center }
-.plaques li { display: grid; margin: 0; line-height: 1.3 }
+.plaques { display: grid; grid-template-columns: repeat(3, 1fr); margin-block: 0.4rem 0; padding: 0; text-align: center; container-type: inline-size }
+.plaques li { display: grid; align-content: start; margin: 0; line-height: 1.3 }
 .name { color: color-mix(in oklab, var(--robe), white 35%); font: 600 1.05rem var(--font-heading) }
 .count { font-weight: 600 }
 .count em { color: #ff9b7d; font-size: 0.8em; font-style: normal }
+
+/* The longest wording lies unseen behind the real one, so the room is kept in any font and width. */
+.promise { display: grid; color: #c3b8dc; font-size: clamp(0.6875rem, 3.7cqi, 0.8125rem) }
+.promise::before { content: "000 more promised"; visibility: hidden }
+.promise::before, .promise > span { grid-area: 1 / 1 }
 
 .ledger { margin: 0.4rem 0 0; color: #c3b8dc; font-size: 0.875rem; text-align: center }
 .ledger b { color: color-mix(in oklab, var(--robe), white 35%) }

@@ -3,6 +3,7 @@ import ./court { Rival }
 import ./figures { Courtier, Monarch }
 import ./game
 import ./heights { bearer_height, claimed_by, rise, throne_height }
+import ./pledges { promise }
 import ./seats { Seat, bearers_of }
 import ./verdict { support, unsettled }
 
@@ -66,6 +67,7 @@ fn lane_x(place: Int, lanes: Int) -> F64 {
 
 view Plaque(rival: Rival) {
   seat = seat_of(rival)
+  promised = promise(game.shown, rival)
 
   <li class={rival.name}>
     <span class="name">{seat.name}</span>
@@ -73,6 +75,9 @@ view Plaque(rival: Rival) {
       "{support(game.shown, rival)} of {claimed_by(game.court, rival)}"
       if seat.standing == :too_large { <em>" too many"</em> }
       if seat.standing == :too_small { <em>" too few"</em> }
+    </span>
+    <span class="promise">
+      if promised > 0 { <span>" {promised} more promised"</span> }
     </span>
   </li>
 }

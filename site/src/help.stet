@@ -30,6 +30,10 @@ pub view Help(on.close) {
         <b>"A shield turns gold"</b>
         " when its number is met, and red when its following is too large, or too small with no way left to grow."
       </li>
+      <li>
+        <b>"A throne is promised"</b>
+        " the followers who are still to come, going by the numbers that its supporters wear."
+      </li>
     </ul>
     <details>
       <summary>"Keys"</summary>
