@@ -4,6 +4,7 @@
   border: 1px solid var(--panel-edge);
   border-radius: 14px;
   background: var(--panel);
+  container-type: inline-size;
 }
 
 /* The plaques stay under their towers, however little height there is for the drawing. */
@@ -21,14 +22,17 @@ svg { display: block }
 .name { color: color-mix(in oklab, var(--robe), white 35%); font: 600 1.05rem var(--font-heading) }
 .count { font-weight: 600 }
 .count em { color: #ff9b7d; font-size: 0.8em; font-style: normal }
+.promise { color: #c3b8dc; font-size: clamp(0.6875rem, 3.7cqi, 0.8125rem) }
 
-/* The longest wording lies unseen behind the real one, so the room is kept in any font and width. */
-.promise { display: grid; color: #c3b8dc; font-size: clamp(0.6875rem, 3.7cqi, 0.8125rem) }
-.promise::before { content: "000 more promised"; visibility: hidden }
-.promise::before, .promise > span { grid-area: 1 / 1 }
-
-.ledger { margin: 0.4rem 0 0; color: #c3b8dc; font-size: 0.875rem; text-align: center }
+.ledger { margin: 0.4rem 0 0; color: #c3b8dc; font-size: clamp(0.75rem, 4.1cqi, 0.875rem); text-align: center }
 .ledger b { color: color-mix(in oklab, var(--robe), white 35%) }
+
+/* The longest wording lies unseen behind the real one, so its room is kept in any font and width. */
+.promise, .ledger { display: grid }
+.promise > span, .ledger > span { grid-area: 1 / 1 }
+.promise::before, .ledger::before { grid-area: 1 / 1; visibility: hidden }
+.promise::before { content: "000 more promised" }
+.ledger::before { content: "00 + 00 + 00 + 00 promised + 00 free = 00 courtiers" }
 
 @media (max-width: 48rem) {
   .hall { --height: 13rem }

@@ -3,9 +3,9 @@ import ./court { Rival }
 import ./figures { Courtier, Monarch }
 import ./game
 import ./heights { bearer_height, claimed_by, rise, throne_height }
-import ./pledges { promise }
+import ./pledges { outlook, promise }
 import ./seats { Seat, bearers_of }
-import ./verdict { support, unsettled }
+import ./verdict { support }
 
 const floor_y = 292
 const lane_width = 23.0
@@ -84,9 +84,19 @@ view Plaque(rival: Rival) {
 
 view Ledger() {
   <p class="ledger">
-    for rival in Rival.all {
-      <b class={rival.name}>"{support(game.shown, rival)}"</b> " + "
-    }
-    <b>"{unsettled(game.shown)}"</b> " unsettled = {game.court.courtier_count()} courtiers"
+    <span>
+      for rival in Rival.all {
+        <b class={rival.name}>"{support(game.shown, rival)}"</b> " + "
+      }
+      match outlook(game.shown) {
+        :unpromised(unsettled) => { <b>"{unsettled}"</b> " unsettled" }
+        :shared(promised, free) => {
+          <b>"{promised}"</b> " promised"
+          if free > 0 { " + " <b>"{free}"</b> " free" }
+        }
+        :overpromised(unsettled, promised) => { <b>"{unsettled}"</b> " of {promised} promised" }
+      }
+      " = {game.court.courtier_count()} courtiers"
+    </span>
   </p>
 }
