@@ -1,6 +1,12 @@
 // What the hall says of promises. The first court is drawn at the top of playing.tests.
-import test_tabs { BrowserTab, css, open_tab, role, wait }
-import ./playing { begin_drag, cross_out, drag, solve_first_court }
+import test_tabs { BoundingBox, BrowserTab, css, open_tab, role, wait }
+import ./playing { begin_drag, cross_out, drag, follow_hint, open_with_marks, solve_first_court }
+import ./court { Rival }
+import ./pledges { promise }
+import ./progress { CourtId }
+import ./puzzles { Puzzle, Rank }
+import ./sketches { funneled, scribbled }
+import ./verdict { support }
 
 with test_tabs
 
@@ -114,4 +120,78 @@ test "a screen reader hears a promise with its throne's count, and the help expl
   expect tab.count(css(".hall [aria-hidden] .promise, .promise[aria-hidden]")) == 0
   tab.click("How to play")
   expect tab.has_text(css("dialog"), "A throne is promised the followers who are still to come")
+}
+
+test "the hall gives the promises of a scribbled board, and its line adds up" {
+  set_time_limit(120s)
+  id = CourtId { rank: Rank.all[each(0..4)] }
+  position = scribbled(Puzzle(id.rank, id.number).answer.court, each(1, 2, 3))
+  tab = open_with_marks(id, position)
+  promises = Rival.all.map(rival => promise(position, rival))
+  for rival in Rival.all {
+    promised = promises[Int(rival)]
+    expect tab.texts(css(".{rival.name} .promise span")).join("")
+      == if promised == 0 { "" } else { "{promised} more promised" }
+  }
+
+  terms = ledger(tab).split_text(" + ").list().filter_map(term => term.cut(' ').0.to_int())
+  expect terms[..3] == Rival.all.map(rival => support(position, rival))
+  expect terms.sum() == position.court.courtier_count() and terms.all(term => term >= 0)
+  expect ledger(tab).contains(" {promises.sum()} promised") == (promises.sum() > 0)
+}
+
+// The last two have the narrowest halls of their layouts.
+const windows = [(360, 800), (1280, 800), (390, 800), (844, 390), (512, 360), (769, 600)]
+
+// Where these parts are in each window, once it's seen that none of the hall's words is cut off.
+fn layouts(tab: BrowserTab, parts: Str) -> List<List<BoundingBox>> {
+  var found = List<List<BoundingBox>>()
+  for (width, height) in windows {
+    tab.resize(width, height)
+    for it in ["html", ".hall", ".plaques", ".ledger"] {
+      expect not tab.overflows_horizontally(css(it))
+    }
+
+    hall = tab.bounding_box(css(".hall"))
+    words = tab.bounding_boxes(css(".hall .name, .count, .promise span, .ledger span"))
+    expect words.all(box => hall.x < box.x and box.x + box.width < hall.x + hall.width)
+    expect words.all(box => box.y + box.height < hall.y + hall.height)
+    expect words.all(box => words.count(other => other.overlaps(box)) == 1)
+    found.push(tab.bounding_boxes(css(parts)))
+  }
+
+  found
+}
+
+test "a large court's promises fit, in a hall that's as large as on the blank court" {
+  set_time_limit(240s)
+  tab = open_tab("/?court=empire-3")
+  parts = ".hall, .hall svg, .plaques li, .ledger"
+  before = layouts(tab, parts).flat_map(boxes => boxes.map(box => (box.width, box.height)))
+  for _ in 0..22 { follow_hint(tab) }
+  expect plaques(tab)
+    == ["3 of 11, 7 more promised", "2 of 20, 10 more promised", "7 of 15, 8 more promised"]
+  expect ledger(tab) == "3 + 2 + 7 + 25 promised + 9 free = 46 courtiers"
+  expect layouts(tab, parts).flat_map(boxes => boxes.map(box => (box.width, box.height))) == before
+}
+
+test "nothing on the page moves as promises come" {
+  set_time_limit(120s)
+  tab = open_tab("/")
+  drag(tab, [15, 14])
+  parts = "header, .frame, .toolbar, #counsel, .hall, .hall svg, .hall .name, .count, .ledger"
+  before = layouts(tab, parts)
+  tab.resize(1280, 800)
+  for cells in [[14, 13], [4, 8], [9, 10]] { drag(tab, cells) }
+  expect ledger(tab) == "2 + 1 + 1 + 8 promised + 1 free = 13 courtiers"
+  expect layouts(tab, parts) == before
+}
+
+test "a large promise fits beside a count that's too large, with nobody left to keep it" {
+  set_time_limit(120s)
+  id = CourtId { rank: :empire }
+  court = Puzzle(id.rank, id.number).answer.court
+  tab = open_with_marks(id, funneled(court, court.throne(:duke), :up))
+  expect ledger(tab) == "0 + 46 + 0 + 0 of 67 promised = 46 courtiers"
+  _ = layouts(tab, ".hall")
 }
