@@ -1,5 +1,5 @@
 // How a following can be added up from its parts. Deduction's arithmetic rests on this.
-import ../chain_facts { first_step, passes_on }
+import ../chain_facts { first_step, is_with, passes_on, stays_in_circle }
 import ../chains { size_of, supports }
 import ../room { Measure }
 
@@ -10,6 +10,43 @@ pub spec fn is_forest(backs: [Int?]) -> Bool {
     if backed is some(next) {
       0 <= next < backs.size and size_of(backs, cell) < size_of(backs, next)
     }
+  }
+}
+
+// The same, of one leader's following alone. There may be circles elsewhere.
+pub spec fn is_tree(backs: [Int?], leader: Int) -> Bool {
+  every cell, backed in backs {
+    if backed is some(next) and is_with(backs, next, leader) {
+      size_of(backs, cell) < size_of(backs, next)
+    }
+  }
+}
+
+pub proof fn end_has_tree(backs: [Int?], end: Int) {
+  require 0 <= end < backs.size, backs[end] is none
+  claim is_tree(backs, end)
+
+  prove every cell, backed in backs {
+    if backed is some(next) and is_with(backs, next, end) {
+      size_of(backs, cell) < size_of(backs, next)
+    }
+  } by {
+    if backed is some(next) and is_with(backs, next, end) {
+      stays_in_circle(backs, next, end)
+      first_step(backs, end, next)
+      leader_has_more(backs, cell, next)
+    }
+  }
+}
+
+pub proof fn backer_has_tree(backs: [Int?], backer: Int, leader: Int) {
+  require is_tree(backs, leader), 0 <= backer < backs.size, backs[backer] == some(leader)
+  claim is_tree(backs, backer)
+
+  prove every backed in backs {
+    if backed is some(next) and is_with(backs, next, backer) { is_with(backs, next, leader) }
+  } by {
+    if backed is some(next) { passes_on(backs, next, backer, leader) }
   }
 }
 
@@ -76,7 +113,7 @@ pub spec fn Tally.is_backer(self, cell: Int, leader: Int) -> Bool {
 
 // A total is the sum of the parties that the leader's own backers bring.
 pub proof fn parties_add_up(tally: Tally, leader: Int) {
-  require is_forest(tally.backs)
+  require is_tree(tally.backs, leader)
 
   spec cells = range_list(0, tally.backs.size)
   claim tally.total(leader) == cells.sum(backer => tally.brought_by(backer, leader))
@@ -97,7 +134,7 @@ spec fn comes_through(tally: Tally, cell: Int, backer: Int, leader: Int) -> Bool
 }
 
 proof fn subtotals_add_up(tally: Tally, leader: Int, end: Int) {
-  require is_forest(tally.backs), 0 <= end <= tally.backs.size
+  require is_tree(tally.backs, leader), 0 <= end <= tally.backs.size
   decreases end
   claim tally.subtotal(leader, end)
     == range_list(0, tally.backs.size).sum(backer => share(tally, backer, leader, end))
@@ -128,14 +165,17 @@ proof fn shares_grow(tally: Tally, leader: Int, cell: Int, end: Int) {
 
 // Whoever counts toward a leader gets there through just one of that leader's backers.
 proof fn comes_through_one(tally: Tally, cell: Int, leader: Int) {
-  require is_forest(tally.backs), 0 <= cell < tally.backs.size
+  require is_tree(tally.backs, leader), 0 <= cell < tally.backs.size
   decreases tally.backs.size - size_of(tally.backs, cell)
 
   spec cells = range_list(0, tally.backs.size)
   claim cells.count(backer => comes_through(tally, cell, backer, leader))
     == Int(tally.counts(cell, leader))
 
-  if tally.backs[cell] is some(next) and tally.promise(next) is none {
+  if tally.backs[cell] is some(next)
+      and 0 <= next < tally.backs.size
+      and tally.promise(next) is none
+      and size_of(tally.backs, cell) < size_of(tally.backs, next) {
     comes_through_one(tally, next, leader)
     count_differs_at(
       cells,
@@ -149,18 +189,20 @@ proof fn comes_through_one(tally: Tally, cell: Int, leader: Int) {
 }
 
 pub proof fn heads_are_followers(tally: Tally, cell: Int, leader: Int) {
-  require is_forest(tally.backs), tally.measure == :heads
+  require is_tree(tally.backs, leader), tally.measure == :heads
   decreases tally.backs.size - size_of(tally.backs, cell)
   claim tally.counts(cell, leader) == supports(tally.backs, cell, leader)
 
   first_step(tally.backs, cell, leader)
-  if 0 <= cell < tally.backs.size and tally.backs[cell] is some(next) {
+  if 0 <= cell < tally.backs.size
+      and tally.backs[cell] is some(next)
+      and size_of(tally.backs, cell) < size_of(tally.backs, next) {
     heads_are_followers(tally, next, leader)
   }
 }
 
 proof fn heads_add_up(tally: Tally, leader: Int, end: Int) {
-  require is_forest(tally.backs), tally.measure == :heads, 0 <= end
+  require is_tree(tally.backs, leader), tally.measure == :heads, 0 <= end
   decreases end
   claim tally.subtotal(leader, end)
     == range_list(0, end).count(cell => cell != leader and supports(tally.backs, cell, leader))
@@ -169,6 +211,32 @@ proof fn heads_add_up(tally: Tally, leader: Int, end: Int) {
     heads_add_up(tally, leader, end - 1)
     heads_are_followers(tally, end - 1, leader)
   }
+}
+
+// A direct backer and their followers, or 0 for anyone else.
+pub spec fn party_of(backs: [Int?], cell: Int, leader: Int) -> Int {
+  if 0 <= cell < backs.size and backs[cell] == some(leader) { 1 + size_of(backs, cell) } else { 0 }
+}
+
+pub proof fn backers_add_up(backs: [Int?], leader: Int) {
+  require is_tree(backs, leader)
+
+  spec cells = range_list(0, backs.size)
+  claim size_of(backs, leader) == cells.sum(cell => party_of(backs, cell, leader))
+
+  heads = Tally { backs, numbers: [], measure: :heads }
+  prove every cell in 0..backs.size {
+    heads.brought_by(cell, leader) == party_of(backs, cell, leader)
+  } by {
+    if backs[cell] == some(leader) {
+      backer_has_tree(backs, cell, leader)
+      heads_add_up(heads, cell, backs.size)
+    }
+  }
+
+  sum_same(cells, cell => heads.brought_by(cell, leader), cell => party_of(backs, cell, leader))
+  parties_add_up(heads, leader)
+  heads_add_up(heads, leader, backs.size)
 }
 
 pub spec fn are_true(numbers: [Int?], backs: [Int?]) -> Bool {
