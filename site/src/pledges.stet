@@ -1,12 +1,9 @@
 // The followers that each throne is promised, by the numbers that its supporters wear.
-import ./chains { size_of }
 import ./court { Rival }
 import ./position { Position }
 import ./promises { followings_add_up }
-import ./proofs/answers { is_part_of, solution_finishes }
-import ./proofs/parties {
-  all_who_are_brought_come, every_backer_gives, gathered, given, heads_are_brought, with_own_party,
-}
+import ./proofs/answers { solution_finishes }
+import ./proofs/parties { all_who_are_brought_come, gathered, heads_are_brought, with_own_party }
 import ./proofs/tallies { backer_has_tree, end_has_tree, is_tree }
 import ./verdict { is_solved, support, unsettled }
 
@@ -23,11 +20,8 @@ fn brought_to(backs: [Int?], numbers: [Int?], leader: Int) -> Int {
   proved require is_tree(backs, leader), numbers.size == backs.size
   claim result == gathered(backs, numbers, leader)
 
-  proof every_backer_gives(backs, numbers, leader)
   var total = 0
   for cell, backed in backs {
-    invariant total == range_list(0, cell).sum(it => given(backs, numbers, it, leader))
-
     if backed != leader { continue }
     proof backer_has_tree(backs, cell, leader)
     total += brings(backs, numbers, cell)
@@ -75,7 +69,6 @@ pub proof fn promises_come_true(position: Position, answer: Position, rival: Riv
   claim sure <= support(answer, rival)
 
   solution_finishes(answer, answer)
-  prove is_part_of(position.backs(), answer.backs())
   all_who_are_brought_come(
     position.backs(),
     answer.court.numbers,

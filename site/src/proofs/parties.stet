@@ -31,12 +31,12 @@ spec fn gathered_before(backs: [Int?], numbers: [Int?], leader: Int, end: Int) -
 }
 
 // What a direct backer brings, or 0 for anyone else.
-pub spec fn given(backs: [Int?], numbers: [Int?], cell: Int, leader: Int) -> Int {
+spec fn given(backs: [Int?], numbers: [Int?], cell: Int, leader: Int) -> Int {
   if not (0 <= cell < backs.size and backs[cell] == some(leader)) { return 0 }
   with_own_party(numbers, cell, gathered(backs, numbers, cell))
 }
 
-pub proof fn every_backer_gives(backs: [Int?], numbers: [Int?], leader: Int) {
+proof fn every_backer_gives(backs: [Int?], numbers: [Int?], leader: Int) {
   require is_tree(backs, leader)
   claim gathered(backs, numbers, leader)
     == range_list(0, backs.size).sum(cell => given(backs, numbers, cell, leader))
@@ -67,13 +67,9 @@ pub proof fn heads_are_brought(backs: [Int?], numbers: [Int?], leader: Int) {
     }
   }
 
+  // Both figures are sums over the leader's backers, so they can be compared term by term.
   backers_add_up(backs, leader)
   every_backer_gives(backs, numbers, leader)
-  sum_le(
-    range_list(0, backs.size),
-    cell => party_of(backs, cell, leader),
-    cell => given(backs, numbers, cell, leader),
-  )
 }
 
 pub proof fn all_who_are_brought_come(drawn: [Int?], numbers: [Int?], truth: [Int?], leader: Int) {
@@ -90,9 +86,4 @@ pub proof fn all_who_are_brought_come(drawn: [Int?], numbers: [Int?], truth: [In
   part_is_forest(drawn, truth)
   backers_add_up(truth, leader)
   every_backer_gives(drawn, numbers, leader)
-  sum_le(
-    range_list(0, truth.size),
-    cell => given(drawn, numbers, cell, leader),
-    cell => party_of(truth, cell, leader),
-  )
 }

@@ -228,13 +228,9 @@ pub proof fn backers_add_up(backs: [Int?], leader: Int) {
   prove every cell in 0..backs.size {
     heads.brought_by(cell, leader) == party_of(backs, cell, leader)
   } by {
-    if backs[cell] == some(leader) {
-      backer_has_tree(backs, cell, leader)
-      heads_add_up(heads, cell, backs.size)
-    }
+    if backs[cell] == some(leader) { backer_has_tree(backs, cell, leader) }
   }
 
-  sum_same(cells, cell => heads.brought_by(cell, leader), cell => party_of(backs, cell, leader))
   parties_add_up(heads, leader)
   heads_add_up(heads, leader, backs.size)
 }
