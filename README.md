@@ -83,6 +83,7 @@ It's written in Stet, whose pages are experimental. It has only been tried in Ch
   open supposition when it saves.
 - "Too small" looks no further ahead than a way in. A following isn't called that while it has any,
   even one that would close a circle or overfill a number.
+- On a phone, a count such as "21 of 20 too many" may take two lines, which makes the hall taller.
 - The page pauses for a moment while a large court is made, and a circle's pulse keeps the browser
   a little busy.
 
@@ -96,6 +97,11 @@ These are **proved**, for every court and every set of marks:
   each time that a court is made, and one that fails the check is never set.
 - **The followings add up.** The three thrones' followings and the unsettled courtiers always come to
   the number of courtiers. In a solved court, the thrones' followings alone do.
+- **A promise is what its rule says,** even with circles on the board. It's never negative, and
+  crosses make no difference to it. The figures for the line under the thrones give the total
+  promised, and add up to the number of courtiers. Putting them into words is only tested.
+- **While every arrow is right, promises can be kept.** A throne's following and its promise never
+  come to more than its number, and no more courtiers are promised than are unsettled.
 - **Circles are found.** Someone counts as in a circle exactly when their own support comes back to
   them, however long the circle is, and then they hold up no throne.
 - **A following is never called too small while it can grow.** Once it's called that, no more arrows
@@ -153,6 +159,8 @@ These are **only tested**:
 - The board and its tools are on the first screen, in 48 windows from 360 by 360 to 1280 by 800,
   with a mouse or a touch screen. So are a supposition and the top of a hint, in the three windows
   above, and the board stays put as they come and go.
+- Promises follow a drag, a supposition and a reload, and change no shield, height or warning. In
+  six windows from 360 to 1280 wide, their words fit, and nothing moves as they come.
 - A damaged save is reported and set aside, whether it's there at the start or arrives later.
 - The colors. A circle is red and orange, and pulses unless motion is reduced. Each house has its
   own, and a shield turns gold or red. The keyboard's cursor shows through a hint. Supposed marks
@@ -174,6 +182,7 @@ It's all in site/src, apart from the script in site/test.
 | For | Files |
 |-|-|
 | The rules and their proofs | grid, chains, chain_facts, court, position, attempt, verdict, promises |
+| What each throne is promised, and its proof | pledges, proofs/parties |
 | Deduction, and making courts | survey, room, objections, hints, puzzles |
 | The proof that deduction loses no answer, in reading order | proofs/tallies, answers, surveys, rooms, inquiries |
 | Words, and their figures | names, wording, overflows, evidence, rebuttals, seats, heights, herald |
