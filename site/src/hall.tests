@@ -18,7 +18,7 @@ test "the hall counts only the support that reaches a throne" {
   drag(tab, [11, 15, 13])
   drag(tab, [9, 10])
   expect tab.texts(css(".plaques .count")) == ["3 of 6", "0 of 5", "1 of 2"]
-  expect tab.texts(css(".ledger")) == ["3 + 0 + 1 + 9 unsettled = 13 courtiers"]
+  expect tab.texts(css(".ledger")) == ["3 + 0 + 1 + 4 promised + 5 free = 13 courtiers"]
   expect Rival.all.map(rival => tab.count(css(".{rival.name} .bearer"))) == [3, 0, 1]
   drag(tab, [7, 6, 10])
   expect tab.texts(css(".bishop .count")) == ["3 of 2 too many"]
