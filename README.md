@@ -89,60 +89,66 @@ It's written in Stet, whose pages are experimental. It has only been tried in Ch
 
 ## The rules it keeps
 
-These are **proved**, for every court and every set of marks:
+The rules below are **proved**, for every court and every set of marks. All of them stop short in the
+same three places:
+
+- **Saving.** Every move is saved, and the board is then read back from the save. That the marks and
+  the supposition come back as they were is only tested, whether after a move, Undo, a reload or a
+  change in another tab. A solved court comes back without its crosses.
+- **Input and drawing.** Turning a drag or a key into moves, in the right order, is only tested. So
+  is putting a rule's answer on the screen, as a picture or in words.
+- **Finishing.** The proofs don't show that the page never hangs or stops with an error.
+
+The rules are:
 
 - **Every chain ends at a throne.** A court counts as solved exactly when every courtier's support
   reaches a throne and every number is true.
 - **No court has a second answer,** whatever its size or number. That it has a first is checked
-  each time that a court is made, and one that fails the check is never set.
+  each time that a court is made, and one that fails the check is never offered.
 - **The followings add up.** The three thrones' followings and the unsettled courtiers always come to
   the number of courtiers. In a solved court, the thrones' followings alone do.
-- **A promise is what its rule says,** even with circles on the board. It's never negative, and
-  crosses make no difference to it. The figures for the line under the thrones give the total
-  promised, and add up to the number of courtiers. Putting them into words is only tested.
-- **While every arrow is right, promises can be kept.** A throne's following and its promise never
-  come to more than its number, and no more courtiers are promised than are unsettled.
+- **A promise follows the rule under "Promises",** even with circles on the board. It's never
+  negative, and crosses make no difference to it. The line under the thrones has the right total
+  promised, and adds up to the number of courtiers, counting no more promised than are unsettled.
+- **While every arrow is right, nothing is promised that won't come.** A throne's following and its
+  promise never come to more than its number, and no more courtiers are promised than are unsettled.
 - **Circles are found.** Someone counts as in a circle exactly when their own support comes back to
   them, however long the circle is, and then they hold up no throne.
-- **A following is never called too small while it can grow.** Once it's called that, no more arrows
-  can enlarge it, unless a mark is taken back. It's called too small exactly when it's short and no
-  other undecided courtier has an uncrossed way into it. The page doesn't look further ahead than
-  that, since that would do the player's deducing.
-- **A hint's advice is right.** If any mark disagrees with the answer, the hint points one out, and
-  it calls nothing else a mistake. An arrow that it advises is in the answer, and a way that it rules
-  out isn't. Following it changes that mark, and never to a mistake. That there's always a next step
-  to give is only tested, and so are a hint's words.
-- **In a supposition, a hint knows which kind of mark is wrong.** It passes over no firm mistake on
-  the board for the premise, nor either for another supposed mark. If following it ends the
-  supposition, no mistake becomes firm, and no firm mark that's right is lost. With no supposition,
-  it's the plain hint. The order among mistakes of one kind is only tested.
-- **Take back restores the marks that stood when the supposition opened,** whatever was drawn or
-  rubbed out since. Keep changes no mark. Rule out gives the firm marks with the premise crossed
-  out, and costs no firm arrow. That a supposition comes back whole through Undo, a reload or
-  another tab is only tested.
+- **A following is never called too small while it can grow.** It's called that exactly when it's
+  short and no other undecided courtier has an uncrossed way into it. No more arrows can then enlarge
+  it, unless a mark is rubbed out or replaced. The page doesn't look further ahead than that, since
+  that would do the player's deducing.
+- **A hint's advice is right.** If any mark on the board disagrees with the answer, the hint points
+  one out, and it calls nothing else a mistake. An arrow that it advises is in the answer, and a way
+  that it rules out isn't. Following it changes that mark, and never to a mistake. Its reasons are
+  only tested, and so is that it always has a next step to give.
+- **In a supposition, a hint says truly which kind of mark is wrong.** It names a firm mistake on the
+  board first, then a wrong premise, and then any other supposed mistake. If following it ends the
+  supposition, no new mistake becomes firm, and no firm mark that's right is lost. The order among
+  mistakes of one kind is only tested.
+- **Take back restores the firm marks,** which are those that stood when the supposition opened,
+  whatever was drawn or rubbed out since. Keep changes no mark. Rule out gives the firm marks with the
+  premise crossed out, and costs no firm arrow.
 - **A mark counts as supposed exactly when it isn't among the firm ones.** The premise is always a
-  supposed arrow on the board. It lasts as long as that arrow, and otherwise the next new supposed
-  arrow becomes it. A solved court is never saved or opened with a supposition. The order of a drag's
-  arrows is only tested.
-- **The mark that's asked for is made,** unless it's on a rival or toward a wall. It replaces the
-  other kind of mark on that side, an arrow replaces the old arrow, and nothing else changes. Rivals
-  back nobody, and no arrow goes through a wall or along a way that's crossed out. Turning a drag or
-  a key into that request is only tested.
-- **The views are given the truth about each person:** their marks, number, following and verdict,
-  which throne they hold up, and whether they're in a circle or have nobody left to back. The same
-  goes for whose colors they wear, and who stands under each throne. All of it depends on the marks
-  alone, and not on which are supposed. Drawing it is only tested.
-- **Each supporter raises a throne** by at least 3 of the hall's 300 units, even past its number, and
-  nothing else moves it. No throne or line is placed above a fixed height. This supposes that the
-  thrones' numbers are from 2 to 49. That they are, that the highest thrones are in the picture, and
-  that the hall follows a drag before it's let go, is only tested.
+  supposed arrow on the board, and stays the premise for as long as it's there. While there's none,
+  the next new supposed arrow becomes it. A solved court is never saved or opened with a supposition.
+- **The mark that's asked for is made,** unless it's on a rival or toward a wall, or the court is
+  already solved. It replaces the other kind of mark on that side, an arrow replaces the old arrow,
+  and nothing else changes. Rivals back nobody, and no arrow goes through a wall or along a way
+  that's crossed out.
+- **What the page works out about each person is true:** their marks, number, following and colors,
+  whether their number is met, which throne they hold up, and whether they're in a circle or have
+  nobody left to back. So is who stands under each throne. None of it depends on which marks are
+  supposed.
+- **Each supporter raises a throne** by at least a hundredth of the height of the hall's picture, even
+  past its number, and nothing else moves it. No throne, nor the line that marks its number, goes
+  above a fixed height. The proof is for thrones whose numbers are from 2 to 49. It's only tested that
+  they all are, and that a throne at that height is in the picture.
 - **Saving marks or opening a court never takes a crown away.** Saving adds one exactly when the
-  court is solved and has none yet. That each tab makes its change to the newest save, and that a
-  court reopens as it was left, is only tested.
+  court is solved and has none yet. That each tab starts from the newest save is only tested. A crown
+  can still go if the save itself is lost or can't be read, as when the browser is killed.
 - **Start over runs only after a yes** to a question, from anywhere on the page. What the question
   says, and where the focus starts, is only tested.
-
-The proofs are about calls that come to an end, and don't show that a call ends or never panics.
 
 These are **only tested**:
 
@@ -152,9 +158,10 @@ These are **only tested**:
   on random half-played ones. Each kind of advice and of reason is also read back from the page.
   No hint gives a reason twice, and a shared one shows all that each of its ways would.
 - Making a court comes to an end. It's done in the browser, and the largest takes a moment.
-- All that's drawn or said, including what a screen reader hears, and that a circle lights up at
-  once, even in the middle of a drag. Scribbled boards of each size are read back from the page. No
-  name tag lies over a mark or a number, and no mark, frame, outline or cursor touches a count.
+- All that's drawn or said, including what a screen reader hears, and that a circle lights up and a
+  throne rises at once, even in the middle of a drag. Scribbled boards of each size are read back from
+  the page. No name tag lies over a mark or a number, and no mark, frame, outline or cursor touches a
+  count.
 - The preview is the mark that a click then draws, with either tool, and with Shift or without.
 - The board and its tools are on the first screen, in 48 windows from 360 by 360 to 1280 by 800,
   with a mouse or a touch screen. So are a supposition and the top of a hint, in the three windows
