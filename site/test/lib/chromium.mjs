@@ -70,16 +70,51 @@ class Page {
     for (const type of ["keyDown", "keyUp"]) await this.call("Input.dispatchKeyEvent", { type, key });
   }
 
-  async open(progress) {
+  async open(progress, court) {
     const source = `localStorage.progress = ${JSON.stringify(JSON.stringify(progress))}`;
     await this.call("Page.enable");
     await this.call("Page.addScriptToEvaluateOnNewDocument", { source });
-    await this.call("Page.navigate", { url: this.origin });
+    await this.call("Page.navigate", { url: court ? `${this.origin}/?court=${court}` : this.origin });
     await this.waitFor(".seat");
   }
 
-  async resize(width, height) {
-    await this.call("Emulation.setDeviceMetricsOverride", { width, height, deviceScaleFactor: 1, mobile: false });
+  // A touch screen is a phone's, whose scroll bars take no room.
+  async resize(width, height, { touch = false } = {}) {
+    this.hasTouch = touch;
+    await this.call("Emulation.setDeviceMetricsOverride", { width, height, deviceScaleFactor: 1, mobile: touch });
+    await this.call("Emulation.setTouchEmulationEnabled", { enabled: touch, maxTouchPoints: 5 });
+  }
+
+  // Waits until the page has heard all the input so far, and has been drawn.
+  async settle() {
+    await this.run(() => new Promise((done) => requestAnimationFrame(() => setTimeout(done))));
+  }
+
+  box(selector) {
+    return this.run((it) => document.querySelector(it).getBoundingClientRect().toJSON(), selector);
+  }
+
+  text(selector) {
+    return this.run((it) => document.querySelector(it)?.textContent, selector);
+  }
+
+  // Scrolls to a share of the way down the page, and returns how many pixels that is.
+  async scroll(share) {
+    await this.run((it) => scrollTo(0, it * (document.documentElement.scrollHeight - innerHeight)), share);
+    await this.settle();
+    return this.run(() => scrollY);
+  }
+
+  // The step is "down", "move" or "up". It's a finger's on a touch screen, and otherwise the mouse's.
+  async pointer(step, { x, y }) {
+    if (this.hasTouch) {
+      const type = { down: "touchStart", move: "touchMove", up: "touchEnd" }[step];
+      await this.call("Input.dispatchTouchEvent", { type, touchPoints: [{ x, y }] });
+    } else {
+      const type = { down: "mousePressed", move: "mouseMoved", up: "mouseReleased" }[step];
+      await this.call("Input.dispatchMouseEvent", { type, x, y, button: "left", clickCount: 1 });
+    }
+    await this.settle();
   }
 
   async setReducedMotion(isReduced) {

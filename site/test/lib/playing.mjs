@@ -1,0 +1,64 @@
+// Plays the built site as a person would, by names and by places on the screen.
+import assert from "node:assert/strict";
+
+export const middle = (box) => ({ x: box.x + box.width / 2, y: box.y + box.height / 2 });
+
+export const between = (from, to, share) => ({
+  x: from.x + (to.x - from.x) * share,
+  y: from.y + (to.y - from.y) * share,
+});
+
+export async function cellOf(page, name) {
+  const cell = await page.run((it) => {
+    const seats = [...document.querySelectorAll(".seat")];
+    return seats.findIndex((seat) => new RegExp(`^${it}\\b`, "i").test(seat.ariaLabel));
+  }, name);
+  assert.ok(cell >= 0, `nobody is called ${name}`);
+  return cell;
+}
+
+export async function placeOf(page, name) {
+  return middle(await page.box(`#seat-${await cellOf(page, name)} .tile`));
+}
+
+// Every mark that's drawn, as in "4 arrow down".
+export function marks(page) {
+  return page.run(() =>
+    [...document.querySelectorAll(".marks path")]
+      .map((mark) => {
+        const way = ["up", "right", "down", "left"][mark.getAttribute("transform").match(/\d+/)[0] / 90];
+        return `${mark.parentNode.dataset.cell} ${mark.classList[0]} ${way}`;
+      })
+      .sort(),
+  );
+}
+
+// The mark that `marks` lists when one person backs another.
+export async function arrow(page, backer, backed) {
+  const [from, to] = [await cellOf(page, backer), await cellOf(page, backed)];
+  return `${from} arrow ${{ 1: "right", [-1]: "left" }[to - from] ?? (to > from ? "down" : "up")}`;
+}
+
+export async function followHints(page, count) {
+  for (let followed = 0; followed < count; followed++) {
+    await page.click("button.hint");
+    await page.click("#counsel .primary");
+  }
+}
+
+// Drags slowly between two places on the screen, and fails if the board moves before the release.
+export async function drag(page, from, to, beforeRelease = async () => {}) {
+  const board = await page.box("#board");
+  await page.pointer("down", from);
+  try {
+    for (const share of [0.25, 0.5, 0.75, 1, 1.05]) {
+      await page.pointer("move", between(from, to, share));
+      assert.deepEqual(await page.box("#board"), board, "the board has moved");
+    }
+    await beforeRelease();
+    await page.settle();
+    assert.deepEqual(await page.box("#board"), board, "the board has moved");
+  } finally {
+    await page.pointer("up", to);
+  }
+}
