@@ -4,7 +4,7 @@
 import assert from "node:assert/strict";
 import { test } from "node:test";
 import { withPage } from "./lib/chromium.mjs";
-import { arrow, drag, followHints, marks, placeOf } from "./lib/playing.mjs";
+import { arrow, drag, followHints, marks, middle, placeOf } from "./lib/playing.mjs";
 
 await withPage(process.env.SITE, async (page) => {
   async function expectOneArrow(backer, backed, beforeRelease) {
@@ -39,4 +39,55 @@ await withPage(process.env.SITE, async (page) => {
       assert.match(await page.text(".troubles"), /^Drogo and Hilda are going round in circles/);
     });
   });
+
+  const saveInAnotherTab = (text) =>
+    page.run((newValue) => {
+      localStorage.progress = newValue;
+      dispatchEvent(new StorageEvent("storage", { key: "progress", newValue, storageArea: localStorage }));
+    }, text);
+
+  const crowns = ["manor", "castle", "palace", "empire"].flatMap((rank) =>
+    Array.from({ length: 12 }, (_, index) => ({ rank, number: index + 10 })),
+  );
+
+  // What may happen while the pointer is down, besides the hint's going and the drag's own troubles.
+  const happenings = {
+    nothing: async () => {},
+    "a supposition opens": () => page.press("s"),
+    "another tab wins crowns": () => saveInAnotherTab(JSON.stringify({ solved: crowns })),
+    "a notice comes": () => saveInAnotherTab("damaged"),
+    "the page is scrolled again": () => page.scroll(0.3),
+    "Escape is pressed": () => page.press("Escape"),
+  };
+
+  // Two courtiers, one above the other, who are as near the top of the screen as any.
+  async function pairInView() {
+    for (let cell = 0; cell < 12; cell += 4) {
+      const [upper, lower] = [await page.box(`#seat-${cell + 3} .tile`), await page.box(`#seat-${cell + 7} .tile`)];
+      if (middle(upper).y > 0) return { from: middle(upper), to: middle(lower), mark: `${cell + 3} arrow down` };
+    }
+  }
+
+  // There's a window for each layout, and in the last two a scroll bar comes and goes.
+  for (const [width, height, touch] of [[390, 800, true], [844, 390, true], [1280, 570], [700, 1000], [500, 900]]) {
+    await test(`at ${width} by ${height}, the board is still however it's scrolled and whatever happens`, async () => {
+      await page.resize(width, height, { touch });
+      for (const [name, happen] of Object.entries(happenings)) {
+        for (const share of [0, 0.5, 1]) {
+          await page.open({}, "manor-1");
+          await page.click("button.hint");
+          await page.scroll(share);
+          const { from, to, mark } = await pairInView();
+          const when = `when ${name}, ${share} of the way down`;
+          await drag(page, from, to, happen).catch((error) => assert.fail(`${when}: ${error.message}`));
+          assert.deepEqual(await marks(page), name === "Escape is pressed" ? [] : [mark], when);
+
+          // Then it's a part of the page again.
+          await page.scroll(0);
+          const [board, tools] = [await page.box(".frame"), await page.box(".toolbar")];
+          assert.ok(board.top >= 0 && (board.bottom <= tools.top || board.right <= tools.left), when);
+        }
+      }
+    });
+  }
 });
