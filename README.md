@@ -32,6 +32,9 @@ on the courtiers whose support reaches it.
   that's on its side, the tools are beside the board, which stays put as the panels scroll.
 - At 1280 by 800, 390 by 800 and 844 by 390, the first screen also has a supposition's sentence and
   endings, and a hint's headline and buttons. The board doesn't move as they come and go.
+- From a press to its release, the board stays still on the screen, however the page is scrolled and
+  whatever comes or goes around it. After the release it can settle, as when a hint has gone from a
+  page that was scrolled down to read it.
 - If a save can't be read, the page starts afresh, and says so until the notice is dismissed. The old
   text is set aside under `progress.unread`, and the next save replaces the original.
 
@@ -166,6 +169,8 @@ These are **only tested**:
 - The board and its tools are on the first screen, in 48 windows from 360 by 360 to 1280 by 800,
   with a mouse or a touch screen. So are a supposition and the top of a hint, in the three windows
   above, and the board stays put as they come and go.
+- The board is still under a drag, which makes the same marks however far the page is scrolled. A
+  script tries that in five windows, as hints, suppositions, crowns and notices come and go.
 - Promises follow a drag, a supposition and a reload, and change no shield, height or warning. In
   six windows from 360 to 1280 wide, their words fit, and nothing moves as they come.
 - A damaged save is reported and set aside, whether it's there at the start or arrives later.
@@ -184,7 +189,7 @@ for a second in 12 courts of each size.
 
 ## The code
 
-It's all in site/src, apart from the script in site/test.
+It's all in site/src, apart from the scripts in site/test.
 
 | For | Files |
 |-|-|
@@ -193,7 +198,7 @@ It's all in site/src, apart from the script in site/test.
 | Deduction, and making courts | survey, room, objections, hints, puzzles |
 | The proof that deduction loses no answer, in reading order | proofs/tallies, answers, surveys, rooms, inquiries |
 | Words, and their figures | names, wording, overflows, evidence, rebuttals, seats, heights, herald |
-| Input and state | strokes, keys, progress, game |
+| Input and state | strokes, hold, keys, progress, game |
 | Views | app, board, marks, spotlight, figures, hall, counsel, supposing, toolbar, picker, help |
 
 Links and saves name a court by its size and number, so a change to deduction or to how courts are

@@ -18,9 +18,12 @@ header { grid-area: header; display: flex; flex-wrap: wrap; align-items: center;
 h1 { margin: 0 auto 0 0; color: var(--gold); font-size: clamp(1.4rem, 2.4vw, 2rem); letter-spacing: 0 }
 .courts { display: flex; flex-wrap: wrap; gap: 0.25rem 0.5rem }
 .floor { grid-area: floor; display: flex; flex-direction: column; gap: 0.75rem }
-.board { width: 100%; min-height: 0; aspect-ratio: 1; container-type: size }
-.panels { grid-area: panels; align-self: start; display: grid; grid-template-columns: 100%; gap: 0.9rem; padding-bottom: var(--edge) }
+.board { display: grid; width: 100%; min-height: 0; aspect-ratio: 1 }
+.panels { grid-area: panels; align-self: start; display: grid; grid-template-columns: 100%; align-content: start; gap: 0.9rem; padding-bottom: var(--edge) }
 .thrones { order: -1 }
+
+/* The board's shadow falls behind the tools, even while it's pinned. */
+.tools { position: relative }
 
 .notice {
   display: grid;

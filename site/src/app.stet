@@ -7,6 +7,7 @@ import ./counsel { Counsel }
 import ./game
 import ./hall { Hall }
 import ./help { Help }
+import ./hold { Pinned }
 import ./keys { PageKey }
 import ./picker { Picker }
 import ./supposing { Supposing }
@@ -52,13 +53,13 @@ view Page() {
       </IconButton>
     </header>
     <div class="floor">
-      <div class="board"><Board key={game.id.slug()}/></div>
+      <div class="board"><Pinned><Board key={game.id.slug()}/></Pinned></div>
       <div class="tools">
         <Toolbar/>
         if game.shows_unreadable_notice { <UnreadableNotice/> }
       </div>
     </div>
-    <div class="panels">
+    <div class="panels" style.min-height="{hold.panels_height}px">
       <Supposing/>
       <Counsel/>
       <div class="thrones"><Hall/></div>

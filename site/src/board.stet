@@ -2,6 +2,7 @@
 import widgets/shortcuts { Listener }
 import ./figures { Courtier, Monarch, Shield }
 import ./game
+import ./hold
 import ./keys { BoardKey }
 import ./marks { At, Halo, Marks, Preview, cell_size }
 import ./seats { Seat }
@@ -36,6 +37,7 @@ pub view Board() {
     tool = if event.button == right_button { game.tool.other() } else { game.pointer_tool }
     @cursor = spot.cell
     @shows_cursor = false
+    hold.begin(event.id)
     game.begin_stroke(Stroke(event.id, tool, spot))
   }
 

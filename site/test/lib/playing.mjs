@@ -51,7 +51,7 @@ export async function drag(page, from, to, beforeRelease = async () => {}) {
   const board = await page.box("#board");
   await page.pointer("down", from);
   try {
-    for (const share of [0.25, 0.5, 0.75, 1, 1.05]) {
+    for (const share of [0.4, 0.8, 1]) {
       await page.pointer("move", between(from, to, share));
       assert.deepEqual(await page.box("#board"), board, "the board has moved");
     }

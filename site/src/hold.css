@@ -1,0 +1,2 @@
+.pin { container-type: size }
+.held { position: fixed; left: var(--x); top: var(--y); width: var(--width); height: var(--height) }
