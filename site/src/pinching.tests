@@ -46,3 +46,51 @@ test "a drag doesn't go on once a second finger has come and gone" {
   tab.finger_up()
   expect arrows(tab) == "" and tab.is_disabled("Undo")
 }
+
+// Where a finger comes down. On the board it's beside a courtier, so a tap there would draw.
+type Landing = on_board | on_hall
+
+fn land(tab: BrowserTab, finger: Int, landing: Landing) {
+  match landing {
+    :on_board => tab.finger_down(css("#board"), column_of(finger), 85.0, finger: finger)
+    :on_hall => tab.finger_down(css(".hall"), column_of(finger), 20.0, finger: finger)
+  }
+}
+
+fn column_of(finger: Int) -> F64 { F64(finger) * 100.0 - 50.0 }
+
+// Odo's arrow is under the first finger, which could rub it out, and the others could draw.
+test "once two fingers are down, nothing is drawn or rubbed out until all have lifted" {
+  set_time_limit(240s)
+  tab = open_on_phone("manor-1")
+  tab.resize(1280, 800)
+  tab.press_in(css("#board"), "shift+down")
+  (first, second) = (Landing.all[each(0..2)], Landing.all[each(0..2)])
+  for has_dragged in [false, true] {
+    for (leaver, stayer) in [(1, 2), (2, 1)] {
+      for goes_on in [false, true] {
+        land(tab, 1, first)
+        if has_dragged and first == :on_board { tab.finger_move(css("#board"), 50.0, 250.0) }
+        land(tab, 2, second)
+        expect arrows(tab) == "0v"
+        tab.finger_up(finger: leaver)
+        if goes_on {
+          land(tab, 3, :on_board)
+          tab.finger_move(css("#board"), 250.0, 150.0, finger: 3)
+          tab.finger_up(finger: 3)
+          tab.finger_move(css("#board"), 150.0, 150.0, finger: stayer)
+        }
+
+        tab.finger_up(finger: stayer)
+        expect arrows(tab) == "0v"
+      }
+    }
+  }
+
+  // Then a finger draws again, and Undo has just those two steps.
+  land(tab, 2, :on_board)
+  tab.finger_up(finger: 2)
+  expect arrows(tab) == "0v 1v"
+  for _ in 0..2 { tab.click("Undo") }
+  expect arrows(tab) == "" and tab.is_disabled("Undo")
+}
