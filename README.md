@@ -7,6 +7,9 @@ on the courtiers whose support reaches it.
 
 - Drag from a courtier to a neighbor above, below, left or right, or tap beside them. One drag can
   draw a whole chain, and a drag out of a throne points everyone back at it.
+- A pinch zooms, on the board as elsewhere. A second finger, on the board or off it, cancels any drag
+  under way, though it leaves a hint open. Nothing is then drawn until every finger has lifted, and
+  Undo gains no step. One finger draws, zoomed or not.
 - Rule a loyalty out with **Cross out**. The right button or Shift makes the pointer use whichever
   tool isn't chosen. A faint preview shows the mark that a click would make, if any.
 - Point at someone, or move the keyboard's cursor to them, to see their name and their following.
@@ -171,6 +174,7 @@ These are **only tested**:
   above, and the board stays put as they come and go.
 - The board is still under a drag, which makes the same marks however far the page is scrolled. A
   script tries that in five windows, as hints, suppositions, crowns and notices come and go.
+- A pinch zooms. Two or three fingers make no mark, wherever they land and whichever lifts first.
 - Promises follow a drag, a supposition and a reload, and change no shield, height or warning. In
   six windows from 360 to 1280 wide, their words fit, and nothing moves as they come.
 - A damaged save is reported and set aside, whether it's there at the start or arrives later.
@@ -198,7 +202,7 @@ It's all in site/src, apart from the scripts in site/test.
 | Deduction, and making courts | survey, room, objections, hints, puzzles |
 | The proof that deduction loses no answer, in reading order | proofs/tallies, answers, surveys, rooms, inquiries |
 | Words, and their figures | names, wording, overflows, evidence, rebuttals, seats, heights, herald |
-| Input and state | strokes, hold, keys, progress, game |
+| Input and state | presses, strokes, hold, keys, progress, game |
 | Views | app, board, marks, spotlight, figures, hall, counsel, supposing, toolbar, picker, help |
 
 Links and saves name a court by its size and number, so a change to deduction or to how courts are

@@ -10,6 +10,7 @@ import ./help { Help }
 import ./hold { Pinned }
 import ./keys { PageKey }
 import ./picker { Picker }
+import ./presses
 import ./supposing { Supposing }
 import ./toolbar { IconButton, Toolbar }
 

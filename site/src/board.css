@@ -9,7 +9,7 @@
 
 .frame.supposing { background: repeating-linear-gradient(135deg, var(--supposed) 0 10px, var(--ink) 10px 20px) }
 
-svg { display: block; width: 100%; border-radius: 8px; user-select: none; touch-action: none; cursor: pointer }
+svg { display: block; width: 100%; border-radius: 8px; user-select: none; touch-action: pinch-zoom; cursor: pointer }
 
 .tile { --stone: #f8efdc; fill: var(--stone); transition: fill 0.35s; shape-rendering: crispEdges }
 .tile.shaded { --stone: #ecdec2 }

@@ -74,7 +74,7 @@ test "a following that passes its number is flagged" {
     == "Odo has too many followers: 3, not 2."
 }
 
-test "a second finger abandons the first one's drag" {
+test "a second finger abandons the first one's drag, and begins none of its own" {
   tab = open_blank_tab()
   tab.add_touch_screen()
   tab.visit("/")
@@ -87,7 +87,7 @@ test "a second finger abandons the first one's drag" {
   tab.finger_up()
   tab.finger_move(board, 350.0, 150.0, finger: 2)
   tab.finger_up(finger: 2)
-  expect arrows(tab) == "3v"
+  expect arrows(tab) == "" and tab.is_disabled("Undo")
 }
 
 test "pointing at someone names them and outlines their following" {

@@ -20,7 +20,7 @@ await withPage(process.env.SITE, async (page) => {
     await touch("touchStart", maud);
     await touch("touchStart", maud, odo);
     for (let step = 1; step <= 8; step++) {
-      await touch("touchMove", between(maud, odo, -step / 8), between(odo, maud, -step / 8));
+      await touch("touchMove", between(maud, odo, -step / 5), between(odo, maud, -step / 5));
     }
     await touch("touchEnd");
     assert.deepEqual(await marks(page), before);
