@@ -62,3 +62,10 @@ export async function drag(page, from, to, beforeRelease = async () => {}) {
     await page.pointer("up", to);
   }
 }
+
+// Taps or clicks, and returns the time at which it did.
+export async function tap(page, place, time = Date.now()) {
+  await page.pointer("down", place, time);
+  await page.pointer("up", place, time);
+  return time;
+}
