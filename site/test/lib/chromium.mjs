@@ -5,7 +5,6 @@ import { mkdtemp, readFile, rm } from "node:fs/promises";
 import { createServer } from "node:http";
 import { tmpdir } from "node:os";
 import { extname, join } from "node:path";
-import { setTimeout as sleep } from "node:timers/promises";
 
 const timeLimitMs = 240_000;
 const types = { ".html": "text/html", ".js": "text/javascript", ".css": "text/css", ".svg": "image/svg+xml" };
@@ -109,7 +108,6 @@ class Page {
   // The step is "down", "move" or "up". It's a finger's on a touch screen, and otherwise the mouse's.
   // The page is told that it came at `time`, however slow this machine is.
   async pointer(step, { x, y }, time = Date.now()) {
-    await sleep(Math.max(0, time - Date.now()));
     const timestamp = time / 1000;
     if (this.hasTouch) {
       const type = { down: "touchStart", move: "touchMove", up: "touchEnd" }[step];

@@ -1,5 +1,6 @@
 // Plays the built site as a person would, by names and by places on the screen.
 import assert from "node:assert/strict";
+import { setTimeout as sleep } from "node:timers/promises";
 
 export const middle = (box) => ({ x: box.x + box.width / 2, y: box.y + box.height / 2 });
 
@@ -65,7 +66,9 @@ export async function drag(page, from, to, beforeRelease = async () => {}) {
 
 // Taps or clicks, and returns the time at which it did.
 export async function tap(page, place, time = Date.now()) {
-  await page.pointer("down", place, time);
-  await page.pointer("up", place, time);
+  await sleep(Math.max(0, time - Date.now()));
+
+  // These go together, so that a slow machine doesn't make a long press of them.
+  await Promise.all([page.pointer("down", place, time), page.pointer("up", place, time)]);
   return time;
 }
