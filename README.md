@@ -25,6 +25,9 @@ on the courtiers whose support reaches it.
   it says that the support could never reach a throne.
 - **Start over** asks first, naming the court, with the focus on Cancel. Agreeing clears the marks and
   any supposition, as one step for Undo.
+- For half a second after a tap or click closes a dialog, a press within 30 pixels of it makes no
+  mark, and presses no button on the page. So a double tap doesn't go through to what was behind. A
+  later press, one elsewhere, and the keys work as usual.
 - Solving a court wins its crown, which stays through Undo, Start over or a replay, and counts once.
   A crowned court reopens as it was left: solved, blank or half played.
 - There are four sizes, from 4 by 4 to 7 by 7, with as many courts as you like. Your marks are kept
@@ -175,6 +178,7 @@ These are **only tested**:
 - The board is still under a drag, which makes the same marks however far the page is scrolled. A
   script tries that in five windows, as hints, suppositions, crowns and notices come and go.
 - A pinch zooms. Two or three fingers make no mark, wherever they land and whichever lifts first.
+- A double tap on a dialog's button does what one tap does, in four windows.
 - Promises follow a drag, a supposition and a reload, and change no shield, height or warning. In
   six windows from 360 to 1280 wide, their words fit, and nothing moves as they come.
 - A damaged save is reported and set aside, whether it's there at the start or arrives later.
