@@ -40,6 +40,23 @@ await withPage(process.env.SITE, async (page) => {
     });
   });
 
+  await test("a tap on the board presses no button that comes under the finger as the board settles", async () => {
+    await page.resize(1024, 600, { touch: true });
+    await page.open({}, "empire-3");
+    await followHints(page, 9);
+    await page.click("button.hint");
+    const button = await page.box(".courts button:nth-child(2)");
+    await page.scroll(1);
+    const tile = await page.box("#seat-6 .tile");
+    const place = { x: middle(tile).x, y: tile.y + tile.height * 0.85 };
+    assert.ok(button.left < place.x && place.x < button.right && button.top < place.y && place.y < button.bottom);
+    const expected = (await marks(page)).map((mark) => mark.replace(/^6 arrow left/, "6 arrow down"));
+    await page.pointer("down", place);
+    await page.pointer("up", place);
+    assert.equal(await page.text(".courts [aria-pressed=true]"), "Empire");
+    assert.deepEqual(await marks(page), expected);
+  });
+
   const saveInAnotherTab = (text) =>
     page.run((newValue) => {
       localStorage.progress = newValue;
