@@ -35,7 +35,10 @@ fn screen_press(event: browser.PointerEvent) {
   is_repeat = @closing_tap is some(first) and tap_of(event).repeats(first) and not has_dialog()
   if is_extra_finger { game.drop_stroke() }
   if is_extra_finger or is_repeat { event.stop_propagation() }
-  @ignores_click = is_repeat
+
+  // A finger's click comes after the board has settled, when a button may be in its place.
+  is_on_board = event.target?.as<Element>()?.closest("#board") is not none
+  @ignores_click = is_repeat or is_on_board
 }
 
 fn screen_click(event: browser.PointerEvent) {
