@@ -85,6 +85,12 @@ class Page {
     await this.call("Emulation.setTouchEmulationEnabled", { enabled: touch, maxTouchPoints: 5 });
   }
 
+  // This is the browser's own setting, which media queries follow too.
+  async setFontSize(standard) {
+    await this.call("Page.enable");
+    await this.call("Page.setFontSizes", { fontSizes: { standard } });
+  }
+
   // Waits until the page has heard all the input so far, and has been drawn.
   async settle() {
     await this.run(() => new Promise((done) => requestAnimationFrame(() => setTimeout(done))));
