@@ -4,7 +4,7 @@
 import assert from "node:assert/strict";
 import { test } from "node:test";
 import { withPage } from "./lib/chromium.mjs";
-import { arrow, drag, followHints, marks, middle, placeOf } from "./lib/playing.mjs";
+import { arrow, crowns, drag, followHints, marks, middle, placeOf, saveInAnotherTab } from "./lib/playing.mjs";
 
 await withPage(process.env.SITE, async (page) => {
   async function expectOneArrow(backer, backed, beforeRelease) {
@@ -57,22 +57,12 @@ await withPage(process.env.SITE, async (page) => {
     assert.deepEqual(await marks(page), expected);
   });
 
-  const saveInAnotherTab = (text) =>
-    page.run((newValue) => {
-      localStorage.progress = newValue;
-      dispatchEvent(new StorageEvent("storage", { key: "progress", newValue, storageArea: localStorage }));
-    }, text);
-
-  const crowns = ["manor", "castle", "palace", "empire"].flatMap((rank) =>
-    Array.from({ length: 12 }, (_, index) => ({ rank, number: index + 10 })),
-  );
-
   // What may happen while the pointer is down, besides the hint's going and the drag's own troubles.
   const happenings = {
     nothing: async () => {},
     "a supposition opens": () => page.press("s"),
-    "another tab wins crowns": () => saveInAnotherTab(JSON.stringify({ solved: crowns })),
-    "a notice comes": () => saveInAnotherTab("damaged"),
+    "another tab wins crowns": () => saveInAnotherTab(page, JSON.stringify({ solved: crowns })),
+    "a notice comes": () => saveInAnotherTab(page, "damaged"),
     "the page is scrolled again": () => page.scroll(0.3),
     "Escape is pressed": () => page.press("Escape"),
   };

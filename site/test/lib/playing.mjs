@@ -72,3 +72,15 @@ export async function tap(page, place, time = Date.now()) {
   await Promise.all([page.pointer("down", place, time), page.pointer("up", place, time)]);
   return time;
 }
+
+export function saveInAnotherTab(page, text) {
+  return page.run((newValue) => {
+    localStorage.progress = newValue;
+    dispatchEvent(new StorageEvent("storage", { key: "progress", newValue, storageArea: localStorage }));
+  }, text);
+}
+
+// Enough of each size to make the header wrap.
+export const crowns = ["manor", "castle", "palace", "empire"].flatMap((rank) =>
+  Array.from({ length: 12 }, (_, index) => ({ rank, number: index + 10 })),
+);
