@@ -34,10 +34,14 @@ on the courtiers whose support reaches it.
   in the browser, and the address is a link to the court. Press `?` for the keys.
 - A link becomes your place only once you make a mark or suppose there, so a friend's link doesn't
   lose your place. Until then, its size's button goes back to the last court that you chose.
-- In a window down to 360 high, the whole board and its tools are in view together. On a phone
-  that's on its side, the tools are beside the board, which stays put as the panels scroll.
-- At 1280 by 800, 390 by 800 and 844 by 390, the first screen also has a supposition's sentence and
-  endings, and a hint's headline and buttons. The board doesn't move as they come and go.
+- With fonts from 16 to 24, in any window from 320 by 200 CSS pixels, the board is at least 180 wide,
+  and can be scrolled wholly into view. Nothing lies over it or its tools.
+- The board shrinks as far as that to share the first screen with its tools. Where they still don't
+  fit, as with large text or a high zoom, the page scrolls. On a phone that's on its side, the tools
+  are beside the board, which stays put as the panels scroll.
+- With the usual font, at 1280 by 800, 390 by 800 and 844 by 390, the first screen also has a
+  supposition's sentence and endings, and a hint's headline and buttons. Unless the page is scrolled,
+  the board doesn't move as they come and go.
 - From a press to its release, the board stays still on the screen, however the page is scrolled and
   whatever comes or goes around it. After the release it can settle, as when a hint has gone from a
   page that was scrolled down to read it.
@@ -173,8 +177,11 @@ These are **only tested**:
   count.
 - The preview is the mark that a click then draws, with either tool, and with Shift or without.
 - The board and its tools are on the first screen, in 48 windows from 360 by 360 to 1280 by 800,
-  with a mouse or a touch screen. So are a supposition and the top of a hint, in the three windows
-  above, and the board stays put as they come and go.
+  with a mouse or a touch screen, but for three where crowns and large buttons leave no room. So are
+  a supposition and the top of a hint, in the three windows above, and the board stays put as they
+  come and go.
+- With fonts of 16, 20 and 24, in 48 windows from 320 by 200, the board is at least 180 wide. It and
+  its tools can be scrolled into view, nothing covers them, and the page doesn't scroll sideways.
 - The board is still under a drag, which makes the same marks however far the page is scrolled. A
   script tries that in five windows, as hints, suppositions, crowns and notices come and go.
 - A pinch zooms. Two or three fingers make no mark, wherever they land and whichever lifts first.

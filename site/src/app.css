@@ -1,6 +1,8 @@
-/* The grid is the first screen. The board shrinks to fit in it, and the panels may run on below. */
+/* The grid is the first screen. The board shrinks to fit in it, and the panels may run on below.
+   It stops at 180 pixels and its frame, and then the rest runs on too. */
 main {
   --edge: 1rem;
+  --least-board: 194px;
   display: grid;
   grid-template:
     "header header" auto
@@ -46,9 +48,20 @@ h1 { margin: 0 auto 0 0; color: var(--gold); font-size: clamp(1.4rem, 2.4vw, 2re
 @media (max-width: 48rem) {
   main {
     --edge: 0.6rem;
-    grid-template: "header" auto "floor" minmax(0, max-content) "panels" 0 / minmax(0, 34rem);
+    grid-template:
+      "header" auto
+      "board" minmax(var(--least-board), max-content)
+      "tools" auto
+      "panels" var(--kept-for-panels, 0)
+      / minmax(0, 34rem);
+    row-gap: 0.75rem;
   }
 
+  /* The board is a little nearer to its tools than they are to the rest. */
+  header, .tools { margin-bottom: 0.15rem }
+  .floor { display: contents }
+  .board { grid-area: board; max-height: 100% }
+  .tools { grid-area: tools }
   .panels { gap: 0.5rem }
   .counsel-first .thrones { order: 0 }
   .courts { order: 1; width: 100% }
@@ -56,7 +69,7 @@ h1 { margin: 0 auto 0 0; color: var(--gold); font-size: clamp(1.4rem, 2.4vw, 2re
 
 /* A tall phone always keeps room for a supposition and the top of a hint, so the board needn't move. */
 @media (max-width: 26rem) and (min-height: 48rem) {
-  main { grid-template-rows: auto minmax(0, max-content) 11.25rem }
+  main { --kept-for-panels: 11.25rem }
   .panels { margin-top: -0.5rem }
 }
 
@@ -68,16 +81,17 @@ h1 { margin: 0 auto 0 0; color: var(--gold); font-size: clamp(1.4rem, 2.4vw, 2re
       "board header" auto
       "board tools" auto
       "board panels" 1fr
-      / min(100dvh - 1rem, 100vw - 18rem) minmax(0, 29rem);
+      / max(var(--least-board), min(100dvh - 1rem, 100vw - 18rem)) minmax(0, 29rem);
     gap: 0.5rem 0.75rem;
     height: auto;
   }
 
   header { gap: 0.25rem }
+  header, .tools { margin-bottom: 0 }
   h1 { font-size: 1.1rem }
   .courts { order: 1; width: 100% }
   .floor { display: contents }
-  .board { grid-area: board; align-self: start; position: sticky; top: var(--edge) }
+  .board { grid-area: board; align-self: start; position: sticky; top: min(var(--edge), 100dvh - var(--least-board)) }
   .tools { grid-area: tools }
   .panels { gap: 0.5rem; padding-bottom: 0 }
   .counsel-first .thrones { order: 0 }

@@ -3,6 +3,7 @@
 
 section {
   display: flex;
+  flex-wrap: wrap;
   align-items: center;
   gap: 0.5rem;
   padding: 0.35rem 0.35rem 0.35rem 0.75rem;
@@ -12,7 +13,7 @@ section {
 }
 
 p { flex: 1; margin: 0; color: white; font-size: 0.875rem; font-weight: 600; line-height: 1.25 }
-.endings { display: flex; gap: 0.25rem }
+.endings { display: flex; flex-wrap: wrap; gap: 0.25rem }
 button { padding-inline: 0.45rem; background: #342851; font-size: 0.875rem }
 
 /* Where the panels run on below the screen, this one comes first. */

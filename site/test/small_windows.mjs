@@ -91,6 +91,7 @@ await withPage(process.env.SITE, async (page) => {
             await page.resize(width, height, { touch });
             const found = await page.run(obstacles, width, height);
             assert.ok(found.length === 0, `at ${width} by ${height}, ${found.join(", and ")}`);
+            assert.equal(await page.run(() => getComputedStyle(document.documentElement).fontSize), `${font}px`);
           }
         }
       }
