@@ -130,6 +130,13 @@ class Page {
     await this.call("Emulation.setEmulatedMedia", { features: [{ name: "prefers-reduced-motion", value }] });
   }
 
+  // The theme is "light" or "dark".
+  async forceColors(theme) {
+    const settings = { "forced-colors": "active", "prefers-color-scheme": theme, "prefers-reduced-motion": "reduce" };
+    const features = Object.entries(settings).map(([name, value]) => ({ name, value }));
+    await this.call("Emulation.setEmulatedMedia", { features });
+  }
+
   // The red, green and blue at a point of an element's box, given as shares of its width and
   // height. Any animation that has an end is finished first.
   async color(selector, across = 0.5, down = 0.5) {

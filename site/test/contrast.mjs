@@ -1,0 +1,88 @@
+#!/usr/bin/env node
+// Tests that words can be read in high contrast, where the browser forces its own colors on the page.
+import assert from "node:assert/strict";
+import { test } from "node:test";
+import { withPage } from "./lib/chromium.mjs";
+import { followHints } from "./lib/playing.mjs";
+
+// Runs in the page. For each word in these elements, gives the contrast between the commonest color
+// in its box and the one that's least like it, as WCAG reckons that.
+async function contrasts(selector, png) {
+  const picture = await createImageBitmap(await new Response(Uint8Array.fromBase64(png)).blob());
+  const canvas = new OffscreenCanvas(picture.width, picture.height).getContext("2d", { willReadFrequently: true });
+  canvas.drawImage(picture, 0, 0);
+  const linear = (level) => (level < 11 ? level / 3295 : ((level / 255 + 0.055) / 1.055) ** 2.4);
+
+  function contrastIn({ x, y, width, height }) {
+    const { data } = canvas.getImageData(x, y + 1, width, height - 2);
+    const counts = new Map();
+    for (let at = 0; at < data.length; at += 4) {
+      const light = 0.05 + 0.2126 * linear(data[at]) + 0.7152 * linear(data[at + 1]) + 0.0722 * linear(data[at + 2]);
+      counts.set(light, (counts.get(light) ?? 0) + 1);
+    }
+    const [[ground]] = [...counts].sort((a, b) => b[1] - a[1]);
+    return Math.max(...[...counts.keys()].map((light) => Math.max(light / ground, ground / light)));
+  }
+
+  const found = [];
+  for (const element of document.querySelectorAll(selector)) {
+    const walker = document.createTreeWalker(element, NodeFilter.SHOW_TEXT);
+    for (let node; (node = walker.nextNode()); ) {
+      if (!node.parentElement.checkVisibility() || node.parentElement.closest(".sr-only")) continue;
+      for (const { 0: word, index } of node.data.matchAll(/\S*\w\S*/g)) {
+        const range = new Range();
+        range.setStart(node, index);
+        range.setEnd(node, index + word.length);
+        found.push({ word, contrast: contrastIn(range.getBoundingClientRect()) });
+      }
+    }
+  }
+  return found;
+}
+
+await withPage(process.env.SITE, async (page) => {
+  // Returns the words, once it's seen that each can be read.
+  async function read(selector, least = 4.5) {
+    await page.run(() => document.getAnimations().forEach((animation) => animation.finish()));
+    const { data } = await page.call("Page.captureScreenshot");
+    const words = await page.run(contrasts, selector, data);
+    const faint = words.filter((it) => it.contrast < least).map((it) => it.word);
+    assert.ok(words.length > 0 && faint.length === 0, `in ${selector}, this can't be read: ${faint.join(" ")}`);
+    return words.map((it) => it.word).join(" ");
+  }
+
+  async function openHint(court, hints) {
+    await page.open({}, court);
+    await followHints(page, hints);
+    await page.click("button.hint");
+  }
+
+  await page.resize(1280, 1600);
+
+  for (const theme of ["light", "dark"]) {
+    await page.forceColors(theme);
+
+    await test(`in a ${theme} theme, a hint's only reason can be read`, async () => {
+      await openHint("manor-1", 1);
+      assert.equal(await read("#counsel h2"), "Odo must back Hugh.");
+      assert.equal(
+        await read(".objection"),
+        "Why not Maud? Hugh needs 3 followers and has no room to grow elsewhere. That would leave only the starred courtier.",
+      );
+    });
+
+    await test(`in a ${theme} theme, three reasons can be read, and the chosen one stands out`, async () => {
+      await openHint("empire-3", 23);
+      const reasons = [1, 2, 3].map((place) => `.objection:nth-of-type(${place})`);
+      for (const chosen of reasons) {
+        await page.click(chosen);
+        assert.match(await read(".objection"), /^Why not Avice\? .* Why not Mabel\? .* Why not Joan\? /);
+        const ground = (reason) => page.color(reason, 0.99, 0.5);
+        for (const other of reasons.filter((it) => it !== chosen)) {
+          const [its, others] = [await ground(chosen), await ground(other)];
+          assert.ok(Math.hypot(...its.map((level, channel) => level - others[channel])) > 100);
+        }
+      }
+    });
+  }
+});
