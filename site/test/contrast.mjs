@@ -3,7 +3,7 @@
 import assert from "node:assert/strict";
 import { test } from "node:test";
 import { withPage } from "./lib/chromium.mjs";
-import { followHints } from "./lib/playing.mjs";
+import { crowns, followHints, middle, saveInAnotherTab } from "./lib/playing.mjs";
 
 // Runs in the page. For each word in these elements, gives the contrast between the commonest color
 // in its box and the one that's least like it, as WCAG reckons that.
@@ -83,6 +83,54 @@ await withPage(process.env.SITE, async (page) => {
           assert.ok(Math.hypot(...its.map((level, channel) => level - others[channel])) > 100);
         }
       }
+    });
+
+    await test(`in a ${theme} theme, every word can be read, whatever the page is showing`, async () => {
+      async function readPage(expected) {
+        assert.match(await read("header, .tools, .panels"), expected);
+
+        // The board's figures are large and bold, for which WCAG asks less.
+        await read("#board", 3);
+      }
+
+      await page.open({ solved: crowns }, "manor-1");
+      await readPage(/Empire 12 .* Who backs whom\?/);
+
+      await saveInAnotherTab(page, "damaged");
+      await page.click("button.suppose");
+      await readPage(/couldn't be read.* Rule out/);
+      const edge = async (button) => page.color(button, 0.5, 0.5 / (await page.box(button)).height);
+      assert.notDeepEqual(await edge("button.suppose"), await edge("button.hint"), "Suppose doesn't look disabled");
+
+      await followHints(page, 3);
+      await page.click("button.hint");
+      await readPage(/Why not/);
+
+      // Odo and the Duke have too many followers, and Isolde and Joan make a circle.
+      const [left, down, up] = ["left", "down", "up"].map((arrow) => ({ arrow }));
+      await page.open({ begun: { "manor-1": [down, left, left, left, down, {}, {}, down, {}, {}, {}, up, up] } });
+      await readPage(/Trouble at court/);
+
+      await page.click("[aria-label='Start over']");
+      assert.match(await read("dialog"), /Clear the board/);
+      await page.click("dialog button");
+
+      await page.click("[aria-label='How to play']");
+      await page.click("summary");
+      assert.match(await read("dialog"), /Backspace.* To court!/);
+
+      await page.open({ solved: [{ rank: "manor", number: 1 }] }, "manor-1");
+      await readPage(/The court is settled!/);
+    });
+
+    await test(`in a ${theme} theme, a button and its tip can be read under the pointer`, async () => {
+      await openHint("manor-1", 1);
+      for (const button of [".objection", "#counsel .primary", "#counsel .ghost", ".toolbar [aria-pressed=true]", ".courts button"]) {
+        await page.call("Input.dispatchMouseEvent", { type: "mouseMoved", ...middle(await page.box(button)) });
+        await read(button);
+      }
+      await page.waitFor("[role=tooltip]");
+      assert.equal(await read("[role=tooltip]"), "4 by 4");
     });
   }
 });
