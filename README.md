@@ -45,6 +45,8 @@ on the courtiers whose support reaches it.
 - From a press to its release, the board stays still on the screen, however the page is scrolled and
   whatever comes or goes around it. After the release it can settle, as when a hint has gone from a
   page that was scrolled down to read it.
+- In high contrast, a hint's chosen reason has the theme's highlight. So that every word can be read,
+  a disabled button isn't faded, and a hint dims the board less.
 - If a save can't be read, the page starts afresh, and says so until the notice is dismissed. The old
   text is set aside under `progress.unread`, and the next save replaces the original.
 
@@ -192,6 +194,8 @@ These are **only tested**:
 - The colors. A circle is red and orange, and pulses unless motion is reduced. Each house has its
   own, and a shield turns gold or red. The keyboard's cursor shows through a hint. Supposed marks
   are hollow, and the premise stands out. A script reads these from the built site's pixels.
+- With forced colors, light or dark, each word stands out from what's behind it, in every panel and
+  dialog, and the chosen reason stands out from the others. That's read from the pixels too.
 - The pointer, the keys, Undo and saving, with one tab or two. A quick drag fills in the cells that
   it skips, and a slow one marks only those that it has been over. No drag or drawing key changes a
   solved court, though Undo and Start over do. A move starts from the newest marks that any tab has

@@ -35,3 +35,8 @@ body {
 button.primary, .segmented [aria-pressed="true"] { background: var(--gold); color: var(--ink) }
 button.primary:hover { background: #ffd975 }
 dialog.confirm { border: 1px solid var(--old-gold); background: var(--panel) }
+
+/* These have the theme's color for them, unfaded. Chromium doesn't repaint them unless it's named. */
+@media (forced-colors: active) {
+  button:disabled { border-color: GrayText; color: GrayText; opacity: 1 }
+}

@@ -34,3 +34,9 @@ li { margin: 0 }
   section { gap: 0.35rem; padding: 0.5rem 0.75rem }
   h2 { font-size: 1.1rem; line-height: 1.2 }
 }
+
+/* The browser forces no colors on a pressed button, so this one has to ask for the theme's. */
+@media (forced-colors: active) {
+  .objection[aria-pressed="true"] { border-color: CanvasText; background: Highlight; color: HighlightText }
+  .objection b { color: inherit }
+}

@@ -15,6 +15,10 @@
   text-anchor: middle;
 }
 
+@media (forced-colors: active) {
+  .veil { opacity: 0.3 }
+}
+
 @media (prefers-reduced-motion: no-preference) {
   .proposal { animation: beckon 0.7s infinite alternate }
 }
