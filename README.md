@@ -91,7 +91,9 @@ It's written in Stet, whose pages are experimental. It has only been tried in Ch
 
 ## Limits
 
-- Undo reaches back only until the page is reloaded or another court is opened.
+- Undo keeps 1,000 steps, and reaches back only until the page is reloaded or another court is opened.
+- The letter keys need a Latin layout.
+- A reason about room doesn't say why backing a starred courtier wouldn't fit.
 - A browser that's killed may lose a minute of play, and two tabs that save in the same instant may
   lose a move.
 - A tab that still runs the page from before suppositions sees only firm marks, and takes back every
