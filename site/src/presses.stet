@@ -45,6 +45,7 @@ fn screen_click(event: browser.PointerEvent) {
   is_from_key = event.detail == 0
   if is_from_key { return }
   if @ignores_click { event.stop_propagation() }
+  @ignores_click = false
   if has_dialog() { @closing_tap = tap_of(event) }
 }
 
