@@ -14,7 +14,11 @@ pub live panels_height = @current?.panels.height else 0.0
 pub fn begin(pointer: Int) {
   board = page.rect(".pin") else panic("the board is always drawn")
   panels = page.rect(".panels") else panic("the panels are always drawn")
-  @current = Hold { pointer, board, panels }
+
+  // When zoomed, a browser may measure from one corner and pin from another.
+  corner = page.rect(".corner") else panic("the corner is always drawn")
+  pinned = Rect { ..board, x: board.x - corner.x, y: board.y - corner.y }
+  @current = Hold { pointer, board: pinned, panels }
 }
 
 // The board itself would miss a release that came after a dialog or another court had opened.
@@ -30,6 +34,7 @@ fn end(pointer: Int) {
 pub view Pinned(children: view()) {
   box = @current?.board else Rect { x: 0.0, y: 0.0, width: 0.0, height: 0.0 }
 
+  <div class="corner"></div>
   <div
     class="pin"
     class.held={@current is not none}
