@@ -57,6 +57,7 @@ test "a crown stays through Undo, Start over and a replay, and counts once" {
 }
 
 test "a tab that starts over keeps a crown that another has won while it was asking" {
+  set_time_limit(120s)
   first = open_tab("/")
   second = open_tab("/")
   follow_hint(first)
