@@ -3,7 +3,7 @@ import ./court { Rival }
 import ./figures { Courtier, Monarch }
 import ./game
 import ./heights { bearer_height, claimed_by, rise, throne_height }
-import ./pledges { outlook, promise }
+import ./promises { outlook, promise }
 import ./seats { Seat, bearers_of }
 import ./verdict { support }
 

@@ -1,7 +1,7 @@
 // How high the thrones stand, in the units of the hall's drawing.
 import ./court { Court, Rival }
 import ./position { Position }
-import ./promises { support_is_bounded }
+import ./proofs/verdict_facts { support_is_bounded }
 import ./verdict { support }
 
 pub const bearer_height = 40

@@ -3,8 +3,8 @@ import ./attempt { Attempt, Footing }
 import ./grid { Direction, Grid }
 import ./objections { Inquiry, Objection, Reason }
 import ./position { Change, Mark, Position, can_mark, carries_out }
-import ./promises { goes_on_from }
-import ./proofs/answers { finishes, is_settled, solution_finishes }
+import ./proofs/answers { finishes, solution_finishes, solution_settles }
+import ./proofs/verdict_facts { goes_on_from }
 import ./verdict { is_solved }
 
 pub type Advice = wrong_arrow | wrong_cross | must_back | cannot_back
@@ -115,7 +115,7 @@ pub proof fn ending_does_no_harm(hint: Hint, attempt: Attempt, firm: Position, a
     }
   }
 
-  is_settled(answer, hint.cell)
+  solution_settles(answer, hint.cell)
 }
 
 // A supposition rests on the firm marks and then on its premise, so their mistakes come first.
@@ -143,7 +143,7 @@ pub fn hint_for(attempt: Attempt, answer: Position) -> Hint? {
   prove every cell in 0..answer.marks.size {
     if is_solved(answer) { not answer.is_undecided(cell) }
   } by {
-    is_settled(answer, cell)
+    solution_settles(answer, cell)
   }
 
   if not attempt.is_supposing() { return next_hint(attempt.position, answer) }
@@ -204,7 +204,7 @@ fn mistake(position: Position, answer: Position) -> Hint? {
   prove every cell in 0..answer.marks.size {
     if is_solved(answer) { not answer.is_undecided(cell) }
   } by {
-    is_settled(answer, cell)
+    solution_settles(answer, cell)
   }
 
   for cell, mark in position.marks {

@@ -1,12 +1,12 @@
 // All that the page shows about each person on the floor.
 import ./attempt { Attempt, Footing }
-import ./chain_facts { first_step }
 import ./chains { following, size_of, supports }
 import ./court { Rival }
 import ./grid { Direction }
 import ./names { capitalized, name, role }
 import ./position { Mark, Position }
-import ./promises { bearers_are_courtiers }
+import ./proofs/chain_facts { first_step }
+import ./proofs/verdict_facts { bearers_are_courtiers }
 import ./verdict { Standing, allegiance, circling, holds_up, reaches_no_throne, standing }
 
 pub data Seat {

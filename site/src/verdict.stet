@@ -3,7 +3,7 @@ import ./chains { following, follows, is_in_circle, size_of, supports }
 import ./court { Rival }
 import ./grid { Direction }
 import ./position { Position }
-import ./promises { holds_up_one_throne }
+import ./proofs/verdict_facts { holds_up_one_throne }
 
 pub type Standing = unfinished | met | too_large | too_small
 

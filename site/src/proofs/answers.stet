@@ -1,14 +1,14 @@
 // What's true of any way of finishing a position. Throughout, `truth[cell]` is whom that cell backs
 // in the end.
-import ../chain_facts { first_step }
 import ../chains { size_of, supports }
 import ../court { Rival }
 import ../grid { Direction }
 import ../position { Position }
-import ../promises { bearers_are_courtiers, goes_on_from }
 import ../puzzles { is_only_answer }
 import ../verdict { is_solved }
+import ./chain_facts { first_step }
 import ./tallies { Tally, are_true, is_forest, leader_has_more, parties_add_up, total_is_size }
+import ./verdict_facts { bearers_are_courtiers, goes_on_from }
 
 // There are no circles, the numbers are true, and every chain ends at someone who wears one.
 pub spec fn is_answer(truth: [Int?], numbers: [Int?]) -> Bool {
@@ -44,7 +44,7 @@ pub proof fn solution_finishes(solution: Position, position: Position) {
   prove every cell in 0..truth.size {
     not supports(truth, cell, cell) and not solution.is_undecided(cell)
   } by {
-    is_settled(solution, cell)
+    solution_settles(solution, cell)
   }
 
   prove every cell, backed in truth {
@@ -59,7 +59,7 @@ pub proof fn solution_finishes(solution: Position, position: Position) {
 }
 
 // In a solved court, nobody is in a circle or undecided.
-pub proof fn is_settled(solution: Position, cell: Int) {
+pub proof fn solution_settles(solution: Position, cell: Int) {
   require is_solved(solution), solution.court.grid.has(cell)
   claim not supports(solution.backs(), cell, cell) and not solution.is_undecided(cell)
 
@@ -88,7 +88,7 @@ pub proof fn solved_courts_agree(blank: Position, found: Position) {
     // The other answer was never ruled out, and no choice is left open.
     prove finishes(other.backs(), found)
     prove every cell, mark in found.marks { other.marks[cell].arrow == mark.arrow } by {
-      is_settled(found, cell)
+      solution_settles(found, cell)
     }
   }
 }

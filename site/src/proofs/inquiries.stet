@@ -1,10 +1,10 @@
 // Every undecided courtier is in the room of the first number that their support truly gets to.
-import ../chain_facts { first_step }
 import ../chains { size_of, supports }
 import ../position { Position }
 import ../room { Room }
 import ../survey { Survey }
 import ./answers { finishes, is_answer }
+import ./chain_facts { first_step }
 import ./rooms { followers_get_in, is_complete, party_of, room_without, tally_of }
 import ./surveys { by_promises, foresees, is_sound }
 

@@ -1,5 +1,4 @@
 // A survey never hides a true loyalty, or overstates what's promised.
-import ../chain_facts { passes_on }
 import ../chains { is_trail, size_of, supports }
 import ../grid { Direction }
 import ../position { Position }
@@ -7,6 +6,7 @@ import ../survey { Survey }
 import ./answers {
   finishes, is_answer, is_part_of, part_is_forest, promises_are_kept, support_lasts,
 }
+import ./chain_facts { passes_on }
 import ./tallies { Tally, is_forest }
 
 // The followers that someone has yet to be promised.

@@ -1,7 +1,7 @@
 // How a following can be added up from its parts. Deduction's arithmetic rests on this.
-import ../chain_facts { first_step, is_with, passes_on, stays_in_circle }
 import ../chains { size_of, supports }
 import ../room { Measure }
+import ./chain_facts { first_step, is_with, passes_on, stays_in_circle }
 
 // Everyone backs someone with a larger following. That's so whenever there are no circles, and it
 // lets a proof go along a chain in either direction.

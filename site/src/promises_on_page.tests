@@ -1,9 +1,9 @@
 // What the hall says of promises. The first court is drawn at the top of playing.tests.
 import test_tabs { BoundingBox, BrowserTab, css, open_tab, role, wait }
-import ./playing { begin_drag, cross_out, drag, follow_hint, open_with_marks, solve_first_court }
 import ./court { Rival }
-import ./pledges { promise }
+import ./playing { begin_drag, cross_out, drag, follow_hint, open_with_marks, solve_first_court }
 import ./progress { CourtId }
+import ./promises { promise }
 import ./puzzles { Puzzle, Rank }
 import ./sketches { funneled, scribbled }
 import ./verdict { support }

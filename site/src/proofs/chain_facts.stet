@@ -1,5 +1,5 @@
 // What's true of any chains of arrows, on any floor. Nothing here runs.
-import ./chains { Steps, ahead, arrives, supports }
+import ../chains { Steps, ahead, arrives, supports }
 
 pub spec fn is_with(backs: [Int?], cell: Int, leader: Int) -> Bool {
   cell == leader or supports(backs, cell, leader)
