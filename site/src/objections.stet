@@ -94,13 +94,13 @@ fn Inquiry.reason_against(self, cell: Int, target: Int, rooms: [Room]) -> Reason
   party = @survey.party(cell)
   if @survey.closes_circle(cell, target) { return :circle([target] + @survey.chains[target]) }
   if @survey.overfills(cell, target) is some(leader) {
-    return :too_many(leader, @survey.promised[leader] + party)
+    return :too_many(leader, @survey.assured[leader] + party)
   }
 
   // A room with too little space at the target is one that this choice would stay out of.
   starved = rooms.filter(room => room.space[target] < party and @is_cramped(room))
   if starved.min_by(room => room.members.size) is some(room) { return :no_room(room) }
-  if rooms.any(room => room.measure == :promises and room.space[target] >= party) { return none }
+  if rooms.any(room => room.measure == :numbers and room.space[target] >= party) { return none }
   :dead_end(party, @passage(cell, target))
 }
 

@@ -6,7 +6,7 @@ import ./survey { Survey }
 pub data Overflow {
   wearer: Int,
   space: Int,
-  // The fewest who would arrive. Like the space, it counts followers who are only promised.
+  // The fewest who would arrive. Like the space, it counts assured followers, drawn or not.
   arriving: Int,
   // Those who would join on the way, with the followers that they have already.
   picked_up: List<Int>,

@@ -1,4 +1,6 @@
-// The followers that each throne is promised, by the numbers that its supporters wear.
+// The followers that the hall says each throne is promised, by the numbers that its supporters
+// wear. A following that has outgrown its number counts in full. Deduction takes the number at its
+// word instead, so `Survey.assured` is a different figure, and neither can stand in for the other.
 import ./court { Rival }
 import ./position { Position }
 import ./proofs/answers { solution_finishes }
@@ -9,7 +11,6 @@ import ./proofs/tallies { backer_has_tree, end_has_tree, is_tree }
 import ./proofs/verdict_facts { followings_add_up }
 import ./verdict { is_solved, support, unsettled }
 
-// Hints take a number at its word, but here a following that has outgrown one counts in full.
 fn brings(backs: [Int?], numbers: [Int?], cell: Int) -> Int {
   proved require is_tree(backs, cell), numbers.size == backs.size, 0 <= cell < backs.size
   claim result == with_own_party(numbers, cell, gathered(backs, numbers, cell))

@@ -6,9 +6,9 @@ import ./proofs/rooms {
 import ./survey { Survey }
 
 // There are two ways to put a ceiling on a following, and either may give the lower one.
-// `heads` counts everyone who could get in. `promises` stops at each numbered courtier, and counts
+// `heads` counts everyone who could get in. `numbers` stops at each numbered courtier, and counts
 // their number in place of the people behind them.
-pub type Measure = heads | promises
+pub type Measure = heads | numbers
 
 pub data Room {
   leader: Int,
@@ -67,15 +67,15 @@ fn Room.admit(edit self, survey: Survey, cell: Int, space_left: Int) -> Bool {
     or (@space == old @space and goes_past(self, survey, cell) == goes_past(old self, survey, cell))
 
   is_new = not @members.has(cell)
-  promise = if @measure == :promises { survey.numbers[cell] } else { none }
+  stops_at = if @measure == :numbers { survey.numbers[cell] } else { none }
   if is_new {
     @members.push(cell)
-    @most += 1 + (promise else 0)
+    @most += 1 + (stops_at else 0)
   }
 
   space = survey.space(cell) else space_left
   proof one_more(old self, self, survey, cell)
-  if promise is not none or not (is_new or space > @space[cell]) { return false }
+  if stops_at is not none or not (is_new or space > @space[cell]) { return false }
   @space[cell] = space
   true
 }

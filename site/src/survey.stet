@@ -3,7 +3,7 @@ import ./chains { chain }
 import ./position { Position }
 import ./proofs/answers { finishes }
 import ./proofs/surveys {
-  by_promises, chain_ends, covers, describes, describes_first, is_chain, is_plausible, is_sound,
+  by_numbers, chain_ends, covers, describes, describes_first, is_chain, is_plausible, is_sound,
   lists_suitors, survey_is_sound,
 }
 import ./proofs/tallies { is_forest }
@@ -12,8 +12,9 @@ pub data Survey {
   numbers: List<Int?>,
   // Everyone whom each person's support reaches, nearest first.
   chains: List<List<Int>>,
-  // The followers that each person is sure of, counting a numbered backer's number in full.
-  promised: List<Int>,
+  // The followers that each person is sure of. A numbered backer counts for just their number, even
+  // if their following has outgrown it. The hall's promises don't, and are in promises.stet.
+  assured: List<Int>,
   // Who backs each person already.
   backers: List<List<Int>>,
   // Who is free to back each person, without closing a circle or overfilling a number.
@@ -40,7 +41,7 @@ fn Survey.of_arrows(numbers: [Int?], backs: [Int?]) -> Survey {
   var survey = Survey {
     numbers,
     chains: List.filled_by(backs.size, cell => chain(backs, cell)),
-    promised: List.filled(backs.size, 0),
+    assured: List.filled(backs.size, 0),
     backers: List.filled(backs.size, List<Int>()),
     suitors: [],
   }
@@ -49,7 +50,7 @@ fn Survey.of_arrows(numbers: [Int?], backs: [Int?]) -> Survey {
     invariant survey.numbers == numbers and describes_first(survey, backs, cell)
 
     if backed is some(target) { survey.backers[target].push(cell) }
-    survey.add_promise(cell, proof_only(backs))
+    survey.add_assured(cell, proof_only(backs))
   }
 
   survey
@@ -79,15 +80,15 @@ fn Survey.find_suitors(self, position: Position) -> List<List<Int>> {
   suitors
 }
 
-// A promise stops at the first number that it meets, since that number speaks for it from there on.
-fn Survey.add_promise(edit self, cell: Int, backs: ProofOnly<[Int?]>) {
+// Support stops at the first number that it meets, since that number speaks for it from there on.
+fn Survey.add_assured(edit self, cell: Int, backs: ProofOnly<[Int?]>) {
   proved require covers(self, backs.size),
     0 <= cell < backs.size,
     is_chain(backs, cell, @chains[cell])
-  spec tally = by_promises(backs, old @numbers)
-  claim identical(self, Survey { ..old self, promised: @promised }) and covers(self, backs.size)
+  spec tally = by_numbers(backs, old @numbers)
+  claim identical(self, Survey { ..old self, assured: @assured }) and covers(self, backs.size)
   claim if is_forest(backs) {
-    every it, promised in @promised { promised == (old @promised)[it] + tally.part(cell, it) }
+    every it, assured in @assured { assured == (old @assured)[it] + tally.part(cell, it) }
   }
 
   proof chain_ends(backs, cell, @chains[cell])
@@ -95,22 +96,22 @@ fn Survey.add_promise(edit self, cell: Int, backs: ProofOnly<[Int?]>) {
   for place, leader in @chains[cell] {
     invariant if is_forest(backs) {
       at = if place == 0 { cell } else { @chains[cell][place - 1] }
-      every it, promised in @promised {
+      every it, assured in @assured {
         still_due = if tally.counts(at, it) { amount } else { 0 }
-        promised + still_due == (old @promised)[it] + tally.part(cell, it)
+        assured + still_due == (old @assured)[it] + tally.part(cell, it)
       }
     }
 
-    @promised[leader] += amount
+    @assured[leader] += amount
     if @numbers[leader] is not none { break }
   }
 }
 
 // The fewest people that this courtier brings to whomever they back, counting themselves.
-pub fn Survey.party(self, cell: Int) -> Int { 1 + (@numbers[cell] else @promised[cell]) }
+pub fn Survey.party(self, cell: Int) -> Int { 1 + (@numbers[cell] else @assured[cell]) }
 
 // How many more followers this person's number has space for.
-pub fn Survey.space(self, cell: Int) -> Int? { (try @numbers[cell]) - @promised[cell] }
+pub fn Survey.space(self, cell: Int) -> Int? { (try @numbers[cell]) - @assured[cell] }
 
 pub fn Survey.closes_circle(self, cell: Int, target: Int) -> Bool { @chains[target].has(cell) }
 

@@ -1,4 +1,5 @@
-// Puts hints and premises into words.
+// Puts hints and premises into words. Where a reason says "promised", its figure comes from
+// `Survey.assured`, and not from promises.stet.
 import ./attempt { Footing, Premise }
 import ./chains { following }
 import ./court { Court }

@@ -138,28 +138,28 @@ pub proof fn part_is_forest(drawn: [Int?], truth: [Int?]) {
   }
 }
 
-// Nobody is promised more followers than they end up with, and what any one backer has yet to bring
+// Nobody is assured of more followers than they end up with, and what any one backer has yet to add
 // fits in the difference.
-pub proof fn promises_are_kept(drawn: Tally, truth: [Int?], leader: Int) {
+pub proof fn assured_followers_come(drawn: Tally, truth: [Int?], leader: Int) {
   require is_answer(truth, drawn.numbers), is_part_of(drawn.backs, truth)
   decreases size_of(truth, leader)
   claim 0 <= drawn.total(leader) <= size_of(truth, leader)
   claim every backer, backed in truth {
     if backed == some(leader) {
-      1 + size_of(truth, backer) - drawn.brought_by(backer, leader)
+      1 + size_of(truth, backer) - drawn.added_by(backer, leader)
         <= size_of(truth, leader) - drawn.total(leader)
     }
   }
 
   whole = Tally { ..drawn, backs: truth }
   prove every backer in 0..truth.size {
-    0 <= drawn.brought_by(backer, leader) <= whole.brought_by(backer, leader)
+    0 <= drawn.added_by(backer, leader) <= whole.added_by(backer, leader)
       and if truth[backer] == some(leader) {
-        whole.brought_by(backer, leader) == 1 + size_of(truth, backer)
+        whole.added_by(backer, leader) == 1 + size_of(truth, backer)
       }
   } by {
     if truth[backer] == some(leader) {
-      promises_are_kept(drawn, truth, backer)
+      assured_followers_come(drawn, truth, backer)
       total_is_size(whole, backer)
     }
   }
@@ -175,16 +175,16 @@ pub proof fn promises_are_kept(drawn: Tally, truth: [Int?], leader: Int) {
 proof fn shortfalls_add_up(drawn: Tally, whole: Tally, leader: Int, end: Int) {
   require 0 <= end,
     every backer in 0..end {
-      0 <= drawn.brought_by(backer, leader) <= whole.brought_by(backer, leader)
+      0 <= drawn.added_by(backer, leader) <= whole.added_by(backer, leader)
     }
 
   decreases end
 
-  spec so_far = range_list(0, end).sum(backer => drawn.brought_by(backer, leader))
-  spec at_last = range_list(0, end).sum(backer => whole.brought_by(backer, leader))
+  spec so_far = range_list(0, end).sum(backer => drawn.added_by(backer, leader))
+  spec at_last = range_list(0, end).sum(backer => whole.added_by(backer, leader))
   claim 0 <= so_far <= at_last
   claim every backer in 0..end {
-    whole.brought_by(backer, leader) - drawn.brought_by(backer, leader) <= at_last - so_far
+    whole.added_by(backer, leader) - drawn.added_by(backer, leader) <= at_last - so_far
   }
 
   if end > 0 { shortfalls_add_up(drawn, whole, leader, end - 1) }

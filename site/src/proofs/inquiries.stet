@@ -6,7 +6,7 @@ import ../survey { Survey }
 import ./answers { finishes, is_answer }
 import ./chain_facts { first_step }
 import ./rooms { followers_get_in, is_complete, party_of, room_without, tally_of }
-import ./surveys { by_promises, foresees, is_sound }
+import ./surveys { by_numbers, foresees, is_sound }
 
 // Each unfinished number before `end` has a room.
 pub spec fn has_rooms(survey: Survey, rooms: [Room], end: Int) -> Bool {
@@ -14,7 +14,7 @@ pub spec fn has_rooms(survey: Survey, rooms: [Room], end: Int) -> Bool {
     if survey.numbers.get(leader) is some(some(number))
         and number > survey.chains.count(chain => chain.has(leader)) {
       any room in rooms {
-        room.leader == leader and room.measure == :promises and is_complete(room, survey, none)
+        room.leader == leader and room.measure == :numbers and is_complete(room, survey, none)
       }
     }
   }
@@ -22,7 +22,7 @@ pub spec fn has_rooms(survey: Survey, rooms: [Room], end: Int) -> Bool {
 
 // Whether this is the room of the first number that the courtier's support gets to.
 pub spec fn is_home(room: Room, survey: Survey, truth: [Int?], cell: Int) -> Bool {
-  room.measure == :promises and by_promises(truth, survey.numbers).counts(cell, room.leader)
+  room.measure == :numbers and by_numbers(truth, survey.numbers).counts(cell, room.leader)
 }
 
 pub spec fn houses_everyone(
@@ -70,7 +70,7 @@ proof fn is_housed(rooms: [Room], survey: Survey, truth: [Int?], cell: Int) {
   meets_a_number(truth, survey.numbers, cell)
   is_still_missed(survey, truth, cell, leader, truth.size)
   prove every room in rooms {
-    if room.leader == leader and room.measure == :promises and is_complete(room, survey, none) {
+    if room.leader == leader and room.measure == :numbers and is_complete(room, survey, none) {
       room.members.has(cell)
     }
   } by {
@@ -92,7 +92,7 @@ proof fn meets_a_number(truth: [Int?], numbers: [Int?], cell: Int) {
   decreases truth.size - size_of(truth, cell)
 
   spec leader = first_number(truth, numbers, cell)
-  claim by_promises(truth, numbers).counts(cell, leader) and supports(truth, cell, leader)
+  claim by_numbers(truth, numbers).counts(cell, leader) and supports(truth, cell, leader)
 
   first_step(truth, cell, leader)
   if truth[cell] is some(next) and numbers[next] is none { meets_a_number(truth, numbers, next) }
@@ -113,7 +113,7 @@ proof fn is_still_missed(survey: Survey, truth: [Int?], cell: Int, leader: Int, 
 // back.
 pub spec fn let_through(rooms: [Room], survey: Survey, cell: Int, target: Int) -> Bool {
   (any room in rooms {
-    room.measure == :promises and takes(room, survey, cell, target)
+    room.measure == :numbers and takes(room, survey, cell, target)
   })
     and every room in rooms {
       takes(room, survey, cell, target)

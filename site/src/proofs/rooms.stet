@@ -7,7 +7,7 @@ import ./tallies { Tally, total_is_size }
 
 // The number that stands for everyone behind this cell, if the room looks no further.
 pub spec fn stops_at(room: Room, survey: Survey, cell: Int) -> Int? {
-  if room.measure == :promises and 0 <= cell < survey.numbers.size {
+  if room.measure == :numbers and 0 <= cell < survey.numbers.size {
     survey.numbers[cell]
   } else {
     none
@@ -21,9 +21,8 @@ pub spec fn worth(room: Room, survey: Survey, cell: Int) -> Int {
 
 // The space at a cell, if `left` is what remains further up the chain.
 pub spec fn space_at(survey: Survey, cell: Int, left: Int) -> Int {
-  if survey.numbers.get(cell) is some(some(number))
-      and survey.promised.get(cell) is some(promised) {
-    number - promised
+  if survey.numbers.get(cell) is some(some(number)) and survey.assured.get(cell) is some(assured) {
+    number - assured
   } else {
     left
   }
@@ -33,7 +32,7 @@ pub spec fn party_of(survey: Survey, cell: Int) -> Int {
   if survey.numbers.get(cell) is some(some(number)) {
     1 + number
   } else {
-    1 + (survey.promised.get(cell) else 0)
+    1 + (survey.assured.get(cell) else 0)
   }
 }
 

@@ -1,25 +1,25 @@
-// A survey never hides a true loyalty, or overstates what's promised.
+// A survey never hides a true loyalty, or overstates what's assured.
 import ../chains { is_trail, size_of, supports }
 import ../grid { Direction }
 import ../position { Position }
 import ../survey { Survey }
 import ./answers {
-  finishes, is_answer, is_part_of, part_is_forest, promises_are_kept, support_lasts,
+  assured_followers_come, finishes, is_answer, is_part_of, part_is_forest, support_lasts,
 }
 import ./chain_facts { passes_on }
 import ./tallies { Tally, is_forest }
 
-// The followers that someone has yet to be promised.
+// The followers that someone will end up with, beyond those who are assured.
 pub spec fn gain(survey: Survey, truth: [Int?], cell: Int) -> Int {
-  require 0 <= cell < survey.promised.size
+  require 0 <= cell < survey.assured.size
 
-  size_of(truth, cell) - survey.promised[cell]
+  size_of(truth, cell) - survey.assured[cell]
 }
 
 pub spec fn covers(survey: Survey, size: Int) -> Bool {
   survey.numbers.size == size
     and survey.chains.size == size
-    and survey.promised.size == size
+    and survey.assured.size == size
     and survey.backers.size == size
 }
 
@@ -27,7 +27,7 @@ pub spec fn covers(survey: Survey, size: Int) -> Bool {
 pub spec fn has_true_figures(survey: Survey, truth: [Int?]) -> Bool {
   covers(survey, truth.size)
     and is_answer(truth, survey.numbers)
-    and (every cell in 0..truth.size { 0 <= survey.promised[cell] <= size_of(truth, cell) })
+    and (every cell in 0..truth.size { 0 <= survey.assured[cell] <= size_of(truth, cell) })
     and (every cell in 0..truth.size { has_true_chain(survey, truth, cell) })
     and (every cell in 0..truth.size { has_space(survey, truth, cell) })
 }
@@ -104,24 +104,24 @@ pub spec fn describes_first(survey: Survey, backs: [Int?], end: Int) -> Bool {
       every cell, backed in backs { backers.has(cell) == (cell < end and backed == some(target)) }
     })
     and if is_forest(backs) {
-      every leader, promised in survey.promised {
-        promised == by_promises(backs, survey.numbers).subtotal(leader, end)
+      every leader, assured in survey.assured {
+        assured == by_numbers(backs, survey.numbers).subtotal(leader, end)
       }
     }
 }
 
-pub spec fn by_promises(backs: [Int?], numbers: [Int?]) -> Tally {
-  Tally { backs, numbers, measure: :promises }
+pub spec fn by_numbers(backs: [Int?], numbers: [Int?]) -> Tally {
+  Tally { backs, numbers, measure: :numbers }
 }
 
 pub proof fn figures_are_true(survey: Survey, backs: [Int?], truth: [Int?]) {
   require describes(survey, backs), is_answer(truth, survey.numbers), is_part_of(backs, truth)
   claim has_true_figures(survey, truth)
 
-  drawn = by_promises(backs, survey.numbers)
+  drawn = by_numbers(backs, survey.numbers)
   part_is_forest(backs, truth)
-  prove every cell in 0..truth.size { 0 <= survey.promised[cell] <= size_of(truth, cell) } by {
-    promises_are_kept(drawn, truth, cell)
+  prove every cell in 0..truth.size { 0 <= survey.assured[cell] <= size_of(truth, cell) } by {
+    assured_followers_come(drawn, truth, cell)
   }
 
   prove every cell in 0..truth.size {
@@ -133,7 +133,7 @@ pub proof fn figures_are_true(survey: Survey, backs: [Int?], truth: [Int?]) {
   }
 
   prove every cell in 0..truth.size { has_space(survey, truth, cell) } by {
-    if truth[cell] is some(target) { promises_are_kept(drawn, truth, target) }
+    if truth[cell] is some(target) { assured_followers_come(drawn, truth, target) }
   }
 }
 

@@ -72,16 +72,17 @@ proof fn counts_more(backs: [Int?], cell: Int, next: Int, end: Int) {
   }
 }
 
-// A way of counting followers. By `:promises`, a number stands for all who are behind its wearer.
+// A way of counting followers. By `:numbers`, a number stands for all who are behind its wearer.
 pub spec data Tally { backs: [Int?], numbers: [Int?], measure: Measure }
 
-pub spec fn Tally.promise(self, cell: Int) -> Int? {
-  if @measure == :promises and 0 <= cell < @numbers.size { @numbers[cell] } else { none }
+// The number that stands for everyone behind this cell, if the tally looks no further.
+pub spec fn Tally.stops_at(self, cell: Int) -> Int? {
+  if @measure == :numbers and 0 <= cell < @numbers.size { @numbers[cell] } else { none }
 }
 
-pub spec fn Tally.weight(self, cell: Int) -> Int { 1 + (@promise(cell) else 0) }
+pub spec fn Tally.weight(self, cell: Int) -> Int { 1 + (@stops_at(cell) else 0) }
 
-// Whether this cell's support gets to the leader without passing a promise.
+// Whether this cell's support gets to the leader without being stopped at a number.
 pub spec fn Tally.counts(self, cell: Int, leader: Int) -> Bool {
   decreases @backs.size - size_of(@backs, cell)
   claim if result { size_of(@backs, cell) < size_of(@backs, leader) }
@@ -89,7 +90,7 @@ pub spec fn Tally.counts(self, cell: Int, leader: Int) -> Bool {
   if not (0 <= cell < @backs.size) { return false }
   next = @backs[cell] else return false
   size_of(@backs, cell) < size_of(@backs, next)
-    and (next == leader or (@promise(next) is none and @counts(next, leader)))
+    and (next == leader or (@stops_at(next) is none and @counts(next, leader)))
 }
 
 pub spec fn Tally.part(self, cell: Int, leader: Int) -> Int {
@@ -103,8 +104,8 @@ pub spec fn Tally.subtotal(self, leader: Int, end: Int) -> Int {
 
 pub spec fn Tally.total(self, leader: Int) -> Int { @subtotal(leader, @backs.size) }
 
-pub spec fn Tally.brought_by(self, backer: Int, leader: Int) -> Int {
-  if @is_backer(backer, leader) { 1 + (@promise(backer) else @total(backer)) } else { 0 }
+pub spec fn Tally.added_by(self, backer: Int, leader: Int) -> Int {
+  if @is_backer(backer, leader) { 1 + (@stops_at(backer) else @total(backer)) } else { 0 }
 }
 
 pub spec fn Tally.is_backer(self, cell: Int, leader: Int) -> Bool {
@@ -116,7 +117,7 @@ pub proof fn parties_add_up(tally: Tally, leader: Int) {
   require is_tree(tally.backs, leader)
 
   spec cells = range_list(0, tally.backs.size)
-  claim tally.total(leader) == cells.sum(backer => tally.brought_by(backer, leader))
+  claim tally.total(leader) == cells.sum(backer => tally.added_by(backer, leader))
 
   subtotals_add_up(tally, leader, tally.backs.size)
 }
@@ -125,12 +126,12 @@ pub proof fn parties_add_up(tally: Tally, leader: Int) {
 spec fn share(tally: Tally, backer: Int, leader: Int, end: Int) -> Int {
   if not tally.is_backer(backer, leader) { return 0 }
   own = if backer < end { tally.weight(backer) } else { 0 }
-  if tally.promise(backer) is none { own + tally.subtotal(backer, end) } else { own }
+  if tally.stops_at(backer) is none { own + tally.subtotal(backer, end) } else { own }
 }
 
 spec fn comes_through(tally: Tally, cell: Int, backer: Int, leader: Int) -> Bool {
   tally.is_backer(backer, leader)
-    and (backer == cell or (tally.promise(backer) is none and tally.counts(cell, backer)))
+    and (backer == cell or (tally.stops_at(backer) is none and tally.counts(cell, backer)))
 }
 
 proof fn subtotals_add_up(tally: Tally, leader: Int, end: Int) {
@@ -174,7 +175,7 @@ proof fn comes_through_one(tally: Tally, cell: Int, leader: Int) {
 
   if tally.backs[cell] is some(next)
       and 0 <= next < tally.backs.size
-      and tally.promise(next) is none
+      and tally.stops_at(next) is none
       and size_of(tally.backs, cell) < size_of(tally.backs, next) {
     comes_through_one(tally, next, leader)
     count_differs_at(
@@ -226,7 +227,7 @@ pub proof fn backers_add_up(backs: [Int?], leader: Int) {
 
   heads = Tally { backs, numbers: [], measure: :heads }
   prove every cell in 0..backs.size {
-    heads.brought_by(cell, leader) == party_of(backs, cell, leader)
+    heads.added_by(cell, leader) == party_of(backs, cell, leader)
   } by {
     if backs[cell] == some(leader) { backer_has_tree(backs, cell, leader) }
   }
@@ -250,15 +251,15 @@ pub proof fn total_is_size(tally: Tally, leader: Int) {
   heads = Tally { ..tally, measure: :heads }
   cells = range_list(0, tally.backs.size)
   prove every backer in 0..tally.backs.size {
-    tally.brought_by(backer, leader) == heads.brought_by(backer, leader)
+    tally.added_by(backer, leader) == heads.added_by(backer, leader)
   } by {
     if tally.is_backer(backer, leader) { total_is_size(tally, backer) }
   }
 
   sum_same(
     cells,
-    backer => tally.brought_by(backer, leader),
-    backer => heads.brought_by(backer, leader),
+    backer => tally.added_by(backer, leader),
+    backer => heads.added_by(backer, leader),
   )
 
   // Each backer brings the same by either measure, and each total is the sum of what they bring.
