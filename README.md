@@ -216,7 +216,7 @@ It's all in site/src, apart from the scripts in site/test.
 |-|-|
 | The rules and their proofs | grid, chains, court, position, attempt, verdict, proofs/chain_facts, proofs/verdict_facts |
 | What each throne is promised, and its proof | promises, proofs/promise_facts |
-| Deduction, and making courts | survey, room, objections, hints, puzzles |
+| Deduction, and making courts | survey, room, objections, hints, proofs/hint_facts, puzzles |
 | The proof that deduction loses no answer, in reading order | proofs/tallies, answers, surveys, rooms, inquiries |
 | Words, and their figures | names, wording, overflows, evidence, rebuttals, seats, heights, herald |
 | Input and state | presses, strokes, hold, keys, progress, game |

@@ -8,11 +8,11 @@ test "a mistake is pointed out before any deduction" {
   answer = sketch(["Q4 3< 2<", "0v 0> ^", "D1 > B1"])
   var position = Position(answer.court)
   position.apply(7, :back(:left))
-  expect next_hint(position, answer) == Hint { advice: :wrong_arrow, cell: 7, way: :left }
+  expect hint_for(Attempt(position), answer) == Hint { advice: :wrong_arrow, cell: 7, way: :left }
   position.apply(7, :clear)
   position.apply(5, :cross(:up))
-  expect next_hint(position, answer) == Hint { advice: :wrong_cross, cell: 5, way: :up }
-  expect next_hint(answer, answer) is none
+  expect hint_for(Attempt(position), answer) == Hint { advice: :wrong_cross, cell: 5, way: :up }
+  expect hint_for(Attempt(answer), answer) is none
 }
 
 test "hints alone solve a court, from blank or from scribbles, and never advise a mistake" {
@@ -28,9 +28,11 @@ test "hints alone solve a court, from blank or from scribbles, and never advise 
     )
   }
 
-  while next_hint(position, answer) is some(hint) {
+  while hint_for(Attempt(position), answer) is some(hint) {
     position.apply(hint.cell, hint.change())
-    if hint.advice is :must_back | :cannot_back { expect mistake(position, answer) is none }
+    if hint.advice is :must_back | :cannot_back {
+      expect first_mistake(Attempt(position), answer, :firm) is none
+    }
   }
 
   expect is_solved(position)
@@ -70,7 +72,7 @@ test "in a supposition, hints name mistakes in turn, and still solve the court" 
     if attempt.is_supposing() and mistakes_in_turn(attempt, first_answer) is [first, ..] {
       expect (hint.blames, hint.cell, hint.way) == (some(first.0), first.1, first.2)
     } else {
-      expect hint == next_hint(attempt.position, first_answer)
+      expect hint == hint_for(Attempt(attempt.position), first_answer)
     }
 
     attempt = hint.followed(attempt)
@@ -88,7 +90,7 @@ fn fingerprint(rank: Rank) -> u32 {
     for worn in answer.court.numbers { record.add("{worn else -1} ") }
 
     var position = Position(answer.court)
-    while next_hint(position, answer) is some(hint) {
+    while hint_for(Attempt(position), answer) is some(hint) {
       record.add("{hint.cell} {hint.advice.name} {hint.way.name} ")
       position.apply(hint.cell, hint.change())
     }

@@ -1,11 +1,12 @@
-import ./hints { next_hint }
+import ./attempt { Attempt }
+import ./hints { hint_for }
 import ./puzzles { Puzzle, Rank }
 
 test "no hint gives a reason twice, and each way keeps its words and everyone whom it concerns" {
   set_time_limit(120s)
   answer = Puzzle(Rank.all[each(0..4)], each(1, 2, 10)).answer
   var position = Position(answer.court)
-  while next_hint(position, answer) is some(hint) {
+  while hint_for(Attempt(position), answer) is some(hint) {
     shown = rebuttals_of(position, hint)
     expect Set.of(shown.map(it => it.words)).size == shown.size
     expect shown.sum(it => it.ways.size) == hint.objections.size

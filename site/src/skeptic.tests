@@ -1,9 +1,10 @@
 // A player who checks every sentence of a reason, by drawing arrows and counting heads. It's a slow
 // model, and shares nothing with deduction.
+import ./attempt { Attempt }
 import ./chains { following, follows, is_in_circle }
 import ./evidence { evidence_for }
 import ./grid { Direction }
-import ./hints { next_hint }
+import ./hints { hint_for }
 import ./names { capitalized, name }
 import ./objections { Inquiry, Objection }
 import ./overflows { overflows }
@@ -192,7 +193,7 @@ test "every reason is true of the board, as hints solve a court" {
   set_time_limit(120s)
   answer = Puzzle(Rank.all[each(0..4)], each(1..=5)).answer
   var position = Position(answer.court)
-  while next_hint(position, answer) is some(hint) {
+  while hint_for(Attempt(position), answer) is some(hint) {
     expect hint.objections.flat_map(it => untruths(position, hint.cell, it)) == []
     expect hint.objections.flat_map(it => overlooked(position, hint.cell, it)) == []
     position.apply(hint.cell, hint.change())

@@ -1,5 +1,6 @@
+import ./attempt { Attempt }
 import ./grid { Direction }
-import ./hints { next_hint }
+import ./hints { hint_for }
 import ./objections { Inquiry }
 import ./puzzles { Puzzle, Rank }
 import ./sketches { sketch }
@@ -62,11 +63,11 @@ fn nth_hint(rank: Rank, number: Int, nth: Int) -> List<Text> {
   answer = Puzzle(rank, number).answer
   var position = Position(answer.court)
   for _ in 1..nth {
-    earlier = next_hint(position, answer) else panic("too few hints")
+    earlier = hint_for(Attempt(position), answer) else panic("too few hints")
     position.apply(earlier.cell, earlier.change())
   }
 
-  hint = next_hint(position, answer) else panic("too few hints")
+  hint = hint_for(Attempt(position), answer) else panic("too few hints")
   [headline(answer.court, hint)] + hint.objections.map(it => explanation(position, hint.cell, it))
 }
 
