@@ -1,6 +1,9 @@
-import test_tabs { css, open_blank_tab, open_tab }
+import test_tabs { css, open_tab }
 import ./grid { Direction }
-import ./playing { arrows, begin_drag, cells_with, click_beside, crosses, drag, point, start_over }
+import ./playing {
+  arrows, begin_drag, cells_with, click_beside, crosses, drag, open_page, point, put_finger,
+  slide_finger, start_over,
+}
 
 with test_tabs
 
@@ -75,17 +78,14 @@ test "a following that passes its number is flagged" {
 }
 
 test "a second finger abandons the first one's drag, and begins none of its own" {
-  tab = open_blank_tab()
-  tab.add_touch_screen()
-  tab.visit("/")
-  board = css("#board")
-  tab.finger_down(board, 50.0, 50.0)
-  tab.finger_move(board, 50.0, 150.0)
+  tab = open_page("/", has_touch: true)
+  put_finger(tab, 0)
+  slide_finger(tab, 4)
   expect arrows(tab) == "0v"
-  tab.finger_down(board, 350.0, 50.0, finger: 2)
-  tab.finger_move(board, 50.0, 250.0)
+  put_finger(tab, 3, finger: 2)
+  slide_finger(tab, 8)
   tab.finger_up()
-  tab.finger_move(board, 350.0, 150.0, finger: 2)
+  slide_finger(tab, 7, finger: 2)
   tab.finger_up(finger: 2)
   expect arrows(tab) == "" and tab.is_disabled("Undo")
 }
@@ -102,11 +102,9 @@ test "pointing at someone names them and outlines their following" {
 }
 
 test "an interrupted touch leaves no marks" {
-  tab = open_blank_tab()
-  tab.add_touch_screen()
-  tab.visit("/")
-  tab.finger_down(css("#board"), 50.0, 50.0)
-  tab.finger_move(css("#board"), 50.0, 150.0)
+  tab = open_page("/", has_touch: true)
+  put_finger(tab, 0)
+  slide_finger(tab, 4)
   expect arrows(tab) == "0v"
   tab.cancel_touch()
   expect arrows(tab) == "" and tab.is_disabled("Undo")

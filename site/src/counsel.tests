@@ -1,6 +1,6 @@
 import test_tabs { BrowserTab, css, open_tab }
 import ./playing {
-  arrows, cells_with, crosses, drag, follow_hint, open_with_marks, solve_first_court,
+  arrows, cells_with, crosses, drag, open_at_hint, open_with_marks, solve_first_court,
 }
 import ./progress { CourtId }
 import ./sketches { sketch }
@@ -28,14 +28,6 @@ test "a hint gives a reason for each other way, and shows the chosen one on the 
   expect tab.texts(css(".name-tag")) == ["Maud", "Piers", "Giles"]
   tab.click("Draw the arrow")
   expect arrows(tab) == "0v 1< 2< 4v 5v 12^" and tab.count(css(".veil")) == 0
-}
-
-// Opens a blank court, follows every hint before the nth, and asks for that one.
-fn open_at_hint(court: Str, nth: Int) -> BrowserTab {
-  tab = open_tab("/?court={court}")
-  for _ in 1..nth { follow_hint(tab) }
-  tab.click("Hint")
-  tab
 }
 
 fn starred_names(tab: BrowserTab) -> List<Text> {

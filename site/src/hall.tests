@@ -1,5 +1,5 @@
 import test_tabs { BoundingBox, BrowserTab, css, open_tab, wait }
-import ./playing { begin_drag, drag, open_with_marks }
+import ./playing { begin_drag, click_beside, drag, open_with_marks }
 import ./progress { CourtId }
 import ./puzzles { Puzzle }
 import ./seats { seats_of }
@@ -144,9 +144,7 @@ test "in a large court, a supporter past the largest number still raises a thron
   before = heights_in(tab)
 
   // This is the courtier on the Duke's right.
-  tab.point_at(css("#board"), 610.0, 350.0)
-  tab.pointer_down()
-  tab.pointer_up()
+  click_beside(tab, position.court.throne(:duke) + 1, dx: -0.4)
   expect tab.texts(css(".duke .count")) == ["21 of 20 too many"]
   after = heights_in(tab)
   expect after[1] >= before[1] + 3.0 and (after[0], after[2]) == (before[0], before[2])

@@ -1,5 +1,5 @@
-import test_tabs { BoundingBox, BrowserTab, css, open_blank_tab, open_tab }
-import ./playing { arrows, follow_hint, start_over }
+import test_tabs { BoundingBox, BrowserTab, css, open_tab }
+import ./playing { arrows, crowns, follow_hints, open_page, start_over }
 import ./puzzles { Rank }
 
 with test_tabs
@@ -32,11 +32,9 @@ fn open_crowded() -> BrowserTab {
   solved = Rank.all.flat_map(
     rank => List.filled_by(12, it => "\{\"rank\":\"{rank.name}\",\"number\":{it + 1}}")
   )
-  tab = open_blank_tab()
-  tab.add_touch_screen()
-  tab.store(:local, "progress", "\{\"solved\":[{solved.join(",")}]}")
-  tab.visit("/?court=castle-1000000")
-  expect tab.texts(css("header small")) == List<Text>.filled(4, "12 solved")
+  save = "\{\"solved\":[{solved.join(",")}]}"
+  tab = open_page("/?court=castle-1000000", has_touch: true, save: save)
+  expect crowns(tab) == List<Text>.filled(4, "12 solved")
   tab
 }
 
@@ -88,13 +86,11 @@ const hint_parts = "#counsel h2, #counsel .row button"
 
 test "a supposition and a long hint's buttons are on the first screen, and the board stays put" {
   set_time_limit(240s)
-  tab = open_blank_tab()
-  if each(false, true) { tab.add_touch_screen() }
-  tab.visit("/?court=empire-3")
+  tab = open_page("/?court=empire-3", has_touch: each(false, true))
   boards = boards_with(tab, "h1", 1)
   tab.click("Suppose")
   expect boards_with(tab, supposition_parts, 4) == boards
-  for _ in 0..22 { follow_hint(tab) }
+  follow_hints(tab, 22)
   expect boards_with(tab, supposition_parts, 4) == boards
   tab.click("Hint")
   expect tab.is_visible("Simeon must back the Duke.") and tab.count(css(".objection")) == 2
@@ -135,10 +131,7 @@ test "a laptop and an upright phone keep their layouts" {
 }
 
 test "the notice of an unreadable save is in view, and covers neither the board nor its tools" {
-  tab = open_blank_tab()
-  tab.add_touch_screen()
-  tab.store(:local, "progress", "damaged")
-  tab.visit("/")
+  tab = open_page("/", has_touch: true, save: "damaged")
   for (width, height) in [(1280, 800), (390, 660), (640, 360)] {
     expect_on_first_screen(tab, width, height)
     notice = tab.bounding_box(css(".notice"))

@@ -1,7 +1,6 @@
-import json
 import test_tabs { BoundingBox, BrowserTab, css, open_tab }
-import ./playing { open_with_marks, point }
-import ./progress { CourtId, Progress }
+import ./playing { open_with_marks, point, saved_progress }
+import ./progress { CourtId }
 import ./puzzles { Puzzle }
 import ./sketches { scribbled }
 
@@ -12,7 +11,7 @@ const answer = Puzzle(id.rank, id.number).answer
 
 // Every arrow and cross that has been saved, with its cell and its side.
 fn saved_marks(tab: BrowserTab) -> List<(Int, Direction, Text)> {
-  progress = json.try_decode<Progress>(tab.stored(:local, "progress") else "") else panic("no save")
+  progress = saved_progress(tab) else panic("no save")
   var found = List<(Int, Direction, Text)>()
   for cell, mark in progress.restore(id, answer).position.marks {
     if mark.arrow is some(way) { found.push((cell, way, "arrow")) }

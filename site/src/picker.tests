@@ -1,5 +1,8 @@
 import test_tabs { css, open_tab }
-import ./playing { arrows, begin_drag, drag, follow_hint, solve_first_court, start_over }
+import ./playing {
+  arrows, begin_drag, crowns, drag, follow_hint, follow_hints, save_key, solve_first_court,
+  start_over,
+}
 
 with test_tabs
 
@@ -22,10 +25,10 @@ test "a solved court is remembered and counted once, and leads on to the next" {
   tab = open_tab("/")
   solve_first_court(tab)
   tab.click("Undo")
-  expect tab.texts(css("header small")) == ["1 solved"]
+  expect crowns(tab) == ["1 solved"]
   tab.click("Redo")
   tab.reload()
-  expect tab.texts(css("header small")) == ["1 solved"]
+  expect crowns(tab) == ["1 solved"]
   tab.click("On to Manor 2")
   expect tab.is_visible("No. 2") and arrows(tab) == ""
 }
@@ -96,23 +99,22 @@ test "Start over can be undone after another tab has moved on to a different cou
 
 test "a tab that has missed another's save doesn't unsolve the court" {
   tab = open_tab("/")
-  tab.store(:local, "progress", `{"solved":[{"rank":"manor","number":1}]}`, is_heard: false)
+  tab.store(:local, save_key, `{"solved":[{"rank":"manor","number":1}]}`, is_heard: false)
   if each(true, false) { drag(tab, [0, 1]) } else { follow_hint(tab) }
   tab.reload()
-  expect tab.texts(css("header small")) == ["1 solved"] and tab.is_visible("The court is settled!")
+  expect crowns(tab) == ["1 solved"] and tab.is_visible("The court is settled!")
 }
 
 test "a court can be played though nothing can be saved" {
   tab = open_tab("/")
   tab.set_storage_full(true)
-  follow_hint(tab)
-  follow_hint(tab)
+  follow_hints(tab, 2)
   expect arrows(tab) == "0v 4v"
 }
 
 test "saved marks that break the rules are left out" {
   tab = open_tab("/")
-  tab.store(:local, "progress", `{"begun":{"manor-1":[{"arrow":"up"},{"arrow":"left"}]}}`)
+  tab.store(:local, save_key, `{"begun":{"manor-1":[{"arrow":"up"},{"arrow":"left"}]}}`)
   tab.reload()
   expect arrows(tab) == "1<"
 }

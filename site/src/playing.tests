@@ -5,10 +5,28 @@
 //    8 Duke 5      9 Cecily 1 >  10 Bishop 2   11 Joan v
 //   12 Wat ^      13 Queen 6     14 Drogo <    15 Hilda 4 <
 import json
-import test_tabs { BrowserTab, css, open_blank_tab }
+import test_tabs { BrowserTab, css, open_blank_tab, open_tab }
 import ./attempt { Attempt }
 import ./position { Position }
 import ./progress { CourtId, Progress }
+
+// The tests spell this out for themselves, since a page that changed it would lose every save.
+pub const save_key = "progress"
+
+// Opens a tab on a device that may have a touch screen, or a save from an earlier visit.
+pub fn open_page(address: Str, has_touch: Bool = false, save: Str? = none) -> BrowserTab {
+  tab = open_blank_tab()
+  if has_touch { tab.add_touch_screen() }
+  if save is some(text) { tab.store(:local, save_key, text) }
+  tab.visit(address)
+  tab
+}
+
+pub fn open_on_phone(court: Str) -> BrowserTab {
+  tab = open_page("/?court={court}", has_touch: true)
+  tab.resize(390, 800)
+  tab
+}
 
 // Opens a court as if these marks had been made on an earlier visit.
 pub fn open_with_marks(id: CourtId, position: Position) -> BrowserTab {
@@ -18,19 +36,44 @@ pub fn open_with_marks(id: CourtId, position: Position) -> BrowserTab {
 pub fn open_with_attempt(id: CourtId, attempt: Attempt) -> BrowserTab {
   var progress = Progress()
   progress.store(id, attempt)
-  tab = open_blank_tab()
-  tab.store(:local, "progress", json.encode(progress))
-  tab.visit("/?court={id.slug()}")
+  open_page("/?court={id.slug()}", save: json.encode(progress))
+}
+
+// Opens a blank court, follows every hint before the nth, and asks for that one.
+pub fn open_at_hint(court: Str, nth: Int) -> BrowserTab {
+  tab = open_tab("/?court={court}")
+  follow_hints(tab, nth - 1)
+  tab.click("Hint")
   tab
 }
 
-// Moves the pointer to a cell of the first court. The offsets are shares of a cell's width.
+// Returns none if nothing has been saved.
+pub fn saved_progress(tab: BrowserTab) -> Progress? {
+  text = try tab.stored(:local, save_key)
+  some(json.try_decode<Progress>(text) else panic("a bad save"))
+}
+
+// A place in the board's drawing, for a court of any size. The offsets are from the middle of the
+// cell, as shares of its width.
+fn place_of(tab: BrowserTab, cell: Int, dx: F64, dy: F64) -> (F64, F64) {
+  cells = tab.count(css(".seat"))
+  side = [4, 5, 6, 7].first_where(it => it * it == cells) else panic("no court is that size")
+  ((F64(cell % side) + 0.5 + dx) * 100.0, (F64(cell / side) + 0.5 + dy) * 100.0)
+}
+
 pub fn point(tab: BrowserTab, cell: Int, dx: F64 = 0.0, dy: F64 = 0.0) {
-  tab.point_at(
-    css("#board"),
-    (F64(cell % 4) + 0.5 + dx) * 100.0,
-    (F64(cell / 4) + 0.5 + dy) * 100.0,
-  )
+  (x, y) = place_of(tab, cell, dx, dy)
+  tab.point_at(css("#board"), x, y)
+}
+
+pub fn put_finger(tab: BrowserTab, cell: Int, dy: F64 = 0.0, finger: Int = 1) {
+  (x, y) = place_of(tab, cell, 0.0, dy)
+  tab.finger_down(css("#board"), x, y, finger: finger)
+}
+
+pub fn slide_finger(tab: BrowserTab, cell: Int, finger: Int = 1) {
+  (x, y) = place_of(tab, cell, 0.0, 0.0)
+  tab.finger_move(css("#board"), x, y, finger: finger)
 }
 
 pub fn begin_drag(tab: BrowserTab, cells: [Int]) {
@@ -85,9 +128,22 @@ fn drawn(tab: BrowserTab, kind: Str) -> Text {
 // What the page says is being supposed, or none if no supposition is open.
 pub fn premise(tab: BrowserTab) -> Text? { tab.texts(css("#supposition p")).first() }
 
+// What the header says of each size that has a crown, as in "1 solved".
+pub fn crowns(tab: BrowserTab) -> List<Text> { tab.texts(css("header small")) }
+
+// Presses Hint, and returns its headline.
+pub fn ask_for_hint(tab: BrowserTab) -> Text {
+  tab.click("Hint")
+  tab.texts(css("#counsel h2"))[0]
+}
+
 pub fn follow_hint(tab: BrowserTab) {
   tab.click("Hint")
   tab.click(css("#counsel .primary"))
+}
+
+pub fn follow_hints(tab: BrowserTab, count: Int) {
+  for _ in 0..count { follow_hint(tab) }
 }
 
 pub fn start_over(tab: BrowserTab) {

@@ -1,7 +1,7 @@
 // What the hall says of promises. The first court is drawn at the top of playing.tests.
 import test_tabs { BoundingBox, BrowserTab, css, open_tab, role, wait }
 import ./court { Rival }
-import ./playing { begin_drag, cross_out, drag, follow_hint, open_with_marks, solve_first_court }
+import ./playing { begin_drag, cross_out, drag, follow_hints, open_with_marks, solve_first_court }
 import ./progress { CourtId }
 import ./promises { promise }
 import ./puzzles { Puzzle, Rank }
@@ -168,7 +168,7 @@ test "a large court's promises fit, in a hall that's as large as on the blank co
   tab = open_tab("/?court=empire-3")
   parts = ".hall, .hall svg, .plaques li, .ledger"
   before = layouts(tab, parts).flat_map(boxes => boxes.map(box => (box.width, box.height)))
-  for _ in 0..22 { follow_hint(tab) }
+  follow_hints(tab, 22)
   expect plaques(tab)
     == ["3 of 11, 7 more promised", "2 of 20, 10 more promised", "7 of 15, 8 more promised"]
   expect ledger(tab) == "3 + 2 + 7 + 25 promised + 9 free = 46 courtiers"

@@ -1,7 +1,10 @@
 // Tests that a player's work is safe from slips.
 import json
-import test_tabs { BrowserTab, css, open_blank_tab, open_tab, wait }
-import ./playing { arrows, drag, follow_hint, solve_first_court, start_over }
+import test_tabs { css, open_blank_tab, open_tab, wait }
+import ./playing {
+  arrows, crowns, drag, follow_hint, follow_hints, open_page, save_key, solve_first_court,
+  start_over,
+}
 import ./progress { Progress }
 
 with test_tabs
@@ -26,16 +29,14 @@ test "declining to start over changes nothing, and keys don't reach the court me
   tab = open_tab("/?court=castle-2")
   follow_hint(tab)
   tab.click("Hint")
-  (screen, saved) = (tab.screen(), tab.stored(:local, "progress"))
+  (screen, saved) = (tab.screen(), tab.stored(:local, save_key))
   tab.click("Start over")
   expect tab.has_text(css("dialog"), "Start Castle No. 2 over?")
   tab.press("ctrl+z")
   tab.press(each("escape", "enter"))
-  expect tab.screen() == screen and tab.stored(:local, "progress") == saved
+  expect tab.screen() == screen and tab.stored(:local, save_key) == saved
   expect tab.is_focused("Start over")
 }
-
-fn crowns(tab: BrowserTab) -> List<Text> { tab.texts(css("header small")) }
 
 test "a crown stays through Undo, Start over and a replay, and counts once" {
   set_time_limit(120s)
@@ -72,16 +73,9 @@ test "a tab that starts over keeps a crown that another has won while it was ask
 const notice =
   "Your progress couldn't be read. The old save has been set aside, and you're starting afresh."
 
-fn open_with_save(text: Str) -> BrowserTab {
-  tab = open_blank_tab()
-  tab.store(:local, "progress", text)
-  tab.visit("/")
-  tab
-}
-
 test "an unreadable save is set aside with a notice, and play goes on" {
   text = `{"begun":{"manor-3":[{"arrow":"sideways"}]}}`
-  tab = open_with_save(text)
+  tab = open_page("/", save: text)
   expect tab.is_visible(notice) and arrows(tab) == ""
   expect tab.stored(:local, "progress.unread") == text
   follow_hint(tab)
@@ -94,7 +88,7 @@ test "an unreadable save is set aside with a notice, and play goes on" {
 
 test "a first visit gives no notice, and nor does a save from before crowns were kept" {
   expect not open_tab("/").is_visible(notice)
-  tab = open_with_save(`{"solved":[{"rank":"manor","number":1}]}`)
+  tab = open_page("/", save: `{"solved":[{"rank":"manor","number":1}]}`)
   expect tab.is_visible("The court is settled!") and not tab.is_visible(notice)
 }
 
@@ -113,9 +107,9 @@ test "however and whenever a save is damaged, the player is told once if it can'
   at = place % whole_save.size
   rest = whole_save[at + 1..]
   text = whole_save[..at] + ["", rest, "0{rest}", " {whole_save[at..]}"][patch % 4]
-  tab = if arrival == :before_opening { open_with_save(text) } else { open_tab("/") }
+  tab = if arrival == :before_opening { open_page("/", save: text) } else { open_tab("/") }
   if arrival != :before_opening {
-    tab.store(:local, "progress", text, is_heard: arrival == :heard)
+    tab.store(:local, save_key, text, is_heard: arrival == :heard)
   }
 
   is_lost = json.try_decode<Progress>(text) is none
@@ -131,13 +125,13 @@ test "however and whenever a save is damaged, the player is told once if it can'
 
 test "the notice can be dismissed, and the old text outlasts a full store" {
   tab = open_blank_tab()
-  tab.store(:local, "progress", "\{")
+  tab.store(:local, save_key, "\{")
   tab.set_storage_full(each(false, true))
   tab.visit("/")
   expect tab.is_visible(notice)
   tab.click("Dismiss the notice")
-  for _ in 0..2 { follow_hint(tab) }
+  follow_hints(tab, 2)
   wait(1s)
   expect not tab.is_visible(notice) and arrows(tab) == "0v 4v"
-  expect ["progress", "progress.unread"].any(key => tab.stored(:local, key) == "\{")
+  expect [save_key, "progress.unread"].any(key => tab.stored(:local, key) == "\{")
 }

@@ -2,7 +2,7 @@
 import json
 import test_tabs { BrowserTab, css, open_tab }
 import ./attempt { Attempt }
-import ./playing { start_over }
+import ./playing { save_key, saved_progress, start_over }
 import ./position { Position }
 import ./progress { CourtId, Progress }
 import ./puzzles { Puzzle }
@@ -71,10 +71,6 @@ fn Move.make_in(self, tab: BrowserTab) {
   }
 }
 
-fn stored(tab: BrowserTab) -> Progress {
-  json.try_decode<Progress>(tab.stored(:local, "progress") else "\{}") else panic("a bad save")
-}
-
 fn Play.position(self, solution: Position) -> Position {
   match self {
     :scribble(seed) => scribbled(solution.court, seed)
@@ -98,7 +94,7 @@ test "every move starts from the newest marks, and loses nobody's marks or crown
         model.make(move)
       }
       :other_tab(play, is_same_court, is_heard) => {
-        var progress = stored(tab)
+        var progress = saved_progress(tab) else Progress()
         if is_same_court {
           progress.store(id, Attempt(play.position(answer)))
         } else {
@@ -107,15 +103,15 @@ test "every move starts from the newest marks, and loses nobody's marks or crown
         }
 
         // A browser doesn't tell of a save that changes nothing.
-        is_news = tab.stored(:local, "progress") != json.encode(progress)
-        tab.store(:local, "progress", json.encode(progress), is_heard: is_heard)
+        is_news = tab.stored(:local, save_key) != json.encode(progress)
+        tab.store(:local, save_key, json.encode(progress), is_heard: is_heard)
         model.saved = progress.restore(id, answer).position
         if is_heard and is_news { model.catch_up() }
       }
     }
 
     if is_solved(model.saved) { crowned.add(id) }
-    kept = stored(tab)
+    kept = saved_progress(tab) else Progress()
     expect kept.restore(id, answer).position == model.saved
     expect kept.solved.size == crowned.size and kept.solved.all(it => crowned.has(it))
     expect tab.is_disabled("Undo") == model.past.is_empty()

@@ -1,7 +1,7 @@
-import test_tabs { BoundingBox, BrowserTab, css, open_tab }
+import test_tabs { BoundingBox, BrowserTab, css }
 import ./attempt { Attempt, Premise }
 import ./court { Court }
-import ./playing { follow_hint, open_with_attempt, open_with_marks, point }
+import ./playing { click_beside, open_at_hint, open_with_attempt, open_with_marks, point }
 import ./position { Position }
 import ./progress { CourtId }
 import ./puzzles { Puzzle, Rank }
@@ -74,9 +74,7 @@ fn is_within(box: BoundingBox, frame: BoundingBox, margin: F64) -> Bool {
 }
 
 test "a hint's frame goes round a count" {
-  tab = open_tab("/?court=castle-2")
-  for _ in 0..6 { follow_hint(tab) }
-  tab.click("Hint")
+  tab = open_at_hint("castle-2", 7)
   expect is_within(count_reading(tab, "3/9"), tab.bounding_box(css(".subject")), 5.0)
 }
 
@@ -128,10 +126,7 @@ test "nothing on the floor touches a count, and a count touches nothing" {
     expect tab.count(css(".tally")) > 0
 
     // This brings the cursor and an outline to the leader.
-    (x, y) = (court.grid.column(leader) * 100 + 50, court.grid.row(leader) * 100 + 50)
-    tab.point_at(css("#board"), F64(x), F64(y))
-    tab.pointer_down()
-    tab.pointer_up()
+    click_beside(tab, leader)
     expect_clear_counts(tab)
     tab.press("h")
     expect_clear_counts(tab)

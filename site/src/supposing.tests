@@ -1,8 +1,8 @@
 // The cells of the first court are drawn at the top of playing.tests.
 import test_tabs { BrowserTab, css, open_tab }
 import ./playing {
-  arrows, begin_drag, cells_with, click_beside, cross_out, crosses, drag, premise,
-  solve_first_court, start_over, supposed_arrows,
+  arrows, ask_for_hint, begin_drag, cells_with, click_beside, cross_out, crosses, crowns, drag,
+  premise, save_key, solve_first_court, start_over, supposed_arrows,
 }
 
 with test_tabs
@@ -71,11 +71,6 @@ test "Rule out needs a premise, and crosses out the latest one, even if it's rig
   expect tab.is_visible("Don't rule out Piers backing Maud. That cross is a mistake.")
 }
 
-fn ask(tab: BrowserTab) -> Text {
-  tab.click("Hint")
-  tab.texts(css("#counsel h2"))[0]
-}
-
 // Joan's arrow is the premise, and is wrong. So is Maud's, which comes first on the floor.
 fn suppose_a_circle(tab: BrowserTab) {
   tab.click("Suppose")
@@ -90,7 +85,7 @@ test "a hint names a firm mistake first, and takes the supposition back to rub i
   tab = open_tab("/")
   drag(tab, [12, 13])
   suppose_a_circle(tab)
-  expect ask(tab)
+  expect ask_for_hint(tab)
     == "Wat doesn't back the Queen. That firm arrow is a mistake from before the supposition."
   tab.click("Take back and rub it out")
   expect arrows(tab) == "" and crosses(tab) == "" and premise(tab) is none
@@ -101,7 +96,7 @@ test "a hint names a firm mistake first, and takes the supposition back to rub i
 test "a hint names a wrong premise before other supposed marks, and rules it out" {
   tab = open_tab("/")
   suppose_a_circle(tab)
-  expect ask(tab) == "Joan doesn't back the Bishop. Your premise is a mistake."
+  expect ask_for_hint(tab) == "Joan doesn't back the Bishop. Your premise is a mistake."
   tab.click("Rule it out")
   expect arrows(tab) == "" and crosses(tab) == "11<" and premise(tab) is none
   expect tab.count(css(".supposed")) == 0
@@ -112,10 +107,11 @@ test "a hint's step is supposed, and rubbing out a supposed mistake leaves the s
   tab = open_tab("/")
   tab.click("Suppose")
   drag(tab, [8, 4, 0])
-  expect premise(tab) == "Supposing that Hugh backs the Duke." and ask(tab) == "Maud must back Odo."
+  expect premise(tab) == "Supposing that Hugh backs the Duke."
+    and ask_for_hint(tab) == "Maud must back Odo."
   tab.click("Draw the arrow")
   drag(tab, [12, 13])
-  expect ask(tab) == "Wat doesn't back the Queen. That supposed arrow is a mistake."
+  expect ask_for_hint(tab) == "Wat doesn't back the Queen. That supposed arrow is a mistake."
   tab.click("Rub it out")
   expect arrows(tab) == "0v 1< 4v" and supposed_arrows(tab) == "0v 1< 4v"
   start_over(tab)
@@ -129,10 +125,10 @@ test "a hint doesn't end a supposition that another tab has changed unheard" {
   tab = open_tab("/")
   tab.click("Suppose")
   tab.press_in(css("#board"), "shift+down")
-  newer = tab.stored(:local, "progress")
+  newer = tab.stored(:local, save_key)
   tab.press("shift+right")
-  expect ask(tab) == "Odo doesn't back Maud. Your premise is a mistake."
-  tab.store(:local, "progress", newer, is_heard: false)
+  expect ask_for_hint(tab) == "Odo doesn't back Maud. Your premise is a mistake."
+  tab.store(:local, save_key, newer, is_heard: false)
   tab.click("Rule it out")
   expect premise(tab) == "Supposing that Odo backs Hugh." and crosses(tab) == ""
 }
@@ -146,13 +142,13 @@ test "solving a court keeps the supposition, and the crown outlasts taking it ba
   tab.press("s")
   expect tab.is_visible("The court is settled!") and premise(tab) is none
   expect tab.count(css(".supposed")) == 0
-  expect tab.is_disabled("Suppose") and tab.texts(css("header small")) == ["1 solved"]
+  expect tab.is_disabled("Suppose") and crowns(tab) == ["1 solved"]
   tab.click("Undo")
   expect arrows(tab) == "0v 1< 2< 4v 5v 6> 9> 12^"
   expect premise(tab) == "Supposing that Piers backs Maud."
   tab.click("Take back")
   tab.reload()
-  expect arrows(tab) == "4v" and tab.texts(css("header small")) == ["1 solved"]
+  expect arrows(tab) == "4v" and crowns(tab) == ["1 solved"]
 }
 
 test "keys open and end a supposition, each as one step, and Escape doesn't" {
