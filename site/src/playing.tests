@@ -125,6 +125,8 @@ fn drawn(tab: BrowserTab, kind: Str) -> Text {
   found.join(" ")
 }
 
+pub const no_premise = "Supposing… Draw an arrow as your premise."
+
 // What the page says is being supposed, or none if no supposition is open.
 pub fn premise(tab: BrowserTab) -> Text? { tab.texts(css("#supposition p")).first() }
 

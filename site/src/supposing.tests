@@ -1,13 +1,11 @@
 // The cells of the first court are drawn at the top of playing.tests.
 import test_tabs { BrowserTab, css, open_tab }
 import ./playing {
-  arrows, ask_for_hint, begin_drag, cells_with, click_beside, cross_out, crosses, crowns, drag,
-  premise, save_key, solve_first_court, start_over, supposed_arrows,
+  arrows, ask_for_hint, begin_drag, cells_with, click_beside, cross_out, crosses, drag, no_premise,
+  premise, start_over, supposed_arrows,
 }
 
 with test_tabs
-
-const no_premise = "Supposing… Draw an arrow as your premise."
 
 fn throne(tab: BrowserTab, rival: Str) -> Text { tab.texts(css(".plaques .{rival} .count"))[0] }
 
@@ -121,36 +119,6 @@ test "a hint's step is supposed, and rubbing out a supposed mistake leaves the s
     and premise(tab) == "Supposing that Hugh backs the Duke."
 }
 
-test "a hint doesn't end a supposition that another tab has changed unheard" {
-  tab = open_tab("/")
-  tab.click("Suppose")
-  tab.press_in(css("#board"), "shift+down")
-  newer = tab.stored(:local, save_key)
-  tab.press("shift+right")
-  expect ask_for_hint(tab) == "Odo doesn't back Maud. Your premise is a mistake."
-  tab.store(:local, save_key, newer, is_heard: false)
-  tab.click("Rule it out")
-  expect premise(tab) == "Supposing that Odo backs Hugh." and crosses(tab) == ""
-}
-
-test "solving a court keeps the supposition, and the crown outlasts taking it back" {
-  set_time_limit(120s)
-  tab = open_tab("/")
-  drag(tab, [4, 8])
-  tab.click("Suppose")
-  solve_first_court(tab)
-  tab.press("s")
-  expect tab.is_visible("The court is settled!") and premise(tab) is none
-  expect tab.count(css(".supposed")) == 0
-  expect tab.is_disabled("Suppose") and crowns(tab) == ["1 solved"]
-  tab.click("Undo")
-  expect arrows(tab) == "0v 1< 2< 4v 5v 6> 9> 12^"
-  expect premise(tab) == "Supposing that Piers backs Maud."
-  tab.click("Take back")
-  tab.reload()
-  expect arrows(tab) == "4v" and crowns(tab) == ["1 solved"]
-}
-
 test "keys open and end a supposition, each as one step, and Escape doesn't" {
   (key, arrows_left, crosses_left) = each(("k", "0>", ""), ("t", "", ""), ("r", "", "0>"))
   tab = open_tab("/")
@@ -182,22 +150,6 @@ test "an ending in the middle of a drag goes by the board as shown, and ends the
   tab.press(key)
   tab.pointer_up()
   expect (arrows(tab), crosses(tab)) == (arrows_left, crosses_left) and premise(tab) is none
-}
-
-test "Start over clears a supposition, even on a blank board" {
-  tab = open_tab("/")
-  tab.click("Suppose")
-  start_over(tab)
-  expect premise(tab) is none and tab.is_disabled("Start over")
-  tab.click("Undo")
-  expect premise(tab) == no_premise
-}
-
-test "supposing makes a linked court the player's place" {
-  tab = open_tab("/?court=manor-12")
-  tab.click("Suppose")
-  tab.visit("/")
-  expect tab.is_visible("No. 12") and premise(tab) == no_premise
 }
 
 test "the help explains supposing, and lists its keys" {

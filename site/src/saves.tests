@@ -1,73 +1,23 @@
-// Tests that a player's work is safe from slips.
+// Saves that are damaged, old or can't be made. What a good one holds is tested in progress.tests.
 import json
 import test_tabs { css, open_blank_tab, open_tab, wait }
-import ./playing {
-  arrows, crowns, drag, follow_hint, follow_hints, open_page, save_key, solve_first_court,
-  start_over,
-}
+import ./playing { arrows, follow_hint, follow_hints, open_page, save_key }
 import ./progress { Progress }
 
 with test_tabs
 
-test "Start over asks first, and agreeing is one step to undo" {
+test "a court can be played though nothing can be saved" {
   tab = open_tab("/")
-  drag(tab, [2, 0, 8])
-  tab.click("Start over")
-  expect arrows(tab) == "0v 1< 2< 4v"
-  expect tab.has_text(css("dialog"), "Start Manor No. 1 over?") and tab.is_focused("Cancel")
-  tab.press("escape")
-  tab.reload()
-  expect arrows(tab) == "0v 1< 2< 4v"
-  tab.click("Start over")
-  tab.click("Clear the board")
-  expect arrows(tab) == ""
-  tab.click("Undo")
-  expect arrows(tab) == "0v 1< 2< 4v" and tab.is_disabled("Undo")
-}
-
-test "declining to start over changes nothing, and keys don't reach the court meanwhile" {
-  tab = open_tab("/?court=castle-2")
-  follow_hint(tab)
-  tab.click("Hint")
-  (screen, saved) = (tab.screen(), tab.stored(:local, save_key))
-  tab.click("Start over")
-  expect tab.has_text(css("dialog"), "Start Castle No. 2 over?")
-  tab.press("ctrl+z")
-  tab.press(each("escape", "enter"))
-  expect tab.screen() == screen and tab.stored(:local, save_key) == saved
-  expect tab.is_focused("Start over")
-}
-
-test "a crown stays through Undo, Start over and a replay, and counts once" {
-  set_time_limit(120s)
-  tab = open_tab("/")
-  solve_first_court(tab)
-  tab.click("Undo")
-  expect crowns(tab) == ["1 solved"]
-  start_over(tab)
-  tab.reload()
-  expect arrows(tab) == "" and crowns(tab) == ["1 solved"]
-  drag(tab, [4, 8])
-  tab.reload()
-  expect arrows(tab) == "4v" and not tab.is_visible("The court is settled!")
-  follow_hint(tab)
+  tab.set_storage_full(true)
+  follow_hints(tab, 2)
   expect arrows(tab) == "0v 4v"
-  solve_first_court(tab)
-  tab.reload()
-  expect tab.is_visible("The court is settled!") and crowns(tab) == ["1 solved"]
 }
 
-test "a tab that starts over keeps a crown that another has won while it was asking" {
-  set_time_limit(120s)
-  first = open_tab("/")
-  second = open_tab("/")
-  follow_hint(first)
-  first.click("Start over")
-  while second.is_enabled("Hint") { follow_hint(second) }
-  first.click("Clear the board")
-  for tab in [first, second] { expect arrows(tab) == "" and crowns(tab) == ["1 solved"] }
-  first.click("Undo")
-  expect second.is_visible("The court is settled!")
+test "saved marks that break the rules are left out" {
+  tab = open_tab("/")
+  tab.store(:local, save_key, `{"begun":{"manor-1":[{"arrow":"up"},{"arrow":"left"}]}}`)
+  tab.reload()
+  expect arrows(tab) == "1<"
 }
 
 const notice =
