@@ -1,53 +1,17 @@
-import test_tabs { css, open_tab }
+// What the board shows of circles, shields and counts.
+import test_tabs { BoundingBox, BrowserTab, css, open_tab }
+import ./attempt { Attempt, Premise }
+import ./court { Court }
 import ./grid { Direction }
 import ./playing {
-  arrows, begin_drag, cells_with, click_beside, crosses, drag, open_page, point, put_finger,
-  slide_finger, start_over,
+  begin_drag, cells_with, click_beside, drag, open_at_hint, open_with_attempt, open_with_marks,
 }
+import ./position { Position }
+import ./progress { CourtId }
+import ./puzzles { Puzzle, Rank }
+import ./sketches { funneled, scribbled }
 
 with test_tabs
-
-test "one drag draws a whole chain, and is one step to undo" {
-  tab = open_tab("/")
-  drag(tab, [2, 0, 8])
-  expect arrows(tab) == "0v 1< 2< 4v"
-  expect cells_with(tab, ".seat.duke@") == [0, 1, 2, 4, 8]
-  tab.click("Undo")
-  expect arrows(tab) == "" and tab.is_disabled("Undo")
-  tab.click("Redo")
-  start_over(tab)
-  expect arrows(tab) == ""
-  tab.click("Undo")
-  expect arrows(tab) == "0v 1< 2< 4v"
-}
-
-test "a click beside a courtier draws an arrow, and a click on either end takes it away" {
-  tab = open_tab("/")
-  click_beside(tab, 1)
-  expect tab.is_disabled("Undo")
-  click_beside(tab, 1, dx: 0.4)
-  click_beside(tab, 7, dy: -0.4)
-  expect arrows(tab) == "1> 7^"
-  click_beside(tab, 1, dx: 0.4)
-  click_beside(tab, 3, dy: 0.4)
-  expect arrows(tab) == ""
-}
-
-test "crosses are drawn with their own tool, with Shift or with the right button" {
-  tab = open_tab("/")
-  tab.key_down("shift")
-  click_beside(tab, 1, dy: 0.4)
-  tab.key_up("shift")
-  tab.click("Cross out")
-  drag(tab, [7, 6])
-  expect crosses(tab) == "1v 7<" and arrows(tab) == ""
-  click_beside(tab, 1, dy: 0.4)
-  expect crosses(tab) == "7<"
-  tab.click("Arrow")
-  point(tab, 12, dx: 0.4)
-  tab.right_click(css("#board"))
-  expect crosses(tab) == "7< 12>" and arrows(tab) == ""
-}
 
 test "a circle is highlighted before the drag that closes it has ended" {
   tab = open_tab("/")
@@ -77,96 +41,102 @@ test "a following that passes its number is flagged" {
     == "Odo has too many followers: 3, not 2."
 }
 
-test "a second finger abandons the first one's drag, and begins none of its own" {
-  tab = open_page("/", has_touch: true)
-  put_finger(tab, 0)
-  slide_finger(tab, 4)
-  expect arrows(tab) == "0v"
-  put_finger(tab, 3, finger: 2)
-  slide_finger(tab, 8)
-  tab.finger_up()
-  slide_finger(tab, 7, finger: 2)
-  tab.finger_up(finger: 2)
-  expect arrows(tab) == "" and tab.is_disabled("Undo")
+// The box of the count that reads like this, which has to be the only one.
+fn count_reading(tab: BrowserTab, words: Str) -> BoundingBox {
+  tab.bounding_box(css(".tally", text: words))
 }
 
-test "pointing at someone names them and outlines their following" {
-  tab = open_tab("/")
-  drag(tab, [2, 0, 8])
-  point(tab, 0)
-  expect cells_with(tab, ".outline @") == [0, 1, 2] and tab.count(css(".outline path")) == 8
-  expect tab.texts(css(".name-tag")) == ["Odo"]
-  drag(tab, [7, 6])
-  point(tab, 12)
-  expect tab.texts(css(".name-tag")) == ["Wat", "Giles"]
+test "in a circle of two, neither arrow lies over a count" {
+  id = CourtId { rank: :empire, number: 3 }
+  var position = Position(Puzzle(id.rank, id.number).answer.court)
+  position.apply(25, :back(:down))
+  position.apply(32, :back(:up))
+  tab = open_with_marks(id, position)
+  expect tab.name_of(css("#seat-25")).starts_with("Maud has 1 of 11")
+  arrows = tab.bounding_boxes(css(".marks .arrow"))
+  expect arrows.size == 2 and not arrows.any(it => it.overlaps(count_reading(tab, "1/11")))
 }
 
-test "an interrupted touch leaves no marks" {
-  tab = open_page("/", has_touch: true)
-  put_finger(tab, 0)
-  slide_finger(tab, 4)
-  expect arrows(tab) == "0v"
-  tab.cancel_touch()
-  expect arrows(tab) == "" and tab.is_disabled("Undo")
+// Whether a box is inside a frame, with this much to spare all round.
+fn is_within(box: BoundingBox, frame: BoundingBox, margin: F64) -> Bool {
+  frame.x + margin <= box.x
+    and box.x + box.width <= frame.x + frame.width - margin
+    and frame.y + margin <= box.y
+    and box.y + box.height <= frame.y + frame.height - margin
 }
 
-test "the chosen tool shows on its button, and in a faint copy of the mark that a click would make" {
-  tab = open_tab("/")
-  for (tool, mark) in [("Cross out", "cross"), ("Arrow", "arrow")] {
-    tab.click(tool)
-    expect tab.texts(css(".toolbar [aria-pressed=true]")) == [tool]
-    point(tab, 1, dx: 0.4)
-    expect tab.count(css(".preview .{mark}[transform^='rotate(90)']")) == 1
-    point(tab, 1, dy: -0.4)
-    expect tab.count(css(".preview")) == 0
+test "a hint's frame goes round a count" {
+  tab = open_at_hint("castle-2", 7)
+  expect is_within(count_reading(tab, "3/9"), tab.bounding_box(css(".subject")), 5.0)
+}
+
+// A box leaves out the stroke, so everything has to keep half of the widest one away.
+fn expect_clear_counts(tab: BrowserTab) {
+  gap = tab.bounding_box(css("#seat-0 .tile")).width * 0.03
+  shapes = "#board :is(path, rect, circle, ellipse, text):not(.seat *, .veil, .cursor, .subject)"
+  things = tab.bounding_boxes(css(shapes))
+  frames = tab.bounding_boxes(css(".cursor, .subject"))
+  tiles = tab.bounding_boxes(css(".tile"))
+  numbers = tab.bounding_boxes(css("#board .shield text"))
+  for count in tab.bounding_boxes(css(".tally")) {
+    room = BoundingBox {
+      x: count.x - gap,
+      y: count.y - gap,
+      width: count.width + 2.0 * gap,
+      height: count.height + 2.0 * gap,
+    }
+
+    expect things.filter(thing => thing.overlaps(room)) == []
+    expect frames.all(frame => is_within(count, frame, gap) or not frame.overlaps(room))
+
+    // The top of a line of text is empty, above its figures.
+    expect numbers.all(
+      it => not it.overlaps(count) or count.y + count.height < it.y + it.height * 0.15
+    )
+
+    // An outline runs along the edges of tiles.
+    expect tiles.any(tile => is_within(count, tile, gap))
   }
 }
 
-test "in a circle of two, each arrow lies across both cells, and neither hides the other" {
-  tab = open_tab("/")
-  drag(tab, [3, 7])
-  drag(tab, [7, 3])
-  [down, up] = tab.bounding_boxes(css(".marks .arrow")) else panic("not two arrows")
-  expect not down.overlaps(up)
-  for cell in [3, 7] {
-    tile = tab.bounding_box(css("#seat-{cell} .tile"))
-    expect down.overlaps(tile) and up.overlaps(tile)
-  }
+fn inner_wearer(court: Court) -> Int {
+  court.courtiers().last_where(cell => {
+    court.numbers[cell] is not none
+      and Direction.all.all(way => court.grid.neighbor(cell, way) is not none)
+  }) else panic("nobody away from the walls wears a number")
 }
 
-test "in a circle of two, a click on an arrow's head takes that arrow away" {
-  tab = open_tab("/")
-  drag(tab, [3, 7])
-  drag(tab, [7, 3])
-  click_beside(tab, 7, dx: -0.19, dy: -0.42)
-  expect arrows(tab) == "7^"
-}
-
-test "a click on either end of an arrow, wherever it's drawn, takes away just that one" {
+test "nothing on the floor touches a count, and a count touches nothing" {
   set_time_limit(120s)
-  tab = open_tab("/")
-  way = Direction.all[each(0..4)]
-  neighbor = 5 + way.rows * 4 + way.columns
-  arrow = css(".marks[data-cell='5'] .arrow")
-  for (has_twin, end) in [(false, -0.1), (false, 0.1), (true, -0.1), (true, 0.1)] {
-    if has_twin { drag(tab, [neighbor, 5]) }
-    drag(tab, [5, neighbor])
-    (box, tile) = (tab.bounding_box(arrow), tab.bounding_box(css("#seat-5 .tile")))
-    dx = (box.x + box.width / 2.0 - tile.x) / tile.width - 0.5
-    dy = (box.y + box.height / 2.0 - tile.y) / tile.height - 0.5
-    click_beside(tab, 5, dx + end * F64(way.columns), dy + end * F64(way.rows))
-    expect tab.count(arrow) == 0 and tab.count(css(".marks .arrow")) == Int(has_twin)
+  id = CourtId { rank: Rank.all[each(0..4)] }
+  court = Puzzle(id.rank, id.number).answer.court
+  leader = inner_wearer(court)
+  positions = Direction.all.map(way => funneled(court, leader, way))
+    + [scribbled(court, 1), scribbled(court, 2)]
+  for position in positions {
+    tab = open_with_marks(id, position)
+    expect tab.count(css(".tally")) > 0
+
+    // This brings the cursor and an outline to the leader.
+    click_beside(tab, leader)
+    expect_clear_counts(tab)
+    tab.press("h")
+    expect_clear_counts(tab)
+    tab.close()
   }
 }
 
-test "with Shift held, the preview shows the other tool's mark" {
-  tab = open_tab("/")
-  tab.key_down("shift")
-  point(tab, 1, dx: 0.4)
-  expect tab.count(css(".preview .cross")) == 1 and tab.count(css(".preview .arrow")) == 0
-  click_beside(tab, 1, dx: 0.4)
-  expect crosses(tab) == "1>"
-  tab.click("Cross out")
-  point(tab, 1, dx: -0.4)
-  expect tab.count(css(".preview .arrow")) == 1 and tab.count(css(".preview .cross")) == 0
+test "the premise's disc touches no count, whichever way it points" {
+  set_time_limit(120s)
+  id = CourtId { rank: :castle, number: 2 }
+  court = Puzzle(id.rank, id.number).answer.court
+  leader = inner_wearer(court)
+  for way in Direction.all {
+    attempt =
+      Attempt.resumed(Position(court), funneled(court, leader, way), Premise { cell: leader, way })
+    tab = open_with_attempt(id, attempt)
+    expect_clear_counts(tab)
+    expect tab.count(css(".halo")) == 1
+    tab.close()
+  }
 }

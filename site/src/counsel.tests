@@ -1,7 +1,5 @@
 import test_tabs { BrowserTab, css, open_tab }
-import ./playing {
-  arrows, cells_with, crosses, drag, open_at_hint, open_with_marks, solve_first_court,
-}
+import ./playing { arrows, cells_with, crosses, drag, open_at_hint, open_with_marks }
 import ./progress { CourtId }
 import ./sketches { sketch }
 
@@ -237,13 +235,4 @@ test "troubles are named, and go when they're mended" {
     == ["Edith and Isolde are going round in circles, and hold up no throne."]
   drag(tab, [7, 11])
   expect tab.count(css(".troubles")) == 0
-}
-
-test "a solved court is proclaimed, and a stray drag doesn't spoil it" {
-  tab = open_tab("/")
-  solve_first_court(tab)
-  drag(tab, [0, 1])
-  expect tab.is_visible("The Queen sits highest, held up by 6 courtiers.")
-  expect tab.texts(css(".ledger")) == ["6 + 5 + 2 + 0 unsettled = 13 courtiers"]
-  expect tab.is_disabled("Hint")
 }

@@ -139,3 +139,11 @@ test "the notice of an unreadable save is in view, and covers neither the board 
     expect not tab.bounding_boxes(css(".frame, .toolbar")).any(it => it.overlaps(notice))
   }
 }
+
+test "the largest court fits a phone" {
+  set_time_limit(120s)
+  tab = open_tab("/?court=empire-100")
+  tab.resize(360, 740)
+  tab.click("Hint")
+  expect not tab.overflows_horizontally(css("html"))
+}

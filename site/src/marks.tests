@@ -1,5 +1,5 @@
 import test_tabs { BoundingBox, BrowserTab, css, open_tab }
-import ./playing { open_with_marks, point, saved_progress }
+import ./playing { click_beside, crosses, drag, open_with_marks, point, saved_progress }
 import ./progress { CourtId }
 import ./puzzles { Puzzle }
 import ./sketches { scribbled }
@@ -74,4 +74,28 @@ test "in a supposition, the preview is hollow unless it would bring a firm mark 
   expect tab.count(css(".preview .arrow.supposed")) == 1
   point(tab, 0, dy: 0.4)
   expect tab.count(css(".preview .arrow")) == 1 and tab.count(css(".supposed")) == 0
+}
+
+test "with Shift held, the preview shows the other tool's mark" {
+  tab = open_tab("/")
+  tab.key_down("shift")
+  point(tab, 1, dx: 0.4)
+  expect tab.count(css(".preview .cross")) == 1 and tab.count(css(".preview .arrow")) == 0
+  click_beside(tab, 1, dx: 0.4)
+  expect crosses(tab) == "1>"
+  tab.click("Cross out")
+  point(tab, 1, dx: -0.4)
+  expect tab.count(css(".preview .arrow")) == 1 and tab.count(css(".preview .cross")) == 0
+}
+
+test "in a circle of two, each arrow lies across both cells, and neither hides the other" {
+  tab = open_tab("/")
+  drag(tab, [3, 7])
+  drag(tab, [7, 3])
+  [down, up] = tab.bounding_boxes(css(".marks .arrow")) else panic("not two arrows")
+  expect not down.overlaps(up)
+  for cell in [3, 7] {
+    tile = tab.bounding_box(css("#seat-{cell} .tile"))
+    expect down.overlaps(tile) and up.overlaps(tile)
+  }
 }

@@ -1,11 +1,10 @@
-import test_tabs { BoundingBox, BrowserTab, css }
-import ./attempt { Attempt, Premise }
-import ./court { Court }
-import ./playing { click_beside, open_at_hint, open_with_attempt, open_with_marks, point }
+// Name tags, and the outline of a following. What a hint picks out is in counsel.tests.
+import test_tabs { BrowserTab, css, open_tab }
+import ./playing { cells_with, drag, open_with_marks, point }
 import ./position { Position }
 import ./progress { CourtId }
 import ./puzzles { Puzzle, Rank }
-import ./sketches { funneled, scribbled }
+import ./sketches { scribbled }
 
 with test_tabs
 
@@ -49,102 +48,23 @@ test "the cursor shows all that the pointer does, on every cell" {
   }
 }
 
-// The box of the count that reads like this, which has to be the only one.
-fn count_reading(tab: BrowserTab, words: Str) -> BoundingBox {
-  tab.bounding_box(css(".tally", text: words))
+test "pointing at someone names them and outlines their following" {
+  tab = open_tab("/")
+  drag(tab, [2, 0, 8])
+  point(tab, 0)
+  expect cells_with(tab, ".outline @") == [0, 1, 2] and tab.count(css(".outline path")) == 8
+  expect tab.texts(css(".name-tag")) == ["Odo"]
+  drag(tab, [7, 6])
+  point(tab, 12)
+  expect tab.texts(css(".name-tag")) == ["Wat", "Giles"]
 }
 
-test "in a circle of two, neither arrow lies over a count" {
-  id = CourtId { rank: :empire, number: 3 }
-  var position = Position(Puzzle(id.rank, id.number).answer.court)
-  position.apply(25, :back(:down))
-  position.apply(32, :back(:up))
-  tab = open_with_marks(id, position)
-  expect tab.name_of(css("#seat-25")).starts_with("Maud has 1 of 11")
-  arrows = tab.bounding_boxes(css(".marks .arrow"))
-  expect arrows.size == 2 and not arrows.any(it => it.overlaps(count_reading(tab, "1/11")))
-}
-
-// Whether a box is inside a frame, with this much to spare all round.
-fn is_within(box: BoundingBox, frame: BoundingBox, margin: F64) -> Bool {
-  frame.x + margin <= box.x
-    and box.x + box.width <= frame.x + frame.width - margin
-    and frame.y + margin <= box.y
-    and box.y + box.height <= frame.y + frame.height - margin
-}
-
-test "a hint's frame goes round a count" {
-  tab = open_at_hint("castle-2", 7)
-  expect is_within(count_reading(tab, "3/9"), tab.bounding_box(css(".subject")), 5.0)
-}
-
-// A box leaves out the stroke, so everything has to keep half of the widest one away.
-fn expect_clear_counts(tab: BrowserTab) {
-  gap = tab.bounding_box(css("#seat-0 .tile")).width * 0.03
-  shapes = "#board :is(path, rect, circle, ellipse, text):not(.seat *, .veil, .cursor, .subject)"
-  things = tab.bounding_boxes(css(shapes))
-  frames = tab.bounding_boxes(css(".cursor, .subject"))
-  tiles = tab.bounding_boxes(css(".tile"))
-  numbers = tab.bounding_boxes(css("#board .shield text"))
-  for count in tab.bounding_boxes(css(".tally")) {
-    room = BoundingBox {
-      x: count.x - gap,
-      y: count.y - gap,
-      width: count.width + 2.0 * gap,
-      height: count.height + 2.0 * gap,
-    }
-
-    expect things.filter(thing => thing.overlaps(room)) == []
-    expect frames.all(frame => is_within(count, frame, gap) or not frame.overlaps(room))
-
-    // The top of a line of text is empty, above its figures.
-    expect numbers.all(
-      it => not it.overlaps(count) or count.y + count.height < it.y + it.height * 0.15
-    )
-
-    // An outline runs along the edges of tiles.
-    expect tiles.any(tile => is_within(count, tile, gap))
-  }
-}
-
-fn inner_wearer(court: Court) -> Int {
-  court.courtiers().last_where(cell => {
-    court.numbers[cell] is not none
-      and Direction.all.all(way => court.grid.neighbor(cell, way) is not none)
-  }) else panic("nobody away from the walls wears a number")
-}
-
-test "nothing on the floor touches a count, and a count touches nothing" {
-  set_time_limit(120s)
-  id = CourtId { rank: Rank.all[each(0..4)] }
-  court = Puzzle(id.rank, id.number).answer.court
-  leader = inner_wearer(court)
-  positions = Direction.all.map(way => funneled(court, leader, way))
-    + [scribbled(court, 1), scribbled(court, 2)]
-  for position in positions {
-    tab = open_with_marks(id, position)
-    expect tab.count(css(".tally")) > 0
-
-    // This brings the cursor and an outline to the leader.
-    click_beside(tab, leader)
-    expect_clear_counts(tab)
-    tab.press("h")
-    expect_clear_counts(tab)
-    tab.close()
-  }
-}
-
-test "the premise's disc touches no count, whichever way it points" {
-  set_time_limit(120s)
-  id = CourtId { rank: :castle, number: 2 }
-  court = Puzzle(id.rank, id.number).answer.court
-  leader = inner_wearer(court)
-  for way in Direction.all {
-    attempt =
-      Attempt.resumed(Position(court), funneled(court, leader, way), Premise { cell: leader, way })
-    tab = open_with_attempt(id, attempt)
-    expect_clear_counts(tab)
-    expect tab.count(css(".halo")) == 1
-    tab.close()
-  }
+test "the keyboard's cursor names someone and outlines their following" {
+  tab = open_tab("/")
+  tab.focus(css("#board"))
+  for key in ["shift+right", "right"] { tab.press(key) }
+  expect tab.texts(css(".outline .name-tag")) == ["Maud"]
+  expect cells_with(tab, ".outline @") == [0, 1]
+  tab.focus("Hint")
+  expect tab.count(css(".outline")) == 0
 }

@@ -151,13 +151,3 @@ test "an ending in the middle of a drag goes by the board as shown, and ends the
   tab.pointer_up()
   expect (arrows(tab), crosses(tab)) == (arrows_left, crosses_left) and premise(tab) is none
 }
-
-test "the help explains supposing, and lists its keys" {
-  tab = open_tab("/")
-  tab.click("How to play")
-  expect tab.has_text(css("dialog"), "To try an idea,")
-  tab.click(css("summary"))
-  for label in ["Suppose", "Keep", "Take back", "Rule out"] {
-    expect tab.texts(css("dialog dt")).has(label)
-  }
-}

@@ -1,6 +1,8 @@
 // Tests that only a finger by itself draws. The zoom is in test/pinching.mjs.
 import test_tabs { BrowserTab, css }
-import ./playing { arrows, follow_hint, follow_hints, open_on_phone, put_finger, slide_finger }
+import ./playing {
+  arrows, follow_hint, follow_hints, open_on_phone, open_page, put_finger, slide_finger,
+}
 
 with test_tabs
 
@@ -80,5 +82,27 @@ test "once two fingers are down, nothing is drawn or rubbed out until all have l
   tab.finger_up(finger: 2)
   expect arrows(tab) == "0v 1v"
   for _ in 0..2 { tab.click("Undo") }
+  expect arrows(tab) == "" and tab.is_disabled("Undo")
+}
+
+test "a second finger abandons the first one's drag, and begins none of its own" {
+  tab = open_page("/", has_touch: true)
+  put_finger(tab, 0)
+  slide_finger(tab, 4)
+  expect arrows(tab) == "0v"
+  put_finger(tab, 3, finger: 2)
+  slide_finger(tab, 8)
+  tab.finger_up()
+  slide_finger(tab, 7, finger: 2)
+  tab.finger_up(finger: 2)
+  expect arrows(tab) == "" and tab.is_disabled("Undo")
+}
+
+test "an interrupted touch leaves no marks" {
+  tab = open_page("/", has_touch: true)
+  put_finger(tab, 0)
+  slide_finger(tab, 4)
+  expect arrows(tab) == "0v"
+  tab.cancel_touch()
   expect arrows(tab) == "" and tab.is_disabled("Undo")
 }
