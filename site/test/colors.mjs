@@ -3,6 +3,7 @@
 import assert from "node:assert/strict";
 import { test } from "node:test";
 import { withPage } from "./lib/chromium.mjs";
+import { brightness, differ, isGold, isRedOrOrange } from "./lib/colors.mjs";
 
 // Marks on the first court, which is drawn at the top of playing.tests.
 const [up, right, down, left] = ["up", "right", "down", "left"].map((arrow) => ({ arrow }));
@@ -15,12 +16,6 @@ const marks = [
 
 // A courtier of each kind, with an arrow and no number.
 const wearers = { circling: 3, unsettled: 2, queen: 14, duke: 12, bishop: 11 };
-
-// These are loose enough for another shade, and not for another color.
-const isRedOrOrange = ([red, green, blue]) => red > 180 && green < red * 0.7 && blue < red * 0.45;
-const isGold = ([red, green, blue]) => red > 180 && green > red * 0.7 && blue < red * 0.55;
-const differ = (a, b, by = 40) => Math.hypot(...a.map((level, channel) => level - b[channel])) > by;
-const brightness = ([red, green, blue]) => red + green + blue;
 
 await withPage(process.env.SITE, async (page) => {
   const robe = (cell) => page.color(`#seat-${cell} .robe`, 0.6, 0.55);
@@ -156,20 +151,5 @@ await withPage(process.env.SITE, async (page) => {
     await page.click("button.hint");
     await page.waitFor(".star");
     assert.ok(isGold(await page.color(".star")));
-  });
-
-  // A page test has no scroll bars. In this window, a supposition pushes a hint past the bottom.
-  await test("the board stays put when the panels bring a scroll bar", async () => {
-    await page.resize(1280, 620);
-    await page.open({});
-    const board = () => page.run(() => document.querySelector(".frame").getBoundingClientRect().toJSON());
-    const scrolls = () => page.run(() => document.documentElement.scrollHeight > innerHeight);
-    const before = await board();
-    assert.ok(!(await scrolls()));
-    await page.click("button.suppose");
-    await page.click("button.hint");
-    await page.waitFor(".objection");
-    assert.ok(await scrolls());
-    assert.deepEqual(await board(), before);
   });
 });

@@ -3,7 +3,8 @@
 import assert from "node:assert/strict";
 import { test } from "node:test";
 import { withPage } from "./lib/chromium.mjs";
-import { crowns, followHints, middle, saveInAnotherTab } from "./lib/playing.mjs";
+import { differ } from "./lib/colors.mjs";
+import { crowns, followHints, middle, openHintAfter, saveInAnotherTab } from "./lib/playing.mjs";
 
 // Runs in the page. For each word in these elements, gives the contrast between the commonest color
 // in its box and the one that's least like it, as WCAG reckons that.
@@ -51,19 +52,13 @@ await withPage(process.env.SITE, async (page) => {
     return words.map((it) => it.word).join(" ");
   }
 
-  async function openHint(court, hints) {
-    await page.open({}, court);
-    await followHints(page, hints);
-    await page.click("button.hint");
-  }
-
   await page.resize(1280, 1600);
 
   for (const theme of ["light", "dark"]) {
     await page.forceColors(theme);
 
     await test(`in a ${theme} theme, a hint's only reason can be read`, async () => {
-      await openHint("manor-1", 1);
+      await openHintAfter(page, "manor-1", 1);
       assert.equal(await read("#counsel h2"), "Odo must back Hugh.");
       assert.equal(
         await read(".objection"),
@@ -72,15 +67,14 @@ await withPage(process.env.SITE, async (page) => {
     });
 
     await test(`in a ${theme} theme, three reasons can be read, and the chosen one stands out`, async () => {
-      await openHint("empire-3", 23);
+      await openHintAfter(page, "empire-3", 23);
       const reasons = [1, 2, 3].map((place) => `.objection:nth-of-type(${place})`);
       for (const chosen of reasons) {
         await page.click(chosen);
         assert.match(await read(".objection"), /^Why not Avice\? .* Why not Mabel\? .* Why not Joan\? /);
         const ground = (reason) => page.color(reason, 0.99, 0.5);
         for (const other of reasons.filter((it) => it !== chosen)) {
-          const [its, others] = [await ground(chosen), await ground(other)];
-          assert.ok(Math.hypot(...its.map((level, channel) => level - others[channel])) > 100);
+          assert.ok(differ(await ground(chosen), await ground(other), 100));
         }
       }
     });
@@ -124,7 +118,7 @@ await withPage(process.env.SITE, async (page) => {
     });
 
     await test(`in a ${theme} theme, a button and its tip can be read under the pointer`, async () => {
-      await openHint("manor-1", 1);
+      await openHintAfter(page, "manor-1", 1);
       for (const button of [".objection", "#counsel .primary", "#counsel .ghost", ".toolbar [aria-pressed=true]", ".courts button"]) {
         await page.call("Input.dispatchMouseEvent", { type: "mouseMoved", ...middle(await page.box(button)) });
         await read(button);

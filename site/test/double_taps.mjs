@@ -4,7 +4,7 @@ import assert from "node:assert/strict";
 import { test } from "node:test";
 import { setTimeout as sleep } from "node:timers/promises";
 import { withPage } from "./lib/chromium.mjs";
-import { arrow, followHints, marks, middle, placeOf, tap } from "./lib/playing.mjs";
+import { arrow, marks, middle, openAfterHints, openHintAfter, placeOf, tap } from "./lib/playing.mjs";
 
 const [startOver, help, undo] = ["Start over", "How to play", "Undo"].map((label) => `[aria-label='${label}']`);
 
@@ -29,15 +29,10 @@ await withPage(process.env.SITE, async (page) => {
     assert.equal(await page.text("dialog"), undefined);
   }
 
-  async function openAfterThreeHints(court) {
-    await page.open({}, court);
-    await followHints(page, 3);
-    return marks(page);
-  }
-
   await test("a double tap on Clear the board leaves it blank, and is one step to undo", async () => {
     await page.resize(390, 800, { touch: true });
-    const before = await openAfterThreeHints("manor-1");
+    await openAfterHints(page, "manor-1", 3);
+    const before = await marks(page);
     await tapTwice(middle(await openDialog(startOver, "Clear the board")));
     assert.deepEqual(await marks(page), []);
     await page.click(undo);
@@ -45,26 +40,22 @@ await withPage(process.env.SITE, async (page) => {
   });
 
   await test("a tap there a second later draws", async () => {
-    await openAfterThreeHints("manor-1");
+    await openAfterHints(page, "manor-1", 3);
     await tapTwice(middle(await openDialog(startOver, "Clear the board")), 1000);
     assert.deepEqual(await marks(page), [await arrow(page, "Drogo", "Hilda")]);
   });
 
   await test("a double click on Cancel or To court! leaves the marks as they were", async () => {
     await page.resize(1280, 800);
-    const before = await openAfterThreeHints("empire-3");
+    await openAfterHints(page, "empire-3", 3);
+    const before = await marks(page);
     await tapTwice(middle(await openDialog(startOver, "Cancel")));
     await tapTwice(middle(await openDialog(help, "To court!")));
     assert.deepEqual(await marks(page), before);
   });
 
   // Now the board, Undo, the endings and the hint's button could each change a mark.
-  async function openSupposing() {
-    await page.open({}, "manor-1");
-    await page.click("button.suppose");
-    await followHints(page, 3);
-    await page.click("button.hint");
-  }
+  const openSupposing = () => openHintAfter(page, "manor-1", 3, { supposes: true });
 
   const saved = () => page.run(() => localStorage.progress);
 

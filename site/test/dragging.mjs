@@ -4,7 +4,7 @@
 import assert from "node:assert/strict";
 import { test } from "node:test";
 import { withPage } from "./lib/chromium.mjs";
-import { arrow, crowns, drag, followHints, marks, middle, placeOf, saveInAnotherTab } from "./lib/playing.mjs";
+import { arrow, crowns, drag, marks, middle, openHintAfter, placeOf, saveInAnotherTab } from "./lib/playing.mjs";
 
 await withPage(process.env.SITE, async (page) => {
   async function expectOneArrow(backer, backed, beforeRelease) {
@@ -20,10 +20,7 @@ await withPage(process.env.SITE, async (page) => {
   ]) {
     await test(`scrolled down to a hint's reasons, a drag from ${backer} draws just that arrow`, async () => {
       await page.resize(...size, { touch });
-      await page.open({}, "empire-3");
-      if (supposes) await page.click("button.suppose");
-      await followHints(page, hints);
-      await page.click("button.hint");
+      await openHintAfter(page, "empire-3", hints, { supposes });
       assert.ok((await page.scroll(1)) > 0);
       await expectOneArrow(backer, backed);
     });
@@ -42,9 +39,7 @@ await withPage(process.env.SITE, async (page) => {
 
   await test("a tap on the board presses no button that comes under the finger as the board settles", async () => {
     await page.resize(1024, 600, { touch: true });
-    await page.open({}, "empire-3");
-    await followHints(page, 9);
-    await page.click("button.hint");
+    await openHintAfter(page, "empire-3", 9);
     const button = await page.box(".courts button:nth-child(2)");
     await page.scroll(1);
     const tile = await page.box("#seat-6 .tile");

@@ -3,7 +3,7 @@
 import assert from "node:assert/strict";
 import { test } from "node:test";
 import { withPage } from "./lib/chromium.mjs";
-import { arrow, between, drag, followHints, marks, placeOf } from "./lib/playing.mjs";
+import { arrow, between, drag, marks, openAfterHints, placeOf } from "./lib/playing.mjs";
 
 await withPage(process.env.SITE, async (page) => {
   async function touch(type, ...places) {
@@ -13,8 +13,7 @@ await withPage(process.env.SITE, async (page) => {
 
   await test("a pinch on the board zooms and draws nothing, and then one finger still draws", async () => {
     await page.resize(390, 800, { touch: true });
-    await page.open({}, "empire-3");
-    await followHints(page, 23);
+    await openAfterHints(page, "empire-3", 23);
     const before = await marks(page);
     const [maud, odo] = [await placeOf(page, "Maud"), await placeOf(page, "Odo")];
     await touch("touchStart", maud);

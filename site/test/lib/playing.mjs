@@ -47,6 +47,19 @@ export async function followHints(page, count) {
   }
 }
 
+// Opens a blank court and follows some hints there, in a supposition if it `supposes`.
+export async function openAfterHints(page, court, count, { supposes = false } = {}) {
+  await page.open({}, court);
+  if (supposes) await page.click("button.suppose");
+  await followHints(page, count);
+}
+
+// The same, and then asks for one more.
+export async function openHintAfter(page, court, count, options) {
+  await openAfterHints(page, court, count, options);
+  await page.click("button.hint");
+}
+
 // Drags slowly between two places on the screen, and fails if the board moves before the release.
 export async function drag(page, from, to, beforeRelease = async () => {}) {
   const board = await page.box("#board");

@@ -1,5 +1,5 @@
 #!/usr/bin/env node
-// Tests that there's a board with large text or a high zoom. A page test can't change the font size.
+// Tests the layout with large text, a high zoom or scroll bars, none of which a page test has.
 import assert from "node:assert/strict";
 import { test } from "node:test";
 import { withPage } from "./lib/chromium.mjs";
@@ -67,6 +67,21 @@ await withPage(process.env.SITE, async (page) => {
       await page.open({}, "empire-3");
       assert.equal(Math.round((await page.box("#board")).width), expected);
     }
+  });
+
+  // In this window, a supposition pushes a hint past the bottom.
+  await test("the board stays put when the panels bring a scroll bar", async () => {
+    await page.setFontSize(16);
+    await page.resize(1280, 620);
+    await page.open({}, "manor-1");
+    const scrolls = () => page.run(() => document.documentElement.scrollHeight > innerHeight);
+    const before = await page.box(".frame");
+    assert.ok(!(await scrolls()));
+    await page.click("button.suppose");
+    await page.click("button.hint");
+    await page.waitFor(".objection");
+    assert.ok(await scrolls());
+    assert.deepEqual(await page.box(".frame"), before);
   });
 
   async function openCrowded() {
