@@ -1,6 +1,6 @@
 // Links to courts, and when one becomes the player's place.
 import test_tabs { css, open_tab }
-import ./playing { follow_hint, no_premise, premise }
+import ./playing { arrows, cells_with, follow_hint, no_premise, premise }
 
 with test_tabs
 
@@ -19,6 +19,22 @@ test "a link becomes the player's place only once they make a mark" {
   if makes_mark { follow_hint(tab) }
   tab.visit("/")
   expect tab.is_visible(if makes_mark { "No. 12" } else { "No. 2" })
+}
+
+test "a linked court's size goes back to the player's place, unless they've made a mark there" {
+  tab = open_tab("/")
+  tab.click("Next court")
+  tab.visit("/?court=manor-12")
+  makes_mark = each(false, true)
+  if makes_mark { follow_hint(tab) }
+  tab.click("Manor")
+  expect tab.is_visible(if makes_mark { "No. 12" } else { "No. 2" })
+  if makes_mark {
+    [nell] = cells_with(tab, ".seat@[aria-label^='Nell ']") else panic("not one Nell")
+    expect arrows(tab) == "{nell}^"
+    tab.click("Undo")
+    expect arrows(tab) == ""
+  }
 }
 
 test "supposing makes a linked court the player's place" {

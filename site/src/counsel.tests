@@ -1,5 +1,8 @@
 import test_tabs { BrowserTab, css, open_tab }
-import ./playing { arrows, cells_with, crosses, drag, open_at_hint, open_with_marks }
+import ./playing {
+  arrows, ask_for_hint, cells_with, cross_out, crosses, drag, open_at_hint, open_with_marks,
+  premise,
+}
 import ./progress { CourtId }
 import ./sketches { sketch }
 
@@ -192,6 +195,14 @@ test "the very first hint rests on plain reasons" {
   ]
 }
 
+test "a hint gives no reasons when every other way is crossed out" {
+  tab = open_tab("/")
+  cross_out(tab, [0, 1])
+  expect ask_for_hint(tab) == "Odo must back Hugh. Every other way is crossed out."
+  expect tab.is_visible("Draw the arrow") and tab.count(css(".objection")) == 0
+  expect tab.texts(css(".name-tag")) == ["Odo", "Hugh"]
+}
+
 test "a hint rubs out a wrong cross, and goes away when the player moves" {
   tab = open_tab("/")
   tab.click("Cross out")
@@ -217,6 +228,32 @@ test "a hint points out a wrong arrow, and rubs out only that one" {
   expect arrows(tab) == "0v 4v" and crosses(tab) == ""
 }
 
+test "mistakes are named in reading order, even if a supposition is opened over them" {
+  tab = open_tab("/")
+  drag(tab, [12, 13])
+  cross_out(tab, [1, 0])
+  drag(tab, [1, 2])
+  supposes = each(false, true)
+  if supposes { tab.click("Suppose") }
+  headlines: List<Text> = [
+    if supposes {
+      "Maud doesn't back Piers. That firm arrow is a mistake from before the supposition."
+    } else {
+      "Maud doesn't back Piers. That arrow is a mistake."
+    },
+    "Don't rule out Maud backing Odo. That cross is a mistake.",
+    "Wat doesn't back the Queen. That arrow is a mistake.",
+  ]
+
+  for headline in headlines {
+    expect ask_for_hint(tab) == headline
+    tab.click(css("#counsel .primary"))
+    expect premise(tab) is none
+  }
+
+  expect arrows(tab) == "" and crosses(tab) == ""
+}
+
 test "a hint can be dismissed, and the next one starts at its first reason" {
   tab = open_at_hint("manor-1", 1)
   tab.click(css(".objection[aria-pressed=false]"))
@@ -235,4 +272,18 @@ test "troubles are named, and go when they're mended" {
     == ["Edith and Isolde are going round in circles, and hold up no throne."]
   drag(tab, [7, 11])
   expect tab.count(css(".troubles")) == 0
+}
+
+test "a circle is listed before the other troubles, and only those who are named are tagged" {
+  tab = open_tab("/")
+  for cells in [[12, 8], [12, 13]] { cross_out(tab, cells) }
+  for cells in [[1, 5], [3, 7], [7, 3]] { drag(tab, cells) }
+  tab.hover(css("h1"))
+  expect tab.texts(css("#counsel h2")) == ["Trouble at court"]
+  expect tab.texts(css(".troubles li")) == [
+    "Edith and Isolde are going round in circles, and hold up no throne.",
+    "Sybil has too many followers: 1, not 0.",
+    "Wat has nobody left to back.",
+  ]
+  expect tab.texts(css(".name-tag")) == ["Edith", "Sybil", "Isolde", "Wat"]
 }

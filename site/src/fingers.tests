@@ -1,7 +1,8 @@
 // Tests that only a finger by itself draws. The zoom is in test/pinching.mjs.
 import test_tabs { BrowserTab, css }
 import ./playing {
-  arrows, follow_hint, follow_hints, open_on_phone, open_page, put_finger, slide_finger,
+  arrows, ask_for_hint, follow_hint, follow_hints, open_on_phone, open_page, put_finger,
+  slide_finger,
 }
 
 with test_tabs
@@ -96,6 +97,25 @@ test "a second finger abandons the first one's drag, and begins none of its own"
   slide_finger(tab, 7, finger: 2)
   tab.finger_up(finger: 2)
   expect arrows(tab) == "" and tab.is_disabled("Undo")
+}
+
+test "a second finger brings back the hint that a drag sent away, but Escape doesn't" {
+  tab = open_on_phone("manor-1")
+  headline = ask_for_hint(tab)
+  expect headline == "Hugh must back the Duke."
+  put_finger(tab, 2)
+  slide_finger(tab, 1)
+  expect arrows(tab) == "2<" and not tab.is_visible(headline)
+  uses_finger = each(true, false)
+  if uses_finger {
+    tab.finger_down(css("h1"), 20.0, 10.0, finger: 2)
+    tab.finger_up(finger: 2)
+  } else {
+    tab.press("escape")
+  }
+
+  tab.finger_up()
+  expect arrows(tab) == "" and tab.is_disabled("Undo") and tab.is_visible(headline) == uses_finger
 }
 
 test "an interrupted touch leaves no marks" {

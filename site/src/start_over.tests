@@ -20,6 +20,19 @@ test "Start over asks first, and agreeing is one step to undo" {
   expect arrows(tab) == "0v 1< 2< 4v" and tab.is_disabled("Undo")
 }
 
+test "the question says what will be cleared, and for how long Undo can bring it back" {
+  tab = open_tab("/")
+  drag(tab, [4, 8])
+  supposes = each(false, true)
+  if supposes { tab.click("Suppose") }
+  tab.click("Start over")
+  cleared = if supposes { "the supposition and every mark" } else { "every mark" }
+  expect tab.is_visible("Start Manor No. 1 over?")
+  expect tab.is_visible(
+    "This clears {cleared}. Undo can bring them back until you reload or open another court."
+  )
+}
+
 test "declining to start over changes nothing, and keys don't reach the court meanwhile" {
   tab = open_tab("/?court=castle-2")
   follow_hint(tab)

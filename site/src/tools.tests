@@ -1,4 +1,4 @@
-// Choosing between arrows and crosses.
+// Choosing between arrows and crosses. Drags with other buttons are in test/mouse_buttons.mjs.
 import test_tabs { css, open_tab }
 import ./playing { arrows, click_beside, crosses, drag, point }
 

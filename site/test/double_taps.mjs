@@ -120,7 +120,7 @@ await withPage(process.env.SITE, async (page) => {
 
   await test("such a press makes no mark by dragging on, and the keys work meanwhile", async () => {
     const place = await belowOdo();
-    await page.pointer("down", place, (await closeHelpAt(place)) + 100);
+    await page.pointer("down", place, { time: (await closeHelpAt(place)) + 100 });
     await page.press("h");
     await page.focus("#counsel .primary");
     await page.press(" ");

@@ -9,7 +9,7 @@ import { arrow, crowns, drag, marks, middle, openHintAfter, placeOf, saveInAnoth
 await withPage(process.env.SITE, async (page) => {
   async function expectOneArrow(backer, backed, beforeRelease) {
     const expected = [...(await marks(page)), await arrow(page, backer, backed)].sort();
-    await drag(page, await placeOf(page, backer), await placeOf(page, backed), beforeRelease);
+    await drag(page, await placeOf(page, backer), await placeOf(page, backed), { beforeRelease });
     assert.deepEqual(await marks(page), expected);
   }
 
@@ -81,7 +81,7 @@ await withPage(process.env.SITE, async (page) => {
           await page.scroll(share);
           const { from, to, mark } = await pairInView();
           const when = `when ${name}, ${share} of the way down`;
-          await drag(page, from, to, happen).catch((error) => assert.fail(`${when}: ${error.message}`));
+          await drag(page, from, to, { beforeRelease: happen }).catch((error) => assert.fail(`${when}: ${error.message}`));
           assert.deepEqual(await marks(page), name === "Escape is pressed" ? [] : [mark], when);
 
           // Then it's a part of the page again.

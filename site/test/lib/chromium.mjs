@@ -113,14 +113,14 @@ class Page {
 
   // The step is "down", "move" or "up". It's a finger's on a touch screen, and otherwise the mouse's.
   // The page is told that it came at `time`, however slow this machine is.
-  async pointer(step, { x, y }, time = Date.now()) {
+  async pointer(step, { x, y }, { time = Date.now(), button = "left" } = {}) {
     const timestamp = time / 1000;
     if (this.hasTouch) {
       const type = { down: "touchStart", move: "touchMove", up: "touchEnd" }[step];
       await this.call("Input.dispatchTouchEvent", { type, touchPoints: [{ x, y }], timestamp });
     } else {
       const type = { down: "mousePressed", move: "mouseMoved", up: "mouseReleased" }[step];
-      await this.call("Input.dispatchMouseEvent", { type, x, y, button: "left", clickCount: 1, timestamp });
+      await this.call("Input.dispatchMouseEvent", { type, x, y, button, clickCount: 1, timestamp });
     }
     await this.settle();
   }

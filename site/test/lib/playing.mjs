@@ -61,19 +61,19 @@ export async function openHintAfter(page, court, count, options) {
 }
 
 // Drags slowly between two places on the screen, and fails if the board moves before the release.
-export async function drag(page, from, to, beforeRelease = async () => {}) {
+export async function drag(page, from, to, { button, beforeRelease = async () => {} } = {}) {
   const board = await page.box("#board");
-  await page.pointer("down", from);
+  await page.pointer("down", from, { button });
   try {
     for (const share of [0.4, 0.8, 1]) {
-      await page.pointer("move", between(from, to, share));
+      await page.pointer("move", between(from, to, share), { button });
       assert.deepEqual(await page.box("#board"), board, "the board has moved");
     }
     await beforeRelease();
     await page.settle();
     assert.deepEqual(await page.box("#board"), board, "the board has moved");
   } finally {
-    await page.pointer("up", to);
+    await page.pointer("up", to, { button });
   }
 }
 
@@ -82,7 +82,7 @@ export async function tap(page, place, time = Date.now()) {
   await sleep(Math.max(0, time - Date.now()));
 
   // These go together, so that a slow machine doesn't make a long press of them.
-  await Promise.all([page.pointer("down", place, time), page.pointer("up", place, time)]);
+  await Promise.all([page.pointer("down", place, { time }), page.pointer("up", place, { time })]);
   return time;
 }
 
