@@ -2,20 +2,25 @@ import icons { Icon }
 import widgets/dialog
 import widgets/shortcuts { Listener }
 import widgets/tooltips
+import ./address
 import ./board { Board }
 import ./counsel { Counsel }
 import ./game
 import ./hall { Hall }
 import ./help { Help }
+import ./hinting
 import ./hold { Pinned }
 import ./keys { PageKey }
+import ./moves
 import ./picker { Picker }
 import ./presses
+import ./saves
 import ./supposing { Supposing }
 import ./toolbar { IconButton, Toolbar }
+import ./tools
 
 // No button or key starts a court over until the player has agreed.
-claim before game.start_over() { dialog.confirm returned true }
+claim before moves.start_over() { dialog.confirm returned true }
 
 view Page() {
   var listener = Listener()
@@ -23,28 +28,28 @@ view Page() {
 
   fn run(key: PageKey) {
     match key {
-      :switch_tool => game.choose_tool(game.tool.other())
-      :hint => game.ask_for_hint()
-      :suppose => game.suppose()
-      :end(ending) => game.end_supposition(ending)
-      :undo => game.undo()
-      :redo => game.redo()
-      :cancel => game.cancel()
+      :switch_tool => tools.choose(tools.chosen.other())
+      :hint => hinting.ask()
+      :suppose => moves.suppose()
+      :end(ending) => moves.end_supposition(ending)
+      :undo => moves.undo()
+      :redo => moves.redo()
+      :cancel => moves.cancel_drag_and_hint()
       :help => @shows_help = true
     }
   }
 
   // On a phone, only one panel fits under the board.
-  has_urgent_counsel = game.position.is_blank() or game.hint is not none or game.is_solved
+  has_urgent_counsel = game.position.is_blank() or hinting.hint is not none or game.is_solved
 
   <main
     class="dark"
     class.counsel-first={has_urgent_counsel}
     on.keydown={
-      game.note_shift(event.shift)
+      tools.note_shift(event.shift)
       if @listener.press(event, keys.page_keys) is some(key) { run(key) }
     }
-    on.keyup={game.note_shift(event.shift)}
+    on.keyup={tools.note_shift(event.shift)}
   >
     <header>
       <h1>"Who Holds Up the Throne"</h1>
@@ -54,10 +59,10 @@ view Page() {
       </IconButton>
     </header>
     <div class="floor">
-      <div class="board"><Pinned><Board key={game.id.slug()}/></Pinned></div>
+      <div class="board"><Pinned><Board key={address.court_id.slug()}/></Pinned></div>
       <div class="tools">
         <Toolbar/>
-        if game.shows_unreadable_notice { <UnreadableNotice/> }
+        if saves.shows_unreadable_notice { <UnreadableNotice/> }
       </div>
     </div>
     <div class="panels" style.min-height="{hold.panels_height}px">
@@ -76,7 +81,7 @@ view UnreadableNotice() {
     <p role="alert">
       "Your progress couldn't be read. The old save has been set aside, and you're starting afresh."
     </p>
-    <IconButton label="Dismiss the notice" on.click={game.dismiss_unreadable_notice()}>
+    <IconButton label="Dismiss the notice" on.click={saves.dismiss_unreadable_notice()}>
       <Icon name={icons.x}/>
     </IconButton>
   </div>

@@ -2,12 +2,15 @@
 import widgets/shortcuts { Listener }
 import ./figures { Courtier, Monarch, Shield }
 import ./game
+import ./hinting
 import ./hold
 import ./keys { BoardKey }
 import ./marks { At, Halo, Marks, Preview, cell_size }
+import ./moves
 import ./seats { Seat }
 import ./spotlight { FollowingOutline, Spotlight, TroubleTags }
 import ./strokes { Spot, Stroke, spot_at }
+import ./tools
 
 const main_button = 0
 const right_button = 2
@@ -23,8 +26,8 @@ pub view Board() {
     @shows_cursor = true
     match key {
       :move(way) => @cursor = game.grid.neighbor(@cursor, way) else @cursor
-      :draw(way) => game.mark(@cursor, game.tool.toggle(game.position, @cursor, way))
-      :clear => game.mark(@cursor, :clear)
+      :draw(way) => moves.mark(@cursor, tools.chosen.toggle(game.position, @cursor, way))
+      :clear => moves.mark(@cursor, :clear)
     }
 
     @pointed_at = Spot { cell: @cursor, side: none }
@@ -33,8 +36,8 @@ pub view Board() {
   fn press(event: PointerEvent) {
     spot = spot_under(event) else return
     if event.button != main_button and event.button != right_button { return }
-    game.note_shift(event.shift)
-    tool = if event.button == right_button { game.tool.other() } else { game.pointer_tool }
+    tools.note_shift(event.shift)
+    tool = if event.button == right_button { tools.chosen.other() } else { tools.for_pointer }
     @cursor = spot.cell
     @shows_cursor = false
     hold.begin(event.id)
@@ -43,7 +46,7 @@ pub view Board() {
 
   fn move(event: PointerEvent) {
     spot = spot_under(event)
-    game.note_shift(event.shift)
+    tools.note_shift(event.shift)
     if not event.touch { @pointed_at = spot }
     game.continue_stroke(event.id, spot)
   }
@@ -81,10 +84,12 @@ pub view Board() {
           rx="6"
         />
       </At>
-      if @pointed_at is some(spot) and game.hint is none { <FollowingOutline leader={spot.cell}/> }
+      if @pointed_at is some(spot) and hinting.hint is none {
+        <FollowingOutline leader={spot.cell}/>
+      }
       if game.shown_attempt.premise is some(premise) { <Halo premise={premise}/> }
       for seat in game.seats { <At cell={seat.cell}><Marks seat={seat}/></At> }
-      if game.hint is some(hint) { <Spotlight hint={hint}/> } else { <TroubleTags/> }
+      if hinting.hint is some(hint) { <Spotlight hint={hint}/> } else { <TroubleTags/> }
       if @pointed_at is some(spot) and game.stroke is none { <Preview spot={spot}/> }
     </svg>
   </div>

@@ -1,7 +1,10 @@
 // The panel that talks to the player.
+import ./address
 import ./game
 import ./herald { proclamation, troubles }
+import ./hinting
 import ./hints { Hint }
+import ./moves
 import ./wording { headline }
 
 pub view Counsel() {
@@ -10,7 +13,7 @@ pub view Counsel() {
   <section id="counsel" aria-label="Counsel" aria-live="polite" class.solved={game.is_solved}>
     if game.is_solved {
       <Victory/>
-    } else if game.hint is some(hint) {
+    } else if hinting.hint is some(hint) {
       <Advice hint={hint}/>
     } else if problems.is_empty() {
       <Rules/>
@@ -41,7 +44,7 @@ view Rules() {
 view Advice(hint: Hint) {
   <h2>{headline(game.court, hint)}</h2>
   <div class="row">
-    <button class="primary" on.click={game.follow_hint()}>
+    <button class="primary" on.click={moves.follow_hint()}>
       match hint.advice {
         _ if hint.blames == :firm => "Take back and rub it out"
         _ if hint.blames == :premise => "Rule it out"
@@ -50,13 +53,13 @@ view Advice(hint: Hint) {
         :cannot_back => "Draw the cross"
       }
     </button>
-    <button class="ghost" on.click={game.dismiss_hint()}>"Dismiss"</button>
+    <button class="ghost" on.click={hinting.dismiss()}>"Dismiss"</button>
   </div>
-  for index, rebuttal in game.rebuttals key index {
+  for index, rebuttal in hinting.rebuttals key index {
     <button
       class="plain objection"
-      aria-pressed={index == game.chosen_rebuttal}
-      on.click={game.choose_rebuttal(index)}
+      aria-pressed={index == hinting.chosen_rebuttal}
+      on.click={hinting.choose_rebuttal(index)}
     >
       if hint.advice == :must_back { <b>"{rebuttal.question} "</b> }
       {rebuttal.words}
@@ -67,8 +70,8 @@ view Advice(hint: Hint) {
 view Victory() {
   <h2>"The court is settled!"</h2>
   <p>{proclamation(game.seats)}</p>
-  if game.id.plus(1) is some(next) {
-    <button class="primary" on.click={game.open(next)}>
+  if address.court_id.plus(1) is some(next) {
+    <button class="primary" on.click={moves.open(next)}>
       "On to {next.rank.title} {next.number}"
     </button>
   }

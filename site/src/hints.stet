@@ -33,7 +33,7 @@ pub fn Hint.change(self) -> Change {
 
 pub fn Hint.ends_supposition(self) -> Bool { @blames is some(:firm | :premise) }
 
-pub fn Hint.followed(self, attempt: Attempt) -> Attempt {
+pub fn Hint.followed(self, take attempt: Attempt) -> Attempt {
   claim if not @ends_supposition() and can_mark(attempt.position.court, @cell, @change()) {
     result.firm == attempt.firm
       and carries_out(@change(), attempt.position.marks[@cell], result.position.marks[@cell])

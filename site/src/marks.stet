@@ -4,6 +4,7 @@ import ./game
 import ./grid { Direction }
 import ./seats { Seat }
 import ./strokes { Spot, after_tap }
+import ./tools
 
 pub const cell_size = 100
 
@@ -47,7 +48,7 @@ pub view Preview(spot: Spot) {
   way = spot.side else return
 
   seat = game.seats[spot.cell]
-  tried = after_tap(game.shown_attempt, game.pointer_tool, spot)
+  tried = after_tap(game.shown_attempt, tools.for_pointer, spot)
   after = tried.position.marks[spot.cell]
   footing = tried.footing(spot.cell, way)
   adds_arrow = after.arrow == way and seat.mark.arrow != way

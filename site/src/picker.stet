@@ -1,17 +1,19 @@
 // Chooses which court to play.
 import icons { Icon }
-import ./game
+import ./address
+import ./moves
 import ./puzzles { Rank }
+import ./saves
 import ./toolbar { IconButton }
 
 pub view Picker() {
   <div class="segmented" role="group" aria-label="Size of court">
     for rank in Rank.all {
-      solved = game.progress.solved.count(id => id.rank == rank)
+      solved = saves.progress.solved.count(id => id.rank == rank)
       <button
-        aria-pressed={rank == game.id.rank}
+        aria-pressed={rank == address.court_id.rank}
         data-tip="{rank.side} by {rank.side}"
-        on.click={game.open(game.progress.latest_in(rank))}
+        on.click={moves.open(saves.progress.latest_in(rank))}
       >
         {rank.title}
         if solved > 0 {
@@ -22,7 +24,7 @@ pub view Picker() {
   </div>
   <div class="stepper">
     <Step label="Previous court" offset={-1}><Icon name={icons.chevron_left}/></Step>
-    <span>"No. {game.id.number}"</span>
+    <span>"No. {address.court_id.number}"</span>
     <Step label="Next court" offset={1}><Icon name={icons.chevron_right}/></Step>
   </div>
 }
@@ -30,8 +32,8 @@ pub view Picker() {
 view Step(label: Str, offset: Int, children: view()) {
   <IconButton
     label={label}
-    disabled={game.id.plus(offset) is none}
-    on.click={if game.id.plus(offset) is some(id) { game.open(id) }}
+    disabled={address.court_id.plus(offset) is none}
+    on.click={if address.court_id.plus(offset) is some(id) { moves.open(id) }}
   >
     children()
   </IconButton>

@@ -2,6 +2,7 @@
 import ./evidence { Evidence }
 import ./game
 import ./grid { Direction }
+import ./hinting
 import ./hints { Hint }
 import ./marks { Arrow, At, Cross }
 import ./rebuttals { Rebuttal }
@@ -9,7 +10,7 @@ import ./verdict { followers_of }
 
 // Dims everyone that the hint doesn't concern.
 pub view Spotlight(hint: Hint) {
-  rebuttal: read Rebuttal? = game.rebuttals.get(game.chosen_rebuttal)
+  rebuttal: read Rebuttal? = hinting.rebuttals.get(hinting.chosen_rebuttal)
   evidence = rebuttal?.evidence else Evidence {}
   named = evidence.named + [hint.cell, hint.target(game.grid)]
   concerned = named + evidence.starred + evidence.others

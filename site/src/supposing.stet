@@ -1,6 +1,7 @@
 // The panel that gives an open supposition's premise, and its three endings.
 import ./attempt { Ending }
 import ./game
+import ./moves
 import ./wording { supposing }
 
 pub view Supposing() {
@@ -12,7 +13,7 @@ pub view Supposing() {
         <p>{supposing(game.court, attempt.premise)}</p>
         <div class="endings">
           for ending in Ending.all {
-            <button disabled={not attempt.can_end(ending)} on.click={game.end_supposition(ending)}>
+            <button disabled={not attempt.can_end(ending)} on.click={moves.end_supposition(ending)}>
               {ending.label}
             </button>
           }

@@ -1,6 +1,11 @@
 import icons { Icon }
 import widgets/dialog
+import ./address
 import ./game
+import ./hinting
+import ./history
+import ./moves
+import ./tools
 
 action ask_to_start_over() {
   skip if running
@@ -11,29 +16,30 @@ action ask_to_start_over() {
     "every mark"
   }
 
+  id = address.court_id
   is_agreed = await dialog.confirm(
-    "Start {game.id.rank.title} No. {game.id.number} over?",
+    "Start {id.rank.title} No. {id.number} over?",
     detail: "This clears {cleared}. Undo can bring them back until you reload or open another court.",
     accept: "Clear the board",
     is_destructive: true,
   )
-  if is_agreed { game.start_over() }
+  if is_agreed { moves.start_over() }
 }
 
 pub view Toolbar() {
   <div class="toolbar">
     <div class="segmented" role="group" aria-label="What to draw">
-      <button aria-pressed={game.tool == :arrow} on.click={game.choose_tool(:arrow)}>
+      <button aria-pressed={tools.chosen == :arrow} on.click={tools.choose(:arrow)}>
         <Icon name={icons.arrow_big_right}/>"Arrow"
       </button>
-      <button aria-pressed={game.tool == :cross} on.click={game.choose_tool(:cross)}>
+      <button aria-pressed={tools.chosen == :cross} on.click={tools.choose(:cross)}>
         <Icon name={icons.x}/>"Cross out"
       </button>
     </div>
-    <IconButton label="Undo" disabled={not game.history.can_undo()} on.click={game.undo()}>
+    <IconButton label="Undo" disabled={not history.can_undo} on.click={moves.undo()}>
       <Icon name={icons.undo_2}/>
     </IconButton>
-    <IconButton label="Redo" disabled={not game.history.can_redo()} on.click={game.redo()}>
+    <IconButton label="Redo" disabled={not history.can_redo} on.click={moves.redo()}>
       <Icon name={icons.redo_2}/>
     </IconButton>
     <IconButton
@@ -46,11 +52,11 @@ pub view Toolbar() {
     <button
       class="suppose"
       disabled={game.is_solved or game.attempt.is_supposing()}
-      on.click={game.suppose()}
+      on.click={moves.suppose()}
     >
       <Icon name={icons.circle_dashed}/>"Suppose"
     </button>
-    <button class="hint" disabled={game.is_solved} on.click={game.ask_for_hint()}>
+    <button class="hint" disabled={game.is_solved} on.click={hinting.ask()}>
       <Icon name={icons.lightbulb}/>"Hint"
     </button>
   </div>
