@@ -219,7 +219,7 @@ It's all in site/src, apart from the scripts in site/test.
 | Deduction, and making courts | survey, room, objections, hints, proofs/hint_facts, puzzles |
 | The proof that deduction loses no answer, in reading order | proofs/tallies, answers, surveys, rooms, inquiries |
 | Words, and their figures | names, wording, overflows, evidence, rebuttals, seats, heights, herald |
-| Input and state | presses, strokes, hold, keys, tools, progress, saves, address, game, moves, history, hinting |
+| Input and state | presses, stray_presses, strokes, hold, keys, tools, progress, saves, address, game, moves, history, hinting |
 | Views | app, board, marks, spotlight, figures, hall, counsel, supposing, toolbar, picker, help |
 
 Links and saves name a court by its size and number, so a change to deduction or to how courts are

@@ -9,18 +9,20 @@ import ./game
 import ./hall { Hall }
 import ./help { Help }
 import ./hinting
-import ./hold { Pinned }
+import ./hold { KeepsHeight, Pinned }
 import ./keys { PageKey }
 import ./moves
 import ./picker { Picker }
-import ./presses
 import ./saves
+import ./stray_presses
 import ./supposing { Supposing }
 import ./toolbar { IconButton, Toolbar }
 import ./tools
 
 // No button or key starts a court over until the player has agreed.
 claim before moves.start_over() { dialog.confirm returned true }
+
+task screen_presses { stray_presses.keep_out() }
 
 view Page() {
   var listener = Listener()
@@ -65,11 +67,11 @@ view Page() {
         if saves.shows_unreadable_notice { <UnreadableNotice/> }
       </div>
     </div>
-    <div class="panels" style.min-height="{hold.panels_height}px">
+    <KeepsHeight class="panels">
       <Supposing/>
       <Counsel/>
       <div class="thrones"><Hall/></div>
-    </div>
+    </KeepsHeight>
     if @shows_help { <Help on.close={@shows_help = false}/> }
     <dialog.ConfirmDialog/>
     <tooltips.Tooltips/>

@@ -1,19 +1,17 @@
-// The floor of the court, drawn in layers: tiles, people, and then the player's marks.
+// The floor of the court, drawn in layers: tiles, people, and then the player's marks. What
+// becomes of a press on it is told in presses.stet.
 import widgets/shortcuts { Listener }
 import ./figures { Courtier, Monarch, Shield }
 import ./game
 import ./hinting
-import ./hold
 import ./keys { BoardKey }
 import ./marks { At, Halo, Marks, Preview, cell_size }
 import ./moves
+import ./presses
 import ./seats { Seat }
 import ./spotlight { FollowingOutline, Spotlight, TroubleTags }
-import ./strokes { Spot, Stroke, spot_at }
+import ./strokes { Spot, spot_at }
 import ./tools
-
-const main_button = 0
-const right_button = 2
 
 pub view Board() {
   // This follows the pointer or the cursor, whichever was used last.
@@ -35,20 +33,16 @@ pub view Board() {
 
   fn press(event: PointerEvent) {
     spot = spot_under(event) else return
-    if event.button != main_button and event.button != right_button { return }
-    tools.note_shift(event.shift)
-    tool = if event.button == right_button { tools.chosen.other() } else { tools.for_pointer }
+    if not presses.is_drawing_button(event) { return }
     @cursor = spot.cell
     @shows_cursor = false
-    hold.begin(event.id)
-    game.begin_stroke(Stroke(event.id, tool, spot))
+    presses.begin(event, spot)
   }
 
   fn move(event: PointerEvent) {
     spot = spot_under(event)
-    tools.note_shift(event.shift)
     if not event.touch { @pointed_at = spot }
-    game.continue_stroke(event.id, spot)
+    presses.move_to(event, spot)
   }
 
   width = game.grid.side * cell_size
@@ -66,8 +60,8 @@ pub view Board() {
       on.keydown={if @listener.press(event, keys.board_keys) is some(key) { run(key) }}
       on.pointerdown={press(event)}
       on.pointermove={move(event)}
-      on.pointerup={game.finish_stroke(event.id)}
-      on.pointercancel={game.drop_stroke()}
+      on.pointerup={presses.release(event)}
+      on.pointercancel={presses.cancel()}
       on.pointerleave={@pointed_at = none}
       on.blur={@pointed_at = none}
       on.contextmenu={event.prevent_default()}
@@ -90,7 +84,7 @@ pub view Board() {
       if game.shown_attempt.premise is some(premise) { <Halo premise={premise}/> }
       for seat in game.seats { <At cell={seat.cell}><Marks seat={seat}/></At> }
       if hinting.hint is some(hint) { <Spotlight hint={hint}/> } else { <TroubleTags/> }
-      if @pointed_at is some(spot) and game.stroke is none { <Preview spot={spot}/> }
+      if @pointed_at is some(spot) and presses.stroke is none { <Preview spot={spot}/> }
     </svg>
   </div>
 }

@@ -1,11 +1,10 @@
 // The open court and the marks on it, as the views read them. They're worked out from the save, and
 // changed by moves.stet.
 import ./address
-import ./moves
+import ./presses
 import ./puzzles { Puzzle }
 import ./saves
 import ./seats { seats_of }
-import ./strokes { Spot, Stroke }
 import ./verdict
 
 pub live answer = Puzzle(address.court_id.rank, address.court_id.number).answer
@@ -18,7 +17,7 @@ pub live is_solved = verdict.is_solved(@position)
 
 // The page shows a drag's marks, and judges them, before the pointer is let go. A key or another
 // tab may solve the court meanwhile, and then the drag counts for nothing.
-pub live shown_attempt = if @stroke is some(it) and it.is_drag() and not @is_solved {
+pub live shown_attempt = if presses.stroke is some(it) and it.is_drag() and not @is_solved {
   it.applied_to(@attempt)
 } else {
   @attempt
@@ -26,25 +25,3 @@ pub live shown_attempt = if @stroke is some(it) and it.is_drag() and not @is_sol
 
 pub live shown = @shown_attempt.position
 pub live seats = seats_of(@shown)
-
-pub var stroke: Stroke? = none
-
-pub fn begin_stroke(take begun: Stroke) {
-  if not @is_solved { @stroke = begun }
-}
-
-pub fn continue_stroke(pointer: Int, spot: Spot?) {
-  var moved = @stroke else return
-  if moved.pointer != pointer { return }
-  moved.move_to(@court, spot)
-  @stroke = moved
-}
-
-pub fn finish_stroke(pointer: Int) {
-  finished = @stroke else return
-  if finished.pointer != pointer { return }
-  moves.draw(finished)
-  @stroke = none
-}
-
-pub fn drop_stroke() { @stroke = none }

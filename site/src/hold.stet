@@ -1,24 +1,22 @@
 // Keeps the board still on the screen from a press until its release. Otherwise whatever moved it,
-// such as a hint that goes from a scrolled page, would drag the pointer across it.
+// such as a hint that goes from a scrolled page, would drag the pointer across it. The page
+// has to draw one `Pinned` and one `KeepsHeight`, and nothing else is measured here.
 import browser
 import page { Rect }
 
 // Where things were at the press.
-data Hold { pointer: Int, board: Rect, panels: Rect }
+data Hold { pointer: Int, board: Rect, kept_height: F64 }
 
 var current: Hold? = none
 
-// The panels mustn't shrink below this, or the page would be scrolled back behind the board.
-pub live panels_height = @current?.panels.height else 0.0
-
 pub fn begin(pointer: Int) {
   board = page.rect(".pin") else panic("the board is always drawn")
-  panels = page.rect(".panels") else panic("the panels are always drawn")
+  kept = page.rect(".keeps-height") else panic("what keeps its height is always drawn")
 
   // When zoomed, a browser may measure from one corner and pin from another.
   corner = page.rect(".corner") else panic("the corner is always drawn")
   pinned = Rect { ..board, x: board.x - corner.x, y: board.y - corner.y }
-  @current = Hold { pointer, board: pinned, panels }
+  @current = Hold { pointer, board: pinned, kept_height: kept.height }
 }
 
 // The board itself would miss a release that came after a dialog or another court had opened.
@@ -43,6 +41,13 @@ pub view Pinned(children: view()) {
     style.--width="{box.width}px"
     style.--height="{box.height}px"
   >
+    children()
+  </div>
+}
+
+// For what lengthens the page. If that shrank, the page would be scrolled back behind the board.
+pub view KeepsHeight(children: view(), ...div) {
+  <div class="keeps-height" style.min-height="{@current?.kept_height else 0.0}px" ...>
     children()
   </div>
 }

@@ -5,6 +5,7 @@ import ./game
 import ./hinting
 import ./history
 import ./position { Change, Position }
+import ./presses
 import ./progress { CourtId }
 import ./saves
 import ./strokes { Stroke }
@@ -21,7 +22,7 @@ pub fn end_supposition(ending: Ending) {
     if not game.shown_attempt.can_end(ending) { return }
     it = game.shown_attempt
     it.end(ending)
-    game.drop_stroke()
+    presses.cancel()
   })
 }
 
@@ -72,6 +73,6 @@ pub fn open(id: CourtId) {
 }
 
 pub fn cancel_drag_and_hint() {
-  game.drop_stroke()
+  presses.cancel()
   hinting.dismiss()
 }

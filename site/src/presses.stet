@@ -1,52 +1,45 @@
-// Keeps from the page the presses that aren't meant as moves. It hears each one before any handler.
-import browser
-import page
+// A press on the board, from the pointer's landing to its release. It takes this course:
+//
+// 1. stray_presses.stet hears it first, and stops it there if it isn't meant as a move.
+// 2. board.stet finds the spot that's under the pointer, and calls the functions here.
+// 3. `begin` starts a stroke, and has hold.stet keep the board still until the pointer is let go.
+// 4. `move_to` extends the stroke, by the rules in strokes.stet. game.stet shows its marks at once.
+// 5. `release` hands it to moves.stet, which saves it as one step. Or `cancel` drops it unsaved.
 import ./game
+import ./hold
+import ./moves
+import ./strokes { Spot, Stroke }
+import ./tools
 
-// A press that's this close to the tap which closed a dialog is the rest of a double tap.
-const double_tap_ms = 500.0
-const double_tap_pixels = 30.0
+const main_button = 0
+const right_button = 2
 
-data Tap { x: F64, y: F64, ms: F64 }
+pub var stroke: Stroke? = none
 
-fn tap_of(event: browser.PointerEvent) -> Tap {
-  Tap { x: event.client_x, y: event.client_y, ms: event.time_stamp }
+pub fn is_drawing_button(event: PointerEvent) -> Bool {
+  event.button == main_button or event.button == right_button
 }
 
-fn Tap.repeats(self, first: Tap) -> Bool {
-  @ms - first.ms <= double_tap_ms and (@x - first.x).hypot(@y - first.y) <= double_tap_pixels
+pub fn begin(event: PointerEvent, spot: Spot) {
+  tools.note_shift(event.shift)
+  tool = if event.button == right_button { tools.chosen.other() } else { tools.for_pointer }
+  hold.begin(event.id)
+  if not game.is_solved { @stroke = Stroke(event.id, tool, spot) }
 }
 
-// The last tap in a dialog. If no dialog is open now, it's the one that closed it.
-var closing_tap: Tap? = none
-var ignores_click = false
-
-task screen_presses {
-  document.on_pointerdown(event => screen_press(event), capture: true)
-  document.on_click(event => screen_click(event), capture: true)
-
-  // A key may close the dialog, and then no tap did.
-  document.on_keydown(_ => if has_dialog() { @closing_tap = none }, capture: true)
+pub fn move_to(event: PointerEvent, spot: Spot?) {
+  tools.note_shift(event.shift)
+  var moved = @stroke else return
+  if moved.pointer != event.id { return }
+  moved.move_to(game.court, spot)
+  @stroke = moved
 }
 
-fn screen_press(event: browser.PointerEvent) {
-  // The browser calls a finger primary only if no other was down when it landed.
-  is_extra_finger = event.pointer_type == "touch" and not event.is_primary
-  is_repeat = @closing_tap is some(first) and tap_of(event).repeats(first) and not has_dialog()
-  if is_extra_finger { game.drop_stroke() }
-  if is_extra_finger or is_repeat { event.stop_propagation() }
-
-  // A finger's click comes after the board has settled, when a button may be in its place.
-  is_on_board = event.target?.as<Element>()?.closest("#board") is not none
-  @ignores_click = is_repeat or is_on_board
+pub fn release(event: PointerEvent) {
+  finished = @stroke else return
+  if finished.pointer != event.id { return }
+  moves.draw(finished)
+  @stroke = none
 }
 
-fn screen_click(event: browser.PointerEvent) {
-  is_from_key = event.detail == 0
-  if is_from_key { return }
-  if @ignores_click { event.stop_propagation() }
-  @ignores_click = false
-  if has_dialog() { @closing_tap = tap_of(event) }
-}
-
-fn has_dialog() -> Bool { page.exists("dialog[open]") }
+pub fn cancel() { @stroke = none }
