@@ -4,13 +4,25 @@
 
 :root {
   --font-heading: "Iowan Old Style", "Palatino Linotype", Palatino, Georgia, serif;
+
+  /* board.css draws the frame, and app.css leaves room for it. */
+  --frame-width: 7px;
+
   --night: #171124;
   --panel: #251c39;
   --panel-edge: #45376a;
+  --raised: #342851;
+  --prose: #d9d0ec;
+  --fine-print: #c3b8dc;
   --ink: #33233a;
+  --linen: #fffaf0;
+  --flagstone: #f8efdc;
   --gold: #f0c24f;
   --old-gold: #a8761c;
   --alarm: #d92d0f;
+  --pulse: #ff9b3d;
+  --trouble: #ff9b7d;
+  --cross: #8c2f24;
   --supposed: #5fe3e8;
 
   /* These two follow a courtier's allegiance. */
@@ -31,7 +43,7 @@ body {
   background: radial-gradient(ellipse at 50% 0, #35244f, var(--night) 75%);
 }
 
-.segmented, button.suppose, button.hint { background: #342851 }
+.segmented, button.suppose, button.hint { background: var(--raised) }
 button.primary, .segmented [aria-pressed="true"] { background: var(--gold); color: var(--ink) }
 button.primary:hover { background: #ffd975 }
 dialog.confirm { border: 1px solid var(--old-gold); background: var(--panel) }

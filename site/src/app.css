@@ -1,8 +1,9 @@
 /* The grid is the first screen. The board shrinks to fit in it, and the panels may run on below.
-   It stops at 180 pixels and its frame, and then the rest runs on too. */
+   It stops at --least-board, and then the rest runs on too. These first rules are for a large
+   window, where the panels are beside the board. */
 main {
   --edge: 1rem;
-  --least-board: 194px;
+  --least-board: calc(180px + 2 * var(--frame-width));
   display: grid;
   grid-template:
     "header header" auto
@@ -22,7 +23,6 @@ h1 { margin: 0 auto 0 0; color: var(--gold); font-size: clamp(1.4rem, 2.4vw, 2re
 .floor { grid-area: floor; display: flex; flex-direction: column; gap: 0.75rem }
 .board { display: grid; width: 100%; min-height: 0; aspect-ratio: 1 }
 .panels { grid-area: panels; align-self: start; display: grid; grid-template-columns: 100%; align-content: start; gap: 0.9rem; padding-bottom: var(--edge) }
-.thrones { order: -1 }
 
 /* The board's shadow falls behind the tools, even while it's pinned. */
 .tools { position: relative }
@@ -40,11 +40,27 @@ h1 { margin: 0 auto 0 0; color: var(--gold); font-size: clamp(1.4rem, 2.4vw, 2re
 
 .notice p { margin: 0; color: white; font-size: 0.875rem; line-height: 1.3 }
 
-/* If the panels bring a scroll bar, it takes the place of the padding, so the board doesn't move. */
+/* A large window. The panels are drawn as supposition, counsel and thrones, but here the thrones lead. */
 @media (width > 48rem) and (height > 35rem) {
+  .thrones { order: -1 }
+
+  /* If the panels bring a scroll bar, it takes the place of the padding, so the board doesn't move. */
   main { padding-inline-end: max(0px, var(--edge) - (100vw - 100%)) }
 }
 
+/* A phone, either way up. The panels run on below the screen, so counsel that can wait goes last. */
+@media (max-width: 48rem), (max-height: 35rem) {
+  .counsel:not(.urgent) { order: 1 }
+  .panels { gap: 0.5rem }
+
+  /* The picker takes the header's second row, and the board and its tools are placed separately. */
+  .courts { order: 1; width: 100% }
+  .floor { display: contents }
+  .board { grid-area: board }
+  .tools { grid-area: tools }
+}
+
+/* An upright phone has everything in one column. */
 @media (max-width: 48rem) {
   main {
     --edge: 0.6rem;
@@ -59,12 +75,7 @@ h1 { margin: 0 auto 0 0; color: var(--gold); font-size: clamp(1.4rem, 2.4vw, 2re
 
   /* The board is a little nearer to its tools than they are to the rest. */
   header, .tools { margin-bottom: 0.15rem }
-  .floor { display: contents }
-  .board { grid-area: board; max-height: 100% }
-  .tools { grid-area: tools }
-  .panels { gap: 0.5rem }
-  .counsel-first .thrones { order: 0 }
-  .courts { order: 1; width: 100% }
+  .board { max-height: 100% }
 }
 
 /* A tall phone always keeps room for a supposition and the top of a hint, so the board needn't move. */
@@ -89,10 +100,6 @@ h1 { margin: 0 auto 0 0; color: var(--gold); font-size: clamp(1.4rem, 2.4vw, 2re
   header { gap: 0.25rem }
   header, .tools { margin-bottom: 0 }
   h1 { font-size: 1.1rem }
-  .courts { order: 1; width: 100% }
-  .floor { display: contents }
-  .board { grid-area: board; align-self: start; position: sticky; top: min(var(--edge), 100dvh - var(--least-board)) }
-  .tools { grid-area: tools }
-  .panels { gap: 0.5rem; padding-bottom: 0 }
-  .counsel-first .thrones { order: 0 }
+  .board { align-self: start; position: sticky; top: min(var(--edge), 100dvh - var(--least-board)) }
+  .panels { padding-bottom: 0 }
 }

@@ -46,7 +46,6 @@ view Page() {
 
   <main
     class="dark"
-    class.counsel-first={has_urgent_counsel}
     on.keydown={
       tools.note_shift(event.shift)
       if @listener.press(event, keys.page_keys) is some(key) { run(key) }
@@ -69,7 +68,7 @@ view Page() {
     </div>
     <KeepsHeight class="panels">
       <Supposing/>
-      <Counsel/>
+      <div class="counsel" class.urgent={has_urgent_counsel}><Counsel/></div>
       <div class="thrones"><Hall/></div>
     </KeepsHeight>
     if @shows_help { <Help on.close={@shows_help = false}/> }

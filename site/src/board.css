@@ -1,7 +1,7 @@
 .frame {
   width: 100cqmin;
   margin-inline: auto;
-  padding: 7px;
+  padding: var(--frame-width);
   border-radius: 14px;
   background: linear-gradient(145deg, #f7dc8a, var(--old-gold) 45%, #e6b94d 70%, #8a5d12);
   box-shadow: 0 18px 50px #0009;
@@ -11,13 +11,13 @@
 
 svg { display: block; width: 100%; border-radius: 8px; user-select: none; touch-action: pinch-zoom; cursor: pointer }
 
-.tile { --stone: #f8efdc; fill: var(--stone); transition: fill 0.35s; shape-rendering: crispEdges }
+.tile { --stone: var(--flagstone); fill: var(--stone); transition: fill 0.35s; shape-rendering: crispEdges }
 .tile.shaded { --stone: #ecdec2 }
 .seat:not(.unsettled) .tile { fill: color-mix(in oklab, var(--robe) 30%, var(--stone)) }
 .shadow { fill: #33233a26 }
 
 .tally { fill: var(--ink); font: 700 14px var(--font-sans); text-anchor: middle }
-.tally rect { fill: #fffaf0; stroke: var(--ink); stroke-width: 1 }
+.tally rect { fill: var(--linen); stroke: var(--ink); stroke-width: 1 }
 .tally.wrong { fill: var(--alarm) }
 
 svg:focus { outline: none }

@@ -5,14 +5,14 @@ section {
   border: 1px solid var(--panel-edge);
   border-radius: 14px;
   background: var(--panel);
-  color: #d9d0ec;
+  color: var(--prose);
   line-height: 1.4;
 }
 
 section.solved { justify-items: center; border-color: var(--gold); box-shadow: 0 0 28px #f0c24f40; text-align: center }
 
 h2 { margin: 0; color: var(--gold); font: 600 1.4rem var(--font-heading); letter-spacing: 0 }
-h2.trouble { color: #ff9b7d }
+h2.trouble { color: var(--trouble) }
 b { color: white }
 p { margin: 0 }
 ul { display: grid; gap: 0.3rem; margin: 0; padding-inline-start: 1.1rem }

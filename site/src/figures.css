@@ -1,7 +1,7 @@
 .figure { stroke: var(--ink); stroke-width: 1.4; stroke-linejoin: round; stroke-linecap: round }
 .robe { fill: var(--robe); transition: fill 0.35s }
 .trim { fill: var(--house); transition: fill 0.35s }
-.linen { fill: #fffaf0 }
+.linen { fill: var(--linen) }
 .gilt { fill: var(--gold) }
 
 .features { fill: var(--ink); stroke: none; transition: translate 0.2s }

@@ -21,10 +21,10 @@ svg { display: block }
 .plaques li { display: grid; align-content: start; margin: 0; line-height: 1.3 }
 .name { color: color-mix(in oklab, var(--robe), white 35%); font: 600 1.05rem var(--font-heading) }
 .count { font-weight: 600 }
-.count em { color: #ff9b7d; font-size: 0.8em; font-style: normal }
-.promise { color: #c3b8dc; font-size: clamp(0.6875rem, 3.7cqi, 0.8125rem) }
+.count em { color: var(--trouble); font-size: 0.8em; font-style: normal }
+.promise { color: var(--fine-print); font-size: clamp(0.6875rem, 3.7cqi, 0.8125rem) }
 
-.ledger { margin: 0.4rem 0 0; color: #c3b8dc; font-size: clamp(0.75rem, 4.1cqi, 0.875rem); text-align: center }
+.ledger { margin: 0.4rem 0 0; color: var(--fine-print); font-size: clamp(0.75rem, 4.1cqi, 0.875rem); text-align: center }
 .ledger b { color: color-mix(in oklab, var(--robe), white 35%) }
 
 /* The longest wording lies unseen behind the real one, so its room is kept in any font and width. */

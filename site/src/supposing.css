@@ -14,9 +14,8 @@ section {
 
 p { flex: 1; margin: 0; color: white; font-size: 0.875rem; font-weight: 600; line-height: 1.25 }
 .endings { display: flex; flex-wrap: wrap; gap: 0.25rem }
-button { padding-inline: 0.45rem; background: #342851; font-size: 0.875rem }
+button { padding-inline: 0.45rem; background: var(--raised); font-size: 0.875rem }
 
-/* Where the panels run on below the screen, this one comes first. */
 @media (max-width: 48rem), (max-height: 35rem) {
-  section { order: -2; padding-block: 0.2rem; padding-inline-end: 0.2rem }
+  section { padding-block: 0.2rem; padding-inline-end: 0.2rem }
 }
